@@ -1,0 +1,93 @@
+// Shortcuts as a program defines them, before any platform or layout is known.
+
+import unicode
+
+pub type Trigger =
+  // Whichever key types exactly this character. So 'S' takes Shift, and 's' doesn't.
+  | character(Char)
+  // The key in this place, such as "KeyW" or "Enter", whatever it types.
+  | position(Text)
+
+// The modifiers are held on top of any that it takes to type the trigger's character.
+pub data Shortcut {
+  trigger: Trigger,
+  // The platform's usual modifier for commands, such as Command on a Mac.
+  primary: Bool = false,
+  control: Bool = false,
+  alt: Bool = false,
+  shift: Bool = false,
+  meta: Bool = false,
+}
+
+pub type ShortcutError = missing_key(Text) | unknown_modifier(Text) | not_one_key(Text)
+
+ShortcutError is Shown {
+  fn text(self) -> Text {
+    match self {
+      :missing_key(shortcut) => "the shortcut \"{shortcut}\" doesn't end with a key"
+      :unknown_modifier(word) => "\"{word}\" isn't a modifier"
+      :not_one_key(key) => "\"{key}\" is neither one character nor a position"
+    }
+  }
+}
+
+type ModifierWord = primary | control | alt | shift | meta
+
+table modifier_word(lowercase: Str) -> ModifierWord? {
+  "primary" or "mod"  => :primary
+  "ctrl" or "control" => :control
+  "alt" or "option"   => :alt
+  "shift"             => :shift
+  "meta" or "cmd" or "command" or "super" or "win" => :meta
+  else                => none
+}
+
+// Reads text such as "Primary+/", "Ctrl++" or "Alt+Shift+KeyW". It ends with one character or with
+// a position. "Ctrl+S" means the small letter, as it does in a menu.
+pub fn Shortcut.parse(text: Str) -> Shortcut fails ShortcutError {
+  var words = text.split('+').map(word => word.trim())
+
+  // The plus key leaves an empty word on each side of it.
+  if words.ends_with(["", ""]) { words.replace_range(words.size - 2, words.size, ["+"]) }
+  key = words.pop() else panic("splitting gives at least one word")
+  if key.is_empty() or modifier_word(key.lower_ascii()) is not none { fail :missing_key(text) }
+
+  var shortcut = Shortcut { trigger: parse_trigger(key) }
+  for word in words {
+    match modifier_word(word.lower_ascii()) else fail :unknown_modifier(word) {
+      :primary => shortcut.primary = true
+      :control => shortcut.control = true
+      :alt => shortcut.alt = true
+      :shift => shortcut.shift = true
+      :meta => shortcut.meta = true
+    }
+  }
+
+  shortcut
+}
+
+fn parse_trigger(key: Str) -> Trigger fails ShortcutError {
+  if key.char_list() is [character] { return :character(unicode.lower_char(character)) }
+
+  // A layout's table can't have such a position, so this is a slip or a sequence like "G I".
+  if key.words().count() > 1 { fail :not_one_key(key) }
+  :position(key)
+}
+
+// Writes the definition, for a developer. What a user should press depends on the keyboard.
+pub Shortcut is Shown {
+  fn text(self) -> Text {
+    var text = ""
+    if @primary { text.add("Primary+") }
+    if @control { text.add("Ctrl+") }
+    if @alt { text.add("Alt+") }
+    if @shift { text.add("Shift+") }
+    if @meta { text.add("Meta+") }
+    match @trigger {
+      :character(character) => text.push_char(character)
+      :position(position) => text.add(position)
+    }
+
+    text
+  }
+}
