@@ -5,8 +5,16 @@ pub module
 
 must only panic explicitly
 
+import ./src/layout
 import ./src/shortcut
 
 pub type Shortcut = shortcut.Shortcut
 pub type Trigger = shortcut.Trigger
 pub type ShortcutError = shortcut.ShortcutError
+
+pub type Layout = layout.Layout
+pub type Key = layout.Key
+pub type Level = layout.Level
+pub type Output = layout.Output
+pub type LayoutError = layout.LayoutError
+pub type CapInUse = layout.CapInUse
