@@ -18,3 +18,5 @@ pub type Level = layout.Level
 pub type Output = layout.Output
 pub type LayoutError = layout.LayoutError
 pub type CapInUse = layout.CapInUse
+pub type TableError = layout.TableError
+pub type Cell = layout.Cell

@@ -1,5 +1,7 @@
 // Keyboard layouts: which keys there are, what each one types and what it's called.
 
+part layout_table
+
 import unicode
 
 // What a key gives at one level. A dead key types nothing until the next key is pressed.

@@ -41,3 +41,40 @@ test "two keys that look alike are refused until one has a cap of its own" {
 
   expect Layout.new([upper, Key { ..lower, cap: "Left Backslash" }]).keys.size == 2
 }
+
+test "a table gives each key's levels in order" {
+  layout = Layout.parse("# German\r\n\r\n  Digit7\t7 / \{\nEqual dead:´ none none U+00B8\nEnter")
+  expect layout.keys == [
+    Key.new("Digit7", :character('7'), :character('/'), :character('{')),
+    Key.new("Equal", :dead('´'), shift_alt_graph: :character('¸')),
+    Key.new("Enter"),
+  ]
+}
+
+test "characters of the table's own syntax can be typed too" {
+  expect Layout.parse("Backslash # = U dead::").keys
+    == [Key.new("Backslash", :character('#'), :character('='), :character('U'), :dead(':'))]
+}
+
+test "a cap is the rest of its line" {
+  expect Layout.parse("IntlBackslash < > cap=Left  Angle ").keys[0].cap == "Left Angle"
+  expect Layout.parse("Backslash cap==").keys == [Key { position: "Backslash", cap: "=" }]
+}
+
+test "a bad cell is reported with its line" {
+  text = each("ab", "dead:", "dead:ab", "U+", "U+D800", "U+110000", "U+100000041", "cap=")
+  expect Layout.parse("# A comment\nKeyA a {text}") fails :bad_cell(cell)
+    and cell == Cell { line_number: 2, text }
+}
+
+test "a key has four levels" {
+  expect Layout.parse("KeyA a b c d e") fails :extra_cell(Cell { line_number: 1, text: "e" })
+}
+
+test "a table is checked like any other layout" {
+  expect Layout.parse("KeyA a\nKeyA b") fails :repeated_position("KeyA")
+}
+
+test "any table is either read or refused" (text: Text) {
+  _ = Layout.parse(text) catch _ { return }
+}
