@@ -6,6 +6,8 @@ pub module
 must only panic explicitly
 
 import ./src/layout
+import ./src/modifiers
+import ./src/platform
 import ./src/shortcut
 
 pub type Shortcut = shortcut.Shortcut
@@ -20,3 +22,10 @@ pub type LayoutError = layout.LayoutError
 pub type CapInUse = layout.CapInUse
 pub type TableError = layout.TableError
 pub type Cell = layout.Cell
+
+pub type Platform = platform.Platform
+pub type Primary = platform.Primary
+pub type AltGraph = platform.AltGraph
+pub type Label = platform.Label
+pub type Modifier = modifiers.Modifier
+pub type Modifiers = modifiers.Modifiers
