@@ -5,6 +5,7 @@ pub module
 
 must only panic explicitly
 
+import ./src/keystrokes
 import ./src/layout
 import ./src/modifiers
 import ./src/platform
@@ -29,3 +30,6 @@ pub type AltGraph = platform.AltGraph
 pub type Label = platform.Label
 pub type Modifier = modifiers.Modifier
 pub type Modifiers = modifiers.Modifiers
+
+pub type Keystroke = keystrokes.Keystroke
+pub type Obstacle = keystrokes.Obstacle

@@ -35,3 +35,8 @@ pub fn Modifiers.union(self, other: Modifiers) -> Modifiers {
     alt_graph: @alt_graph or other.alt_graph,
   }
 }
+
+// Returns a modifier that's in both sets, if there is one.
+pub fn Modifiers.shared_with(self, other: Modifiers) -> Modifier? {
+  Modifier.all.first_where(modifier => @has(modifier) and other.has(modifier))
+}

@@ -19,6 +19,9 @@ pub data Platform {
   modifiers: Map<Modifier, Label>,
   primary: Primary,
   alt_graph: AltGraph,
+  // Whether a Shift that's held to type a character also counts toward the shortcut, as in a
+  // browser. If so, Ctrl+Shift+? can be pressed on a US keyboard, with the same keys as Ctrl+?.
+  shift_counts_twice: Bool = false,
 }
 
 // What the system senses when these keys are held. Windows can't tell AltGr from Ctrl and Alt.

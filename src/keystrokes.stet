@@ -1,0 +1,122 @@
+// Finds the simplest keystroke for a shortcut, or says why there's none.
+
+import ./layout { Key, Layout, Level }
+import ./modifiers { Modifier, Modifiers }
+import ./platform { Platform }
+import ./pressing { modifier_count, produces }
+import ./shortcut { Shortcut }
+
+// One key, and the modifier keys to hold while it's pressed.
+pub data Keystroke { held: Modifiers, key: Key }
+
+pub type Obstacle =
+  | no_such_position
+  | no_such_character
+  // The layout has the character only as a dead key.
+  | dead_key
+  // The platform doesn't have this modifier.
+  | missing_modifier(Modifier)
+  // The shortcut asks for this modifier, but typing its character takes it already.
+  | modifier_in_use(Modifier)
+
+pub Obstacle is Shown {
+  fn text(self) -> Text {
+    match self {
+      :no_such_position => "the layout has no key at that position"
+      :no_such_character => "no key types that character"
+      :dead_key => "that character is only on a dead key"
+      :missing_modifier(modifier) => "the platform has no {modifier.name} modifier"
+      :modifier_in_use(modifier) => "{modifier.name} is already needed to type that character"
+    }
+  }
+}
+
+// Returns the keystroke with the fewest modifiers. The keypad is a last resort, since many
+// keyboards have none. In a tie, Shift beats AltGr, and then the layout's earlier key wins.
+pub fn simplest(layout: Layout, platform: Platform, shortcut: Shortcut) -> Keystroke? {
+  claim if result is some(found) {
+    layout.keys.has(found.key) and produces(platform, found.held, found.key, shortcut)
+  }
+
+  claim every key in layout.keys {
+    every held: Modifiers {
+      if produces(platform, held, key, shortcut) {
+        result is some(found)
+          and if found.key.is_on_keypad() == key.is_on_keypad() {
+            modifier_count(platform, found.held) <= modifier_count(platform, held)
+          } else {
+            key.is_on_keypad()
+          }
+      }
+    }
+  }
+
+  for on_keypad in [false, true] {
+    for level in Level.all {
+      if obstacle_at(platform, shortcut, level) is not none { continue }
+      key = layout.keys.first_where(key => {
+        has_trigger(key, level, shortcut) and key.is_on_keypad() == on_keypad
+      }) else continue
+
+      return Keystroke { held: keys_to_hold(platform, shortcut, level), key }
+    }
+  }
+
+  none
+}
+
+// Says why a shortcut has no keystroke. If the layout has its character more than once, that's
+// what stands in the way of the simplest.
+pub fn obstacle(layout: Layout, platform: Platform, shortcut: Shortcut) -> Obstacle {
+  for level in Level.all {
+    if layout.keys.any(key => has_trigger(key, level, shortcut)) {
+      return obstacle_at(platform, shortcut, level) else panic("the shortcut can be pressed")
+    }
+  }
+
+  :character(character) = shortcut.trigger else return :no_such_position
+  is_dead = layout.keys.any(key => Level.all.any(level => key.output(level) == :dead(character)))
+  if is_dead { :dead_key } else { :no_such_character }
+}
+
+// A position takes no modifiers of its own, so it counts as being on the plain level.
+fn has_trigger(key: Key, level: Level, shortcut: Shortcut) -> Bool {
+  match shortcut.trigger {
+    :position(position) => level == :plain and key.position == position
+    :character(character) => key.output(level) == :character(character)
+  }
+}
+
+// What keeps a shortcut from being pressed on any key that has its trigger at this level.
+fn obstacle_at(platform: Platform, shortcut: Shortcut, level: Level) -> Obstacle? {
+  if platform.missing_modifier(keys_to_hold(platform, shortcut, level)) is some(modifier) {
+    return :missing_modifier(modifier)
+  }
+
+  var in_use = platform.sensed(level_keys(platform, level))
+  if platform.shift_counts_twice { in_use.shift = false }
+  :modifier_in_use(try in_use.shared_with(shortcut_keys(platform, shortcut)))
+}
+
+fn keys_to_hold(platform: Platform, shortcut: Shortcut, level: Level) -> Modifiers {
+  shortcut_keys(platform, shortcut).union(level_keys(platform, level))
+}
+
+fn shortcut_keys(platform: Platform, shortcut: Shortcut) -> Modifiers {
+  Shortcut { control, alt, shift, meta, .. } = shortcut
+  var keys = Modifiers { control, alt, shift, meta }
+  if shortcut.primary {
+    match platform.primary {
+      :control => keys.control = true
+      :alt => keys.alt = true
+      :meta => keys.meta = true
+    }
+  }
+
+  keys
+}
+
+fn level_keys(platform: Platform, level: Level) -> Modifiers {
+  shift = Modifiers { shift: level.takes_shift }
+  if level.takes_alt_graph { shift.union(platform.alt_graph_keys()) } else { shift }
+}
