@@ -4,8 +4,20 @@
 pub module
 
 import ./shortcuts { Label, Modifier, Platform }
+import ./src/key_names { common_keys, name }
 
 pub fn mac() -> Platform {
+  var keys = common_keys()
+  keys["Enter"] = name("↩", "Return", "Return")
+  keys["Backspace"] = name("⌫", "Delete", "Delete")
+  keys["Delete"] = name("⌦", "Forward Delete", "Forward Delete")
+  keys["Tab"] = name("⇥", "Tab", "Tab")
+  keys["Escape"] = name("⎋", "Esc", "Escape")
+  keys["Home"] = name("↖", "Home", "Home")
+  keys["End"] = name("↘", "End", "End")
+  keys["PageUp"] = name("⇞", "Page Up", "Page Up")
+  keys["PageDown"] = name("⇟", "Page Down", "Page Down")
+
   Platform {
     modifiers: Map<Modifier, Label>.of_pairs([
       (:control, name("⌃", "Control", "Control")),
@@ -15,6 +27,8 @@ pub fn mac() -> Platform {
     ]),
     primary: :meta,
     alt_graph: :alt,
+    keys,
+    joiner: name("", "-", " "),
   }
 }
 
@@ -29,6 +43,8 @@ pub fn windows() -> Platform {
     ]),
     primary: :control,
     alt_graph: :control_alt,
+    keys: common_keys(),
+    joiner: name("+", "+", " "),
   }
 }
 
@@ -37,5 +53,3 @@ pub fn linux() -> Platform {
   platform.modifiers[:meta] = name("Super", "Super", "Super")
   platform
 }
-
-fn name(symbols: Str, words: Str, spoken: Str) -> Label { Label { symbols, words, spoken } }

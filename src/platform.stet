@@ -22,6 +22,10 @@ pub data Platform {
   // Whether a Shift that's held to type a character also counts toward the shortcut, as in a
   // browser. If so, Ctrl+Shift+? can be pressed on a US keyboard, with the same keys as Ctrl+?.
   shift_counts_twice: Bool = false,
+  // Names for keys, by their caps, such as "Enter" or "/". Any other key is written as its cap.
+  keys: Map<Text, Label>,
+  // What comes after each modifier, such as the plus in Ctrl+S.
+  joiner: Label,
 }
 
 // What the system senses when these keys are held. Windows can't tell AltGr from Ctrl and Alt.
