@@ -6,9 +6,11 @@ pub module
 must only panic explicitly
 
 import ./src/keystrokes
+import ./src/labels
 import ./src/layout
 import ./src/modifiers
 import ./src/platform
+import ./src/pressing { produces }
 import ./src/shortcut
 
 pub type Shortcut = shortcut.Shortcut
@@ -28,8 +30,38 @@ pub type Platform = platform.Platform
 pub type Primary = platform.Primary
 pub type AltGraph = platform.AltGraph
 pub type Label = platform.Label
+pub type NameError = labels.NameError
 pub type Modifier = modifiers.Modifier
 pub type Modifiers = modifiers.Modifiers
 
 pub type Keystroke = keystrokes.Keystroke
 pub type Obstacle = keystrokes.Obstacle
+pub type Unreachable = keystrokes.Unreachable
+
+// One layout on one platform.
+pub type Keyboard { pub readonly layout: Layout, pub readonly platform: Platform }
+
+// Fails if the platform's names would leave a person unsure which key is meant.
+pub fn Keyboard.new(take layout: Layout, take platform: Platform) -> Keyboard fails NameError {
+  labels.check_names(layout, platform)
+  Keyboard { layout, platform }
+}
+
+// Returns the simplest keys that set off the shortcut.
+pub fn Keyboard.keystroke(self, shortcut: Shortcut) -> Keystroke fails Unreachable {
+  claim never panics
+  claim if succeeds {
+    @layout.keys.has(result.key) and produces(@platform, result.held, result.key, shortcut)
+  } else {
+    every key in @layout.keys {
+      every held: Modifiers { not produces(@platform, held, key, shortcut) }
+    }
+  }
+
+  keystrokes.simplest(@layout, @platform, shortcut)
+    else fail Unreachable { shortcut, obstacle: keystrokes.obstacle(@layout, @platform, shortcut) }
+}
+
+pub fn Keyboard.label(self, shortcut: Shortcut) -> Label fails Unreachable {
+  labels.keystroke_label(@platform, @keystroke(shortcut))
+}

@@ -31,6 +31,12 @@ pub Obstacle is Shown {
   }
 }
 
+pub data Unreachable { shortcut: Shortcut, obstacle: Obstacle }
+
+pub Unreachable is Shown {
+  fn text(self) -> Text { "{@shortcut} can't be pressed: {@obstacle}" }
+}
+
 // Returns the keystroke with the fewest modifiers. The keypad is a last resort, since many
 // keyboards have none. In a tie, Shift beats AltGr, and then the layout's earlier key wins.
 pub fn simplest(layout: Layout, platform: Platform, shortcut: Shortcut) -> Keystroke? {
