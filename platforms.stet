@@ -4,7 +4,7 @@
 pub module
 
 import ./shortcuts { Label, Modifier, Platform }
-import ./src/key_names { common_keys, name }
+import ./src/key_names { arrows, common_keys, name, separator, through }
 
 pub fn mac() -> Platform {
   var keys = common_keys()
@@ -29,6 +29,9 @@ pub fn mac() -> Platform {
     alt_graph: :alt,
     keys,
     joiner: name("", "-", " "),
+    through,
+    separator,
+    arrows,
   }
 }
 
@@ -45,6 +48,9 @@ pub fn windows() -> Platform {
     alt_graph: :control_alt,
     keys: common_keys(),
     joiner: name("+", "+", " "),
+    through,
+    separator,
+    arrows,
   }
 }
 

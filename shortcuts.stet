@@ -65,3 +65,9 @@ pub fn Keyboard.keystroke(self, shortcut: Shortcut) -> Keystroke fails Unreachab
 pub fn Keyboard.label(self, shortcut: Shortcut) -> Label fails Unreachable {
   labels.keystroke_label(@platform, @keystroke(shortcut))
 }
+
+// Returns one label for several shortcuts, such as "Ctrl+1–9", and blank text for none. It fails if
+// any of them is unreachable.
+pub fn Keyboard.family_label(self, members: [Shortcut]) -> Label fails Unreachable {
+  labels.family_label(@platform, members.map(member => @keystroke(member)))
+}

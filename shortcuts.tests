@@ -56,3 +56,58 @@ test "a blank name is refused, in any style" {
 
   expect keyboard(us, platform) fails NameError.blank_name(_)
 }
+
+// Labels a family in words. Each of the keys, which have spaces between them, follows the prefix.
+fn family(table: Str, prefix: Str, keys: Str) -> Text {
+  members = keys.words().map(key => Shortcut.parse("{prefix}{key}"))
+  keyboard(table, windows()).family_label(members).words
+}
+
+test "the digits one through nine become a range" {
+  tabs = "123456789".char_list().map(digit => Shortcut.parse("Primary+{digit}"))
+  expect keyboard(us, mac()).family_label(tabs)
+    == Label { symbols: "⌘1–9", words: "Command-1–9", spoken: "Command 1 through 9" }
+  expect keyboard(french, windows()).family_label(tabs).words == "Ctrl+Shift+1–9"
+}
+
+test "a range stops at a gap, and needs three keys" {
+  expect family(us, "Ctrl+", "1 2 3 4 6 7 8") == "Ctrl+1–4 or Ctrl+6–8"
+  expect family(us, "Ctrl+", "1 2 4") == "Ctrl+1 or Ctrl+2 or Ctrl+4"
+}
+
+test "zero comes before one, whatever its place on the keyboard" {
+  expect family(us, "", "1 2 3 4 5 6 7 8 9 0") == "0–9"
+  expect family(us, "", "8 9 0") == "8 or 9 or 0"
+}
+
+test "members can come in any order, and twice" {
+  expect family(us, "", "F5 3 1 Digit2 2 3 F5") == "F5 or 1–3"
+  expect family(us, "", "") == ""
+}
+
+test "a range never mixes modifiers" {
+  expect family(us, "", "1 Alt+2 3 4 5") == "1 or Alt+2 or 3–5"
+  expect family("Digit1 1\nDigit2 2\nDigit3 é 3\nDigit4 4", "Ctrl+", "1 2 3 4")
+    == "Ctrl+1 or Ctrl+2 or Ctrl+Shift+3 or Ctrl+4"
+}
+
+test "a range goes by the caps, and not by the definitions" {
+  expect family(us, "", "! @ # $") == "Shift+1–4"
+  expect family(us, "", "KeyA KeyB KeyC") == "A–C"
+  expect family(french, "", "KeyA KeyB KeyC") == "Q or B or C"
+}
+
+test "function keys and keypad digits have ranges of their own" {
+  expect family(us, "", "F8 F9 F10 F11") == "F8–F11"
+  expect family(us + keypad, "", "1 Numpad2 Numpad3 Numpad4 5") == "1 or Num 2–Num 4 or 5"
+}
+
+test "the arrows are a group only if all four are there" {
+  expect family(us, "Alt+", "ArrowLeft ArrowRight ArrowUp ArrowDown") == "Alt+Arrow Keys"
+  expect family(us, "", "ArrowLeft ArrowRight ArrowUp Alt+ArrowDown")
+    == "Left Arrow or Right Arrow or Up Arrow or Alt+Down Arrow"
+}
+
+test "a family isn't labeled as if an unreachable member weren't there" {
+  expect family(us, "", "1 2 3 ö") fails Unreachable { obstacle: :no_such_character, .. }
+}

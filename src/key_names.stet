@@ -4,6 +4,12 @@ import ./platform { Label }
 
 pub fn name(symbols: Str, words: Str, spoken: Str) -> Label { Label { symbols, words, spoken } }
 
+pub const arrows = name("↑↓←→", "Arrow Keys", "arrow keys")
+pub const through = name("–", "–", " through ")
+
+// A comma would be read as a sequence, which is written "Ctrl+K, Ctrl+C".
+pub const separator = name(" or ", " or ", " or ")
+
 pub fn common_keys() -> Map<Text, Label> {
   var keys = Map<Text, Label>.of_pairs([
     (" ", name("Space", "Space", "Space")),

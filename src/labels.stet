@@ -1,6 +1,7 @@
 // Writes keystrokes as text.
 
 import unicode
+import ./families { Keys, condense }
 import ./keystrokes { Keystroke }
 import ./layout { Layout }
 import ./modifiers { Modifiers }
@@ -8,6 +9,25 @@ import ./platform { Label, Platform }
 
 pub fn keystroke_label(platform: Platform, keystroke: Keystroke) -> Label {
   with_modifiers(platform, keystroke.held, cap_label(platform, keystroke.key.cap))
+}
+
+pub fn family_label(platform: Platform, members: [Keystroke]) -> Label {
+  parts = condense(members)
+    .map(span => with_modifiers(platform, span.held, keys_label(platform, span.keys)))
+
+  join(parts, platform.separator)
+}
+
+fn keys_label(platform: Platform, keys: Keys) -> Label {
+  match keys {
+    :one(cap) => cap_label(platform, cap)
+    :arrows => platform.arrows
+    :range(range) => {
+      caps = range.series.caps()
+      ends = [cap_label(platform, caps[range.first]), cap_label(platform, caps[range.last])]
+      join(ends, platform.through)
+    }
+  }
 }
 
 fn with_modifiers(platform: Platform, held: Modifiers, keys: Label) -> Label {
@@ -58,9 +78,11 @@ NameError is Shown {
   }
 }
 
-// Fails unless each modifier, and each of the layout's keys, has a name of its own in every style.
+// Fails unless each modifier, each of the layout's keys and the group of arrows has a name of its
+// own in every style.
 pub fn check_names(layout: Layout, platform: Platform) fails NameError {
-  labels = platform.modifiers.values() + layout.keys.map(key => cap_label(platform, key.cap))
+  key_labels = layout.keys.map(key => cap_label(platform, key.cap))
+  labels = platform.modifiers.values() + key_labels + [platform.arrows]
   var symbols = Set<Text>(), words = Set<Text>(), spoken = Set<Text>()
   for label in labels {
     if label.symbols.is_blank() or label.words.is_blank() or label.spoken.is_blank() {

@@ -26,6 +26,11 @@ pub data Platform {
   keys: Map<Text, Label>,
   // What comes after each modifier, such as the plus in Ctrl+S.
   joiner: Label,
+  // What stands between the ends of a range, and between the parts of a family's label.
+  through: Label,
+  separator: Label,
+  // The four arrow keys together.
+  arrows: Label,
 }
 
 // What the system senses when these keys are held. Windows can't tell AltGr from Ctrl and Alt.

@@ -1,0 +1,111 @@
+// Condenses a family of keystrokes, such as Ctrl+1 to Ctrl+9, into as few spans as it can.
+//
+// It goes by the caps and the modifiers that are really pressed, and not by how the shortcuts were
+// defined, since a layout may put neighboring characters on different levels.
+
+import ./keystrokes { Keystroke }
+import ./modifiers { Modifiers }
+
+// "1–2" is no shorter than naming both keys.
+const shortest_range = 3
+
+const arrow_caps: List<Text> = ["ArrowUp", "ArrowDown", "ArrowLeft", "ArrowRight"]
+const digit_caps: List<Text> = numbered("", 0, 9)
+const keypad_caps: List<Text> = numbered("Numpad", 0, 9)
+const function_caps: List<Text> = numbered("F", 1, 24)
+const letter_caps: List<Text> = "ABCDEFGHIJKLMNOPQRSTUVWXYZ".char_list().map(letter => "{letter}")
+
+fn numbered(prefix: Str, first: u8, last: u8) -> List<Text> {
+  var caps = List<Text>()
+  for number in first..=last { caps.push("{prefix}{number}") }
+  caps
+}
+
+// Keys whose order a reader knows, so that two of them tell which others are between.
+pub type Series = digits | keypad_digits | function_keys | letters
+
+pub fn Series.caps(self) -> [Text] {
+  match self {
+    :digits => digit_caps
+    :keypad_digits => keypad_caps
+    :function_keys => function_caps
+    :letters => letter_caps
+  }
+}
+
+// The keys of a series from one index to another, including both.
+pub data Range { series: Series, first: Size, last: Size } where first <= last < series.caps().size
+
+pub type Keys = one(Text) | range(Range) | arrows
+
+// Some keys that are each pressed with the same modifiers.
+pub data Span { held: Modifiers, keys: Keys }
+
+// Whether a reader of the span's label would take it to include this keystroke.
+pub spec fn Span.covers(self, held: Modifiers, cap: Text) -> Bool {
+  @held == held and match @keys {
+    :one(only) => cap == only
+    :range(range) => any i in range.first..range.last + 1 { range.series.caps()[i] == cap }
+    :arrows => cap == "ArrowUp" or cap == "ArrowDown" or cap == "ArrowLeft" or cap == "ArrowRight"
+  }
+}
+
+fn Span.has(self, keystroke: Keystroke) -> Bool {
+  claim result == @covers(keystroke.held, keystroke.key.cap)
+
+  cap = keystroke.key.cap
+  @held == keystroke.held and match @keys {
+    :one(only) => cap == only
+    :range(range) => range.series.caps()[range.first..range.last + 1].has(cap)
+    :arrows => arrow_caps.has(cap)
+  }
+}
+
+// The spans come in the order of their earliest members.
+pub fn condense(members: [Keystroke]) -> List<Span> {
+  claim every member in members { result.any(span => span.covers(member.held, member.key.cap)) }
+  claim every span in result { covers_only(span, members) }
+
+  var spans = List<Span>()
+  for member in members {
+    if not spans.any(span => span.has(member)) { spans.push(widest_span(member, members)) }
+  }
+
+  spans
+}
+
+pub spec fn covers_only(span: Span, members: [Keystroke]) -> Bool {
+  every cap: Text {
+    if span.covers(span.held, cap) {
+      any member in members { member.held == span.held and member.key.cap == cap }
+    }
+  }
+}
+
+fn widest_span(member: Keystroke, members: [Keystroke]) -> Span {
+  require members.has(member)
+  claim result.covers(member.held, member.key.cap) and covers_only(result, members)
+
+  held = member.held
+  cap = member.key.cap
+  if arrow_caps.has(cap) and arrow_caps.all(arrow => is_member(members, held, arrow)) {
+    return Span { held, keys: :arrows }
+  }
+
+  for series in Series.all {
+    caps = series.caps()
+    at = caps.find(cap) else continue
+    var first = at, last = at
+    while first > 0 and is_member(members, held, caps[first - 1]) { first -= 1 }
+    while last + 1 < caps.size and is_member(members, held, caps[last + 1]) { last += 1 }
+    if last + 1 - first >= shortest_range {
+      return Span { held, keys: :range(Range { series, first, last }) }
+    }
+  }
+
+  Span { held, keys: :one(cap) }
+}
+
+fn is_member(members: [Keystroke], held: Modifiers, cap: Text) -> Bool {
+  members.any(member => member.held == held and member.key.cap == cap)
+}
