@@ -5,6 +5,7 @@ pub module
 
 must only panic explicitly
 
+import ./src/clashes
 import ./src/keystrokes
 import ./src/labels
 import ./src/layout
@@ -14,6 +15,7 @@ import ./src/pressing { produces }
 import ./src/shortcut
 
 pub type Shortcut = shortcut.Shortcut
+pub type Binding = shortcut.Binding
 pub type Trigger = shortcut.Trigger
 pub type ShortcutError = shortcut.ShortcutError
 
@@ -37,6 +39,7 @@ pub type Modifiers = modifiers.Modifiers
 pub type Keystroke = keystrokes.Keystroke
 pub type Obstacle = keystrokes.Obstacle
 pub type Unreachable = keystrokes.Unreachable
+pub type Clash = clashes.Clash
 
 // One layout on one platform.
 pub type Keyboard { pub readonly layout: Layout, pub readonly platform: Platform }

@@ -85,6 +85,19 @@ pub fn obstacle(layout: Layout, platform: Platform, shortcut: Shortcut) -> Obsta
   if is_dead { :dead_key } else { :no_such_character }
 }
 
+// Whether a keystroke sets off a shortcut, even if it isn't that shortcut's simplest.
+pub fn sets_off(platform: Platform, keystroke: Keystroke, shortcut: Shortcut) -> Bool {
+  claim result == produces(platform, keystroke.held, keystroke.key, shortcut)
+
+  Level.all.any(level => {
+    has_trigger(keystroke.key, level, shortcut)
+      and platform.sensed(keystroke.held)
+        == platform.sensed(keys_to_hold(platform, shortcut, level))
+      and obstacle_at(platform, shortcut, level) is none
+      and platform.missing_modifier(keystroke.held) is none
+  })
+}
+
 // A position takes no modifiers of its own, so it counts as being on the plain level.
 fn has_trigger(key: Key, level: Level, shortcut: Shortcut) -> Bool {
   match shortcut.trigger {

@@ -16,7 +16,7 @@ pub spec fn produces(platform: Platform, held: Modifiers, key: Key, shortcut: Sh
   }
 }
 
-spec fn can_hold(platform: Platform, held: Modifiers) -> Bool {
+pub spec fn can_hold(platform: Platform, held: Modifiers) -> Bool {
   Modifier.all.all(modifier => {
     platform.modifiers.has(modifier) or not (held.has(modifier) or senses(platform, held, modifier))
   })

@@ -19,6 +19,13 @@ pub data Shortcut {
   meta: Bool = false,
 }
 
+// A shortcut for a command. A command that has several, such as "Go to tab", is a family.
+pub data Binding { command: Text, shortcut: Shortcut }
+
+pub fn Binding.parse(command: Str, shortcut: Str) -> Binding fails ShortcutError {
+  Binding { command, shortcut: Shortcut.parse(shortcut) }
+}
+
 pub type ShortcutError = missing_key(Text) | unknown_modifier(Text) | not_one_key(Text)
 
 ShortcutError is Shown {
