@@ -12,6 +12,7 @@ import ./src/layout
 import ./src/modifiers
 import ./src/platform
 import ./src/pressing { produces }
+import ./src/sheets
 import ./src/shortcut
 
 pub type Shortcut = shortcut.Shortcut
@@ -39,6 +40,10 @@ pub type Modifiers = modifiers.Modifiers
 pub type Keystroke = keystrokes.Keystroke
 pub type Obstacle = keystrokes.Obstacle
 pub type Unreachable = keystrokes.Unreachable
+
+pub type Sheet = sheets.Sheet
+pub type Row = sheets.Row
+pub type UnreachableBinding = sheets.UnreachableBinding
 pub type Clash = clashes.Clash
 
 // One layout on one platform.
@@ -73,4 +78,10 @@ pub fn Keyboard.label(self, shortcut: Shortcut) -> Label fails Unreachable {
 // any of them is unreachable.
 pub fn Keyboard.family_label(self, members: [Shortcut]) -> Label fails Unreachable {
   labels.family_label(@platform, members.map(member => @keystroke(member)))
+}
+
+// Labels each command, and lists the bindings that are unreachable or that clash. Pass the bindings
+// that are active together, since any two of them can clash.
+pub fn Keyboard.sheet(self, bindings: [Binding]) -> Sheet {
+  sheets.make_sheet(@layout, @platform, bindings)
 }

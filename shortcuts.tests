@@ -111,3 +111,39 @@ test "the arrows are a group only if all four are there" {
 test "a family isn't labeled as if an unreachable member weren't there" {
   expect family(us, "", "1 2 3 ö") fails Unreachable { obstacle: :no_such_character, .. }
 }
+
+test "a sheet has a row for each command, and lists what's unreachable and what clashes" {
+  indent = Binding.parse("Indent", "Primary+]")
+  comment = Binding.parse("Comment", "Primary+/")
+  list = Binding.parse("List", "Primary+Shift+7")
+  console = Binding.parse("Console", "Primary+`")
+  bindings = [indent, comment, console, list, Binding.parse("Indent", "Tab")]
+  sheet = keyboard(german, windows()).sheet(bindings)
+
+  expect sheet.rows.map(row => "{row.command}: {row.label?.words else "none"}")
+    == ["Indent: Tab", "Comment: Ctrl+Shift+7", "Console: none", "List: Ctrl+Shift+7"]
+  expect sheet.unreachable == [
+    UnreachableBinding { binding: indent, obstacle: :modifier_in_use(:control) },
+    UnreachableBinding { binding: console, obstacle: :dead_key },
+  ]
+
+  expect sheet.clashes.map(clash => clash.bindings) == [[comment, list]]
+}
+
+test "a row's range leaves out a member that's unreachable" {
+  bindings = "1234567".char_list().map(digit => Binding.parse("Tab", "{digit}"))
+  sheet = keyboard("A 1\nB 2\nC 3\nE 5\nF 6\nG 7", linux()).sheet(bindings)
+  expect sheet.rows.map(row => row.label?.words) == ["1–3 or 5–7"]
+  expect sheet.unreachable.map(entry => entry.binding) == [bindings[3]]
+}
+
+test "two members of one family can clash" {
+  bindings = [Binding.parse("Zoom", "Ctrl++"), Binding.parse("Zoom", "Ctrl+Shift+=")]
+  sheet = keyboard(us, linux()).sheet(bindings)
+  expect sheet.rows.map(row => row.label?.words) == ["Ctrl+Shift+="]
+  expect sheet.clashes.map(clash => clash.bindings) == [bindings]
+}
+
+test "no bindings make an empty sheet" {
+  expect keyboard(us, mac()).sheet([]) == Sheet { rows: [], unreachable: [], clashes: [] }
+}
