@@ -1,0 +1,139 @@
+// A slow model of a person who reads a label and presses its keys. It sees only the label's text,
+// the layout and the platform's conventions, and calls none of the package's functions.
+
+import ../shortcuts { Key, Keyboard, Label, Modifier, Platform, Shortcut }
+
+pub type Style = symbols | words | spoken
+
+// The modifiers are in the platform's order.
+pub data Press { held: List<Modifier>, key: Key }
+
+fn in_style(label: Label, style: Style) -> Text {
+  match style {
+    :symbols => label.symbols
+    :words => label.words
+    :spoken => label.spoken
+  }
+}
+
+// Each set of modifiers that the platform has keys for.
+pub fn handfuls(platform: Platform) -> List<List<Modifier>> {
+  var all: List<List<Modifier>> = [[]]
+  for modifier, _ in platform.modifiers { all += all.map(held => held + [modifier]) }
+  all
+}
+
+// Returns what the label says to press. Each part has to have exactly one reading, and none has
+// its modifiers out of order.
+pub fn read_label(keyboard: Keyboard, label: Label, style: Style) -> List<Press> {
+  if in_style(label, style).is_empty() { return [] }
+
+  platform = keyboard.platform
+  var presses = List<Press>()
+  for part in in_style(label, style).split_text(in_style(platform.separator, style)) {
+    var readings = List<List<Press>>()
+    for held in handfuls(platform) {
+      prefix = held
+        .map(
+          modifier => in_style(platform.modifiers[modifier], style)
+            + in_style(platform.joiner, style)
+        )
+        .join("")
+
+      rest = part.strip_prefix(prefix) else continue
+      for keys in read_keys(keyboard, rest, style) {
+        readings.push(keys.map(key => Press { held, key }))
+      }
+    }
+
+    if readings.size != 1 { panic("\"{part}\" has {readings.size} readings") }
+    presses += readings[0]
+  }
+
+  presses
+}
+
+// Returns each group of keys that the text could mean.
+fn read_keys(keyboard: Keyboard, text: Str, style: Style) -> List<List<Key>> {
+  var readings = keys_called(keyboard, text, style).map(key => [key].list())
+  if text == in_style(keyboard.platform.arrows, style) {
+    readings.push(["Up", "Down", "Left", "Right"].map(way => key_with_cap(keyboard, "Arrow{way}")))
+  }
+
+  if text.cut_text(in_style(keyboard.platform.through, style)) is (from, some(to)) {
+    for first in keys_called(keyboard, from, style) {
+      for last in keys_called(keyboard, to, style) {
+        readings.push(count_up(first.cap, last.cap).map(cap => key_with_cap(keyboard, cap)))
+      }
+    }
+  }
+
+  readings
+}
+
+fn keys_called(keyboard: Keyboard, name: Str, style: Style) -> List<Key> {
+  keyboard.layout.keys.filter(key => {
+    label = keyboard.platform.keys.get(key.cap) else return key.cap == name
+    in_style(label, style) == name
+  })
+}
+
+fn key_with_cap(keyboard: Keyboard, cap: Str) -> Key {
+  keyboard.layout.keys.first_where(key => key.cap == cap) else panic("no key shows {cap}")
+}
+
+// Counts from F9 to F11, or from A to C.
+fn count_up(first: Text, last: Text) -> List<Text> {
+  var caps: List<Text> = [first]
+  while caps[caps.size - 1] != last {
+    if caps.size > 26 { panic("{first} doesn't lead to {last}") }
+    cap = caps[caps.size - 1]
+    stem = cap.trim_chars(ascii_set("0123456789"))
+    number = cap[stem.size..].to_int()
+    caps.push(if number is some(n) { "{stem}{n + 1}" } else { "{Char(cap[0] + 1)}" })
+  }
+
+  caps
+}
+
+pub fn sensed(platform: Platform, held: [Modifier]) -> Set<Modifier> {
+  Set.of(held.flat_map(modifier => match (modifier, platform.alt_graph) {
+    (:alt_graph, :alt) => [Modifier.alt].list()
+    (:alt_graph, :control_alt) => [Modifier.control, Modifier.alt].list()
+    else => [modifier].list()
+  }))
+}
+
+// Whether a program that's waiting for the shortcut would get it from this press.
+pub fn fires(platform: Platform, press: Press, shortcut: Shortcut) -> Bool {
+  down = sensed(platform, press.held)
+  if down.any(modifier => not platform.modifiers.has(modifier)) { return false }
+
+  var wanted = Set<Modifier>()
+  if shortcut.primary {
+    wanted.add(Modifier.from_name(platform.primary.name) else panic("unknown"))
+  }
+
+  if shortcut.control { wanted.add(:control) }
+  if shortcut.alt { wanted.add(:alt) }
+  if shortcut.shift { wanted.add(:shift) }
+  if shortcut.meta { wanted.add(:meta) }
+
+  key = press.key
+  :character(character) =
+    shortcut.trigger else return shortcut.trigger == :position(key.position) and down == wanted
+
+  levels: List<List<Modifier>> = [[], [:shift], [:alt_graph], [:shift, :alt_graph]]
+  for i, output in [key.plain, key.shift, key.alt_graph, key.shift_alt_graph] {
+    typing = sensed(platform, levels[i])
+    if output != :character(character) or not down.has_all(typing) { continue }
+
+    // What's left once the character has been typed is the shortcut's.
+    var left = down.difference(typing)
+    if left == wanted { return true }
+    if platform.shift_counts_twice and down.has(:shift) { left.add(:shift) }
+    if left == wanted { return true }
+  }
+
+  false
+}
