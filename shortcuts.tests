@@ -147,3 +147,26 @@ test "two members of one family can clash" {
 test "no bindings make an empty sheet" {
   expect keyboard(us, mac()).sheet([]) == Sheet { rows: [], unreachable: [], clashes: [] }
 }
+
+test "a keymap that binds every keystroke twice has a clash on each" {
+  full = keyboard(german + keypad, linux())
+  var bindings = List<Binding>()
+  for key in full.layout.keys {
+    for bits in 0..16 {
+      shortcut = Shortcut {
+        trigger: :position(key.position),
+        control: (bits & 1) != 0,
+        alt: (bits & 2) != 0,
+        shift: (bits & 4) != 0,
+        meta: (bits & 8) != 0,
+      }
+
+      bindings.push(Binding { command: "first", shortcut })
+      bindings.push(Binding { command: "second", shortcut })
+    }
+  }
+
+  sheet = full.sheet(bindings)
+  expect sheet.unreachable == [] and sheet.rows[0].label == sheet.rows[1].label
+  expect sheet.clashes.map(clash => clash.bindings) == bindings.chunks(2).map(pair => pair.list())
+}
