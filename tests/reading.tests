@@ -1,6 +1,5 @@
 // Checks whole sheets against a person who has nothing but their text.
 
-import arrays
 import sim
 import ../layouts { french, german, keypad, us }
 import ../platforms { linux, mac, windows }
@@ -55,15 +54,22 @@ data DrawnKeyboard {
 // Several triggers with the same modifiers, so that families and ranges are common.
 data DrawnBindings { is_second_command: Bool, modifiers: Shortcut, triggers: List<DrawnTrigger> }
 
-fn DrawnKeyboard.build(self) -> Keyboard {
-  keys = List.filled_by(positions.size, i => {
-    [plain, shift, alt_graph, shift_alt_graph] = arrays.map(@outputs[i], output => match output {
-      :nothing => Output.nothing
-      :types(symbol) => Output.character(symbol.character)
-      :dead(symbol) => Output.dead(symbol.character)
-    })
+fn DrawnOutput.build(self) -> Output {
+  match self {
+    :nothing => :nothing
+    :types(symbol) => :character(symbol.character)
+    :dead(symbol) => :dead(symbol.character)
+  }
+}
 
-    Key { position: positions[i], cap: caps[i], plain, shift, alt_graph, shift_alt_graph }
+fn DrawnKeyboard.build(self) -> Keyboard {
+  keys = List.filled_by(positions.size, i => Key {
+    position: positions[i],
+    cap: caps[i],
+    plain: @outputs[i][0].build(),
+    shift: @outputs[i][1].build(),
+    alt_graph: @outputs[i][2].build(),
+    shift_alt_graph: @outputs[i][3].build(),
   })
 
   names = if @is_mac { mac() } else { windows() }
