@@ -11,7 +11,7 @@
 4. If a label's keys would set off two shortcuts, that's reported as a clash, and nothing else is.
 5. A condensed label, such as Ctrl+1–9, covers all of its members and nothing more.
 6. Modifiers always come in my platform's order.
-7. A name in a label means just one key.
+7. A name in a label means just one key, and a whole label can be read in just one way.
 
 ## Other rules that a user would notice
 - In text, a capital letter means its small letter, so Ctrl+S has no Shift. A `Shortcut` record's character is exact, so `:character('S')` takes Shift.
@@ -22,6 +22,7 @@
 - A shortcut isn't reported just because its keys would otherwise type a character, as Option-Q does on a Mac.
 - A Latin letter that the layout doesn't type, as on a Russian one, is unreachable. Nothing falls back to a US position.
 - A cap is the letter's capital, or the digit if Shift gives one (as on a French keyboard), or else what the key types alone. Keypad keys, and keys that type nothing alone, go by their position.
+- A keyboard is refused if its names could run together into a label with two readings, as with a cap of Ctrl+A, 1–3 or A or B where those keys exist too. That includes what a reader would take for a label although it's never written, such as 9–1 or Shift+Ctrl+A.
 - A table's cell is one Unicode character. Caps Lock and Num Lock are taken to change nothing.
 - A character that the platform doesn't name is written as its code, such as U+2116, where it would be invisible or a screen reader might skip it.
 - A range is three or more keys in a row from 0–9, keypad 0–9, F1–F24 or the English A–Z, with the same modifiers. All four arrows make a group. A family's parts come in the order of their first members.

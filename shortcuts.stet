@@ -10,6 +10,7 @@ import ./src/keystrokes
 import ./src/labels
 import ./src/layout
 import ./src/modifiers
+import ./src/names
 import ./src/platform
 import ./src/pressing { produces }
 import ./src/sheets
@@ -33,7 +34,8 @@ pub type Platform = platform.Platform
 pub type Primary = platform.Primary
 pub type AltGraph = platform.AltGraph
 pub type Label = platform.Label
-pub type NameError = labels.NameError
+pub type Style = platform.Style
+pub type NameError = names.NameError
 pub type Modifier = modifiers.Modifier
 pub type Modifiers = modifiers.Modifiers
 
@@ -49,9 +51,9 @@ pub type Clash = clashes.Clash
 // One layout on one platform.
 pub type Keyboard { pub readonly layout: Layout, pub readonly platform: Platform }
 
-// Fails if the platform's names would leave a person unsure which key is meant.
+// Fails if the platform's names would leave a person unsure which keys a label means.
 pub fn Keyboard.new(take layout: Layout, take platform: Platform) -> Keyboard fails NameError {
-  labels.check_names(layout, platform)
+  names.check_names(layout, platform)
   Keyboard { layout, platform }
 }
 

@@ -57,6 +57,55 @@ test "a blank name is refused, in any style" {
   expect keyboard(us, platform) fails NameError.blank_name(_)
 }
 
+// Returns the text for which the keyboard is refused.
+fn ambiguous_label(table: Str, platform: Platform) -> Text? {
+  _ = keyboard(table, platform) catch NameError.ambiguous_label(text) { return text }
+  none
+}
+
+test "a key can't have a name that other keys spell" {
+  cap = each("Ctrl+A", "1–3", "A or B", "Ctrl+Alt+F1–F4 or Tab", "Control A", "1 through 3")
+  expect ambiguous_label(us + "Extra cap={cap}", windows()) == cap
+}
+
+test "a name can't run together with its neighbors into another label" {
+  // Alt with this key would be spoken like AltGr with Q.
+  expect ambiguous_label(us + "Extra cap=Graph Q", windows()) == "Alt Graph Q"
+  expect ambiguous_label(us + "Extra cap=⌘A", mac()) == "⌘A"
+  expect ambiguous_label(us + "Extra cap=Shift+Arrow Keys", linux()) == "Shift+Arrow Keys"
+  expect ambiguous_label("One cap=A or\nTwo cap=or B\nKeyA a A\nKeyB b B", mac()) == "A or or B"
+}
+
+test "what stands between names can't make two labels alike" {
+  nothing = Label { symbols: "", words: "", spoken: "" }
+
+  // F12 would also be F1 or 2, and 1 or 3 would also be 1, 2 or 3.
+  platform = each(
+    Platform { ..windows(), separator: nothing },
+    Platform { ..windows(), through: windows().separator },
+  )
+
+  expect keyboard(us, platform) fails NameError.ambiguous_label(_)
+}
+
+test "a name may hold a joiner or another name, if it can still be read in just one way" {
+  cap = each("Shift Lock", "Left Control", "Ctrl+Break", "Kana–Eisu", "On or Off", "or", "–")
+  accepted = keyboard(us + keypad + "Extra cap={cap}", each(mac(), windows(), linux()))
+  expect accepted.label(Shortcut.parse("Extra")).words == cap
+}
+
+test "a caller can choose other usual joiners" {
+  between = each(", ", "/", " / ", " ")
+  to = each("-", "…", "..", " to ")
+  platform = Platform {
+    ..each(mac(), windows()),
+    separator: Label { symbols: between, words: between, spoken: " or " },
+    through: Label { symbols: to, words: to, spoken: " to " },
+  }
+
+  _ = keyboard(german + keypad, platform)
+}
+
 // Labels a family in words. Each of the keys, which have spaces between them, follows the prefix.
 fn family(table: Str, prefix: Str, keys: Str) -> Text {
   members = keys.words().map(key => Shortcut.parse("{prefix}{key}"))

@@ -3,7 +3,6 @@
 import unicode
 import ./families { Keys, condense }
 import ./keystrokes { Keystroke }
-import ./layout { Layout }
 import ./modifiers { Modifiers }
 import ./platform { Label, Platform }
 
@@ -43,7 +42,7 @@ fn join(parts: [Label], between: Label) -> Label {
   }
 }
 
-fn cap_label(platform: Platform, cap: Str) -> Label {
+pub fn cap_label(platform: Platform, cap: Str) -> Label {
   if platform.keys.get(cap) is some(label) { return label }
   [character] = cap.char_list() else return Label { symbols: cap, words: cap, spoken: cap }
 
@@ -64,33 +63,4 @@ fn is_invisible(character: Char) -> Bool {
 // Such a character would attach itself to the joiner before it.
 fn is_combining(character: Char) -> Bool {
   unicode.category(character) is :nonspacing_mark | :spacing_mark | :enclosing_mark
-}
-
-pub type NameError = blank_name(Label) | repeated_name(Text)
-
-NameError is Shown {
-  fn text(self) -> Text {
-    match self {
-      :blank_name(Label { symbols, words, spoken }) =>
-        "a key needs three names, and has \"{symbols}\", \"{words}\" and \"{spoken}\""
-      :repeated_name(name) => "two keys are both called \"{name}\""
-    }
-  }
-}
-
-// Fails unless each modifier, each of the layout's keys and the group of arrows has a name of its
-// own in every style.
-pub fn check_names(layout: Layout, platform: Platform) fails NameError {
-  key_labels = layout.keys.map(key => cap_label(platform, key.cap))
-  labels = platform.modifiers.values() + key_labels + [platform.arrows]
-  var symbols = Set<Text>(), words = Set<Text>(), spoken = Set<Text>()
-  for label in labels {
-    if label.symbols.is_blank() or label.words.is_blank() or label.spoken.is_blank() {
-      fail :blank_name(label)
-    }
-
-    if not symbols.add(label.symbols) { fail :repeated_name(label.symbols) }
-    if not words.add(label.words) { fail :repeated_name(label.words) }
-    if not spoken.add(label.spoken) { fail :repeated_name(label.spoken) }
-  }
 }

@@ -5,6 +5,16 @@ import ./modifiers { Modifier, Modifiers }
 // One thing, written for a menu, for a help page and for a screen reader.
 pub data Label { symbols: Text, words: Text, spoken: Text }
 
+pub type Style = symbols | words | spoken
+
+pub fn Label.in_style(self, style: Style) -> Str {
+  match style {
+    :symbols => @symbols
+    :words => @words
+    :spoken => @spoken
+  }
+}
+
 pub type Primary = control | alt | meta
 
 // What the system senses when a layout's AltGr level is typed.
