@@ -12,7 +12,7 @@ import ./src/layout
 import ./src/modifiers
 import ./src/names
 import ./src/platform
-import ./src/pressing { produces }
+import ./src/pressing { is_real, is_simplest, is_unreachable }
 import ./src/sheets
 import ./src/shortcut
 
@@ -60,12 +60,11 @@ pub fn Keyboard.new(take layout: Layout, take platform: Platform) -> Keyboard fa
 // Returns the simplest keys that set off the shortcut.
 pub fn Keyboard.keystroke(self, shortcut: Shortcut) -> Keystroke fails Unreachable {
   claim never panics
-  claim if succeeds {
-    @layout.keys.has(result.key) and produces(@platform, result.held, result.key, shortcut)
-  } else {
-    every key in @layout.keys {
-      every held: Modifiers { not produces(@platform, held, key, shortcut) }
-    }
+  claim if succeeds { is_simplest(@layout, @platform, result, shortcut) }
+  claim if fails Unreachable(error) {
+    error.shortcut == shortcut
+      and is_unreachable(@layout, @platform, shortcut)
+      and is_real(@layout, @platform, error.obstacle, shortcut)
   }
 
   keystrokes.simplest(@layout, @platform, shortcut)
@@ -85,5 +84,7 @@ pub fn Keyboard.family_label(self, members: [Shortcut]) -> Label fails Unreachab
 // Labels each command, and lists the bindings that are unreachable or that clash. Pass the bindings
 // that are active together, since any two of them can clash.
 pub fn Keyboard.sheet(self, bindings: [Binding]) -> Sheet {
+  claim never panics
+
   sheets.make_sheet(@layout, @platform, bindings)
 }

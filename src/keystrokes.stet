@@ -3,7 +3,7 @@
 import ./layout { Key, Layout, Level }
 import ./modifiers { Modifier, Modifiers }
 import ./platform { Platform }
-import ./pressing { modifier_count, produces }
+import ./pressing { is_real, is_simplest, is_unreachable, produces }
 import ./shortcut { Shortcut }
 
 // One key, and the modifier keys to hold while it's pressed.
@@ -40,21 +40,9 @@ pub Unreachable is Shown {
 // Returns the keystroke with the fewest modifiers. The keypad is a last resort, since many
 // keyboards have none. In a tie, Shift beats AltGr, and then the layout's earlier key wins.
 pub fn simplest(layout: Layout, platform: Platform, shortcut: Shortcut) -> Keystroke? {
-  claim if result is some(found) {
-    layout.keys.has(found.key) and produces(platform, found.held, found.key, shortcut)
-  }
-
-  claim every key in layout.keys {
-    every held: Modifiers {
-      if produces(platform, held, key, shortcut) {
-        result is some(found)
-          and if found.key.is_on_keypad() == key.is_on_keypad() {
-            modifier_count(platform, found.held) <= modifier_count(platform, held)
-          } else {
-            key.is_on_keypad()
-          }
-      }
-    }
+  claim match result {
+    some(found) => is_simplest(layout, platform, found, shortcut)
+    none => is_unreachable(layout, platform, shortcut)
   }
 
   for on_keypad in [false, true] {
@@ -74,6 +62,10 @@ pub fn simplest(layout: Layout, platform: Platform, shortcut: Shortcut) -> Keyst
 // Says why a shortcut has no keystroke. If the layout has its character more than once, that's
 // what stands in the way of the simplest.
 pub fn obstacle(layout: Layout, platform: Platform, shortcut: Shortcut) -> Obstacle {
+  proved require is_unreachable(layout, platform, shortcut)
+  claim never panics
+  claim is_real(layout, platform, result, shortcut)
+
   for level in Level.all {
     if layout.keys.any(key => has_trigger(key, level, shortcut)) {
       return obstacle_at(platform, shortcut, level) else panic("the shortcut can be pressed")

@@ -1,7 +1,8 @@
 // What pressing keys does. The claims about keystrokes and clashes rest on these definitions, so
 // they're written apart from the code that searches for keystrokes, and call none of it.
 
-import ./layout { Key, Level }
+import ./keystrokes { Keystroke, Obstacle }
+import ./layout { Key, Layout, Level, Output }
 import ./modifiers { Modifier, Modifiers }
 import ./platform { Platform }
 import ./shortcut { Shortcut }
@@ -24,14 +25,18 @@ pub spec fn can_hold(platform: Platform, held: Modifiers) -> Bool {
 
 // The system senses just the shortcut's modifiers and the level's, and none has to do both jobs.
 spec fn adds_up(platform: Platform, held: Modifiers, level: Level, shortcut: Shortcut) -> Bool {
-  level_keys = Modifiers { shift: level.takes_shift, alt_graph: level.takes_alt_graph }
   Modifier.all.all(modifier => {
     is_asked = asks_for(platform, shortcut, modifier)
-    is_typing = senses(platform, level_keys, modifier)
+    is_typing = types_with(platform, level, modifier)
     may_do_both = modifier == :shift and platform.shift_counts_twice
     senses(platform, held, modifier) == (is_asked or is_typing)
       and (may_do_both or not (is_asked and is_typing))
   })
+}
+
+spec fn types_with(platform: Platform, level: Level, modifier: Modifier) -> Bool {
+  level_keys = Modifiers { shift: level.takes_shift, alt_graph: level.takes_alt_graph }
+  senses(platform, level_keys, modifier)
 }
 
 spec fn asks_for(platform: Platform, shortcut: Shortcut, modifier: Modifier) -> Bool {
@@ -55,6 +60,61 @@ spec fn senses(platform: Platform, held: Modifiers, modifier: Modifier) -> Bool 
 }
 
 // How many modifiers the system senses.
-pub spec fn modifier_count(platform: Platform, held: Modifiers) -> Int {
+spec fn modifier_count(platform: Platform, held: Modifiers) -> Int {
   Modifier.all.count(modifier => senses(platform, held, modifier))
+}
+
+// The keystroke works, and no other takes fewer modifiers. The keypad is only for when nothing else
+// works.
+pub spec fn is_simplest(
+  layout: Layout,
+  platform: Platform,
+  found: Keystroke,
+  shortcut: Shortcut,
+) -> Bool {
+  layout.keys.has(found.key)
+    and produces(platform, found.held, found.key, shortcut)
+    and every key in layout.keys {
+      every held: Modifiers {
+        if produces(platform, held, key, shortcut) {
+          if found.key.is_on_keypad() == key.is_on_keypad() {
+            modifier_count(platform, found.held) <= modifier_count(platform, held)
+          } else {
+            key.is_on_keypad()
+          }
+        }
+      }
+    }
+}
+
+pub spec fn is_unreachable(layout: Layout, platform: Platform, shortcut: Shortcut) -> Bool {
+  every key in layout.keys {
+    every held: Modifiers { not produces(platform, held, key, shortcut) }
+  }
+}
+
+// What the obstacle says about the layout or the platform is so.
+pub spec fn is_real(
+  layout: Layout,
+  platform: Platform,
+  obstacle: Obstacle,
+  shortcut: Shortcut,
+) -> Bool {
+  match (obstacle, shortcut.trigger) {
+    (:no_such_position, :position(position)) => layout.keys.all(key => key.position != position)
+    (:no_such_character, :character(character)) =>
+      not gives(layout, :character(character)) and not gives(layout, :dead(character))
+    (:dead_key, :character(character)) =>
+      not gives(layout, :character(character)) and gives(layout, :dead(character))
+    (:missing_modifier(modifier), _) => not platform.modifiers.has(modifier)
+    (:modifier_in_use(modifier), :character(character)) => asks_for(platform, shortcut, modifier)
+      and layout.keys.any(key => Level.all.any(level => {
+        key.output(level) == :character(character) and types_with(platform, level, modifier)
+      }))
+    else => false
+  }
+}
+
+spec fn gives(layout: Layout, output: Output) -> Bool {
+  layout.keys.any(key => Level.all.any(level => key.output(level) == output))
 }
