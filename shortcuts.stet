@@ -13,6 +13,7 @@ import ./src/modifiers
 import ./src/names
 import ./src/platform
 import ./src/pressing { is_real, is_simplest, is_unreachable }
+import ./src/reading { is_family_label, is_keystroke_label }
 import ./src/sheets
 import ./src/shortcut
 
@@ -62,9 +63,7 @@ pub fn Keyboard.keystroke(self, shortcut: Shortcut) -> Keystroke fails Unreachab
   claim never panics
   claim if succeeds { is_simplest(@layout, @platform, result, shortcut) }
   claim if fails Unreachable(error) {
-    error.shortcut == shortcut
-      and is_unreachable(@layout, @platform, shortcut)
-      and is_real(@layout, @platform, error.obstacle, shortcut)
+    error.shortcut == shortcut and @is_blocked(error.shortcut, error.obstacle)
   }
 
   keystrokes.simplest(@layout, @platform, shortcut)
@@ -72,12 +71,27 @@ pub fn Keyboard.keystroke(self, shortcut: Shortcut) -> Keystroke fails Unreachab
 }
 
 pub fn Keyboard.label(self, shortcut: Shortcut) -> Label fails Unreachable {
+  claim never panics
+  claim if succeeds { is_keystroke_label(@platform, result, @keystroke(shortcut)) }
+  claim if fails Unreachable(error) {
+    error.shortcut == shortcut and @is_blocked(error.shortcut, error.obstacle)
+  }
+
   labels.keystroke_label(@platform, @keystroke(shortcut))
 }
 
 // Returns one label for several shortcuts, such as "Ctrl+1–9", and blank text for none. It fails if
 // any of them is unreachable.
 pub fn Keyboard.family_label(self, members: [Shortcut]) -> Label fails Unreachable {
+  claim never panics
+  claim if succeeds {
+    is_family_label(@platform, result, members.map(member => @keystroke(member)))
+  }
+
+  claim if fails Unreachable(error) {
+    members.has(error.shortcut) and @is_blocked(error.shortcut, error.obstacle)
+  }
+
   labels.family_label(@platform, members.map(member => @keystroke(member)))
 }
 
@@ -87,4 +101,9 @@ pub fn Keyboard.sheet(self, bindings: [Binding]) -> Sheet {
   claim never panics
 
   sheets.make_sheet(@layout, @platform, bindings)
+}
+
+// No keys set off the shortcut, and the reason that's given is true.
+spec fn Keyboard.is_blocked(self, shortcut: Shortcut, obstacle: Obstacle) -> Bool {
+  is_unreachable(@layout, @platform, shortcut) and is_real(@layout, @platform, obstacle, shortcut)
 }

@@ -4,13 +4,21 @@ import unicode
 import ./families { Keys, condense }
 import ./keystrokes { Keystroke }
 import ./modifiers { Modifiers }
-import ./platform { Label, Platform }
+import ./platform { Label, Platform, Style }
+import ./reading {
+  is_family_label, is_keystroke_label, join_ends_each, keys_text, listed, modifier_name,
+  modifiers_text,
+}
 
 pub fn keystroke_label(platform: Platform, keystroke: Keystroke) -> Label {
+  claim is_keystroke_label(platform, result, keystroke)
+
   with_modifiers(platform, keystroke.held, cap_label(platform, keystroke.key.cap))
 }
 
 pub fn family_label(platform: Platform, members: [Keystroke]) -> Label {
+  claim is_family_label(platform, result, members)
+
   parts = condense(members)
     .map(span => with_modifiers(platform, span.held, keys_label(platform, span.keys)))
 
@@ -18,6 +26,8 @@ pub fn family_label(platform: Platform, members: [Keystroke]) -> Label {
 }
 
 fn keys_label(platform: Platform, keys: Keys) -> Label {
+  claim every style: Style { result.in_style(style) == keys_text(platform, keys, style) }
+
   match keys {
     :one(cap) => cap_label(platform, cap)
     :arrows => platform.arrows
@@ -30,11 +40,37 @@ fn keys_label(platform: Platform, keys: Keys) -> Label {
 }
 
 fn with_modifiers(platform: Platform, held: Modifiers, keys: Label) -> Label {
+  claim every style: Style {
+    result.in_style(style) == modifiers_text(platform, held, style) + keys.in_style(style)
+  }
+
   names = platform.in_order(held).map(modifier => platform.modifiers[modifier])
+  prove every style: Style {
+    (names + [keys]).map(part => part.in_style(style).bytes).join(platform.joiner.in_style(style))
+      == modifiers_text(platform, held, style) + keys.in_style(style)
+  } by {
+    spec joiner = platform.joiner.in_style(style).bytes
+    spec texts = names.map(name => name.in_style(style).bytes)
+    prove (names + [keys]).map(part => part.in_style(style).bytes)
+      == texts + [keys.in_style(style).bytes]
+    join_ends_each(texts, keys.in_style(style), joiner)
+    flat_map_same(
+      texts,
+      text => text + joiner,
+      listed(platform, held),
+      modifier => modifier_name(platform, modifier, style) + platform.joiner.in_style(style),
+    )
+  }
+
   join(names + [keys], platform.joiner)
 }
 
 fn join(parts: [Label], between: Label) -> Label {
+  claim every style: Style {
+    result.in_style(style)
+      == parts.map(part => part.in_style(style).bytes).join(between.in_style(style))
+  }
+
   Label {
     symbols: parts.map(part => part.symbols).join(between.symbols),
     words: parts.map(part => part.words).join(between.words),
@@ -43,6 +79,9 @@ fn join(parts: [Label], between: Label) -> Label {
 }
 
 pub fn cap_label(platform: Platform, cap: Str) -> Label {
+  claim never panics
+  claim if platform.keys.get(cap) is some(name) { result == name }
+
   if platform.keys.get(cap) is some(label) { return label }
   [character] = cap.char_list() else return Label { symbols: cap, words: cap, spoken: cap }
 
