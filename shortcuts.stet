@@ -5,7 +5,7 @@ pub module
 
 must only panic explicitly
 
-import ./src/clashes
+import ./src/clashes { has_no_repeats, is_accounted_for, set_off_by }
 import ./src/keystrokes
 import ./src/labels
 import ./src/layout
@@ -14,7 +14,7 @@ import ./src/names
 import ./src/platform
 import ./src/pressing { is_real, is_simplest, is_unreachable }
 import ./src/reading { is_family_label, is_keystroke_label }
-import ./src/sheets
+import ./src/sheets { has_row_for_each_command, is_labeled, runs_its_command }
 import ./src/shortcut
 
 pub type Shortcut = shortcut.Shortcut
@@ -99,6 +99,53 @@ pub fn Keyboard.family_label(self, members: [Shortcut]) -> Label fails Unreachab
 // that are active together, since any two of them can clash.
 pub fn Keyboard.sheet(self, bindings: [Binding]) -> Sheet {
   claim never panics
+
+  // No shortcut goes missing, and the sheet gives it the same keys as `keystroke` does.
+  claim every binding in bindings {
+    if @keystroke(binding.shortcut) returns keystroke {
+      result.rows.any(row => row.command == binding.command and row.keystrokes.has(keystroke))
+    }
+  }
+
+  claim result.unreachable.map(entry => entry.binding)
+    == bindings.filter(binding => is_unreachable(@layout, @platform, binding.shortcut))
+  claim every entry in result.unreachable { @is_blocked(entry.binding.shortcut, entry.obstacle) }
+
+  // A row's label says just its keystrokes, and never gives keys that don't run its command.
+  claim has_row_for_each_command(result.rows, bindings)
+  claim every row in result.rows {
+    is_labeled(@platform, row) and runs_its_command(@layout, @platform, row, bindings)
+  }
+
+  // Each clash is real, and its label says keys that some row gives.
+  claim every clash in result.clashes {
+    clash.bindings.size >= 2
+      and clash.bindings == set_off_by(@platform, clash.keystroke, bindings)
+      and is_keystroke_label(@platform, clash.label, clash.keystroke)
+      and result.rows.any(row => row.keystrokes.has(clash.keystroke))
+  }
+
+  // None is missed, or reported twice.
+  claim every row in result.rows {
+    every keystroke in row.keystrokes {
+      is_accounted_for(@platform, keystroke, bindings, result.clashes)
+    }
+  }
+
+  claim has_no_repeats(@platform, result.clashes)
+
+  // Nobody is given the same keys for two bindings without a clash that names both.
+  claim every later in 0..bindings.size {
+    every earlier in 0..later {
+      if @keystroke(bindings[earlier].shortcut) returns first
+          and @keystroke(bindings[later].shortcut) returns second
+          and first == second {
+        any clash in result.clashes {
+          clash.bindings.has(bindings[earlier]) and clash.bindings.has(bindings[later])
+        }
+      }
+    }
+  }
 
   sheets.make_sheet(@layout, @platform, bindings)
 }

@@ -4,7 +4,8 @@ import ./keystrokes { Keystroke, sets_off, simplest }
 import ./labels { keystroke_label }
 import ./layout { Layout }
 import ./platform { Label, Platform }
-import ./pressing { can_hold, produces }
+import ./pressing { can_hold, is_same_press, produces }
+import ./reading { is_keystroke_label }
 import ./shortcut { Binding }
 
 // A keystroke, its label, and all the bindings that it sets off.
@@ -15,15 +16,18 @@ pub fn find_clashes(layout: Layout, platform: Platform, bindings: [Binding]) -> 
   claim every clash in result {
     clash.bindings.size >= 2
       and clash.bindings == set_off_by(platform, clash.keystroke, bindings)
+      and is_keystroke_label(platform, clash.label, clash.keystroke)
       and bindings.any(binding => simplest(layout, platform, binding.shortcut) == clash.keystroke)
   }
 
   // None is missed.
   claim every binding in bindings {
     if simplest(layout, platform, binding.shortcut) is some(keystroke) {
-      is_accounted_for(set_off_by(platform, keystroke, bindings), result)
+      is_accounted_for(platform, keystroke, bindings, result)
     }
   }
+
+  claim has_no_repeats(platform, result)
 
   var clashes = List<Clash>()
   for at, binding in bindings {
@@ -34,7 +38,7 @@ pub fn find_clashes(layout: Layout, platform: Platform, bindings: [Binding]) -> 
 
     invariant every done in bindings[..at] {
       if simplest(layout, platform, done.shortcut) is some(keystroke) {
-        is_accounted_for(set_off_by(platform, keystroke, bindings), clashes)
+        is_accounted_for(platform, keystroke, bindings, clashes)
       }
     }
 
@@ -61,12 +65,32 @@ pub spec fn set_off_by(platform: Platform, keystroke: Keystroke, bindings: [Bind
   bindings.filter(binding => produces(platform, keystroke.held, keystroke.key, binding.shortcut))
 }
 
-spec fn is_accounted_for(rivals: [Binding], clashes: [Clash]) -> Bool {
-  rivals.size <= 1 or clashes.any(clash => clash.bindings == rivals)
+// If the keystroke sets off more than one binding, a clash on those keys names them all.
+pub spec fn is_accounted_for(
+  platform: Platform,
+  keystroke: Keystroke,
+  bindings: [Binding],
+  clashes: [Clash],
+) -> Bool {
+  rivals = set_off_by(platform, keystroke, bindings)
+  rivals.size <= 1
+    or clashes.any(
+      clash => is_same_press(platform, clash.keystroke, keystroke) and clash.bindings == rivals
+    )
+}
+
+pub spec fn has_no_repeats(platform: Platform, clashes: [Clash]) -> Bool {
+  every i, clash in clashes {
+    every other in clashes[..i] {
+      not is_same_press(platform, other.keystroke, clash.keystroke)
+    }
+  }
 }
 
 // AltGr+Q and Ctrl+Alt+Q are one keystroke on Windows, so they make one clash.
 fn is_alike(platform: Platform, a: Keystroke, b: Keystroke) -> Bool {
+  claim result == is_same_press(platform, a, b)
+
   a.key == b.key and platform.sensed(a.held) == platform.sensed(b.held)
 }
 

@@ -59,6 +59,14 @@ spec fn senses(platform: Platform, held: Modifiers, modifier: Modifier) -> Bool 
   }
 }
 
+// The system can't tell the two apart, as with AltGr+Q and Ctrl+Alt+Q on Windows.
+pub spec fn is_same_press(platform: Platform, a: Keystroke, b: Keystroke) -> Bool {
+  a.key == b.key
+    and Modifier.all.all(
+      modifier => senses(platform, a.held, modifier) == senses(platform, b.held, modifier)
+    )
+}
+
 // How many modifiers the system senses.
 spec fn modifier_count(platform: Platform, held: Modifiers) -> Int {
   Modifier.all.count(modifier => senses(platform, held, modifier))

@@ -1,11 +1,12 @@
 // Labels a whole set of bindings, and says what's wrong with it on this keyboard.
 
-import ./clashes { Clash, find_clashes }
+import ./clashes { Clash, find_clashes, is_accounted_for }
 import ./keystrokes { Keystroke, Obstacle, obstacle, simplest }
 import ./labels { family_label }
 import ./layout { Layout }
 import ./platform { Label, Platform }
-import ./pressing { produces }
+import ./pressing { is_real, is_simplest }
+import ./reading { is_family_label }
 import ./shortcut { Binding }
 
 pub data Sheet {
@@ -20,24 +21,14 @@ pub data Row { command: Text, keystrokes: List<Keystroke>, label: Label? }
 
 pub data UnreachableBinding { binding: Binding, obstacle: Obstacle }
 
+// The rest of its claims are on Keyboard.sheet.
 pub fn make_sheet(layout: Layout, platform: Platform, bindings: [Binding]) -> Sheet {
-  // No shortcut goes missing.
-  claim every binding in bindings {
-    if simplest(layout, platform, binding.shortcut) is some(keystroke) {
-      result.rows.any(row => row.command == binding.command and row.keystrokes.has(keystroke))
-    } else {
-      result.unreachable.any(entry => entry.binding == binding)
+  claim every row in result.rows {
+    every keystroke in row.keystrokes {
+      is_accounted_for(platform, keystroke, bindings, result.clashes)
     }
   }
 
-  claim every entry in result.unreachable {
-    bindings.has(entry.binding) and simplest(layout, platform, entry.binding.shortcut) is none
-  }
-
-  // A row never gives keys that don't run its command.
-  claim every row in result.rows { runs_its_command(platform, row, bindings) }
-
-  // Nobody is given the same keys for two bindings without a clash that names both.
   claim every later in 0..bindings.size {
     every earlier in 0..later {
       if simplest(layout, platform, bindings[earlier].shortcut) is some(keystroke)
@@ -48,8 +39,6 @@ pub fn make_sheet(layout: Layout, platform: Platform, bindings: [Binding]) -> Sh
       }
     }
   }
-
-  claim result.clashes == find_clashes(layout, platform, bindings)
 
   Sheet {
     rows: make_rows(layout, platform, bindings),
@@ -65,7 +54,16 @@ fn make_rows(layout: Layout, platform: Platform, bindings: [Binding]) -> List<Ro
     }
   }
 
-  claim every row in result { runs_its_command(platform, row, bindings) }
+  claim every row in result {
+    every keystroke in row.keystrokes {
+      any binding in bindings {
+        binding.command == row.command and simplest(layout, platform, binding.shortcut) == keystroke
+      }
+    }
+  }
+
+  claim every row in result { is_labeled(platform, row) }
+  claim has_row_for_each_command(result, bindings)
 
   bindings
     .group_by(binding => binding.command)
@@ -73,6 +71,11 @@ fn make_rows(layout: Layout, platform: Platform, bindings: [Binding]) -> List<Ro
 }
 
 fn make_row(layout: Layout, platform: Platform, command: Text, members: [Binding]) -> Row {
+  claim result.command == command and is_labeled(platform, result)
+  claim every keystroke in result.keystrokes {
+    any member in members { simplest(layout, platform, member.shortcut) == keystroke }
+  }
+
   keystrokes = members.filter_map(member => simplest(layout, platform, member.shortcut))
   label: Label? = if keystrokes.is_empty() { none } else { family_label(platform, keystrokes) }
   Row { command, keystrokes, label }
@@ -85,6 +88,9 @@ fn find_unreachable(
 ) -> List<UnreachableBinding> {
   claim result.map(entry => entry.binding)
     == bindings.filter(binding => simplest(layout, platform, binding.shortcut) is none)
+  claim every entry in result {
+    is_real(layout, platform, entry.obstacle, entry.binding.shortcut)
+  }
 
   bindings
     .filter(binding => simplest(layout, platform, binding.shortcut) is none)
@@ -94,11 +100,32 @@ fn find_unreachable(
     })
 }
 
-pub spec fn runs_its_command(platform: Platform, row: Row, bindings: [Binding]) -> Bool {
+// Each of the row's keystrokes is the simplest for one of its command's shortcuts.
+pub spec fn runs_its_command(
+  layout: Layout,
+  platform: Platform,
+  row: Row,
+  bindings: [Binding],
+) -> Bool {
   every keystroke in row.keystrokes {
     any binding in bindings {
-      binding.command == row.command
-        and produces(platform, keystroke.held, keystroke.key, binding.shortcut)
+      binding.command == row.command and is_simplest(layout, platform, keystroke, binding.shortcut)
     }
   }
+}
+
+pub spec fn is_labeled(platform: Platform, row: Row) -> Bool {
+  match row.label {
+    some(label) =>
+      not row.keystrokes.is_empty() and is_family_label(platform, label, row.keystrokes)
+    none => row.keystrokes.is_empty()
+  }
+}
+
+pub spec fn has_row_for_each_command(rows: [Row], bindings: [Binding]) -> Bool {
+  bindings.all(binding => rows.any(row => row.command == binding.command))
+    and rows.all(row => bindings.any(binding => binding.command == row.command))
+    and every i, row in rows {
+      every other in rows[..i] { other.command != row.command }
+    }
 }
