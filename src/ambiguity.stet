@@ -4,14 +4,23 @@
 // from then on is its lead: the text that the other has yet to match. The search follows each lead
 // that can arise, and the pieces are ambiguous if the reading that's behind can ever draw level.
 
+part proofs/ambiguity
+
 // Returns none if no run of these pieces, however long, spells the same text as another.
 pub fn find_ambiguous(pieces: [Text]) -> Text? {
+  claim if result is none { is_unambiguous(pieces) }
+
   if pieces.any(piece => piece.is_empty()) { return "" }
 
   // Each lead, with the whole text of the reading that's ahead.
   var leads = Map<Text, Text>()
   for i, piece in pieces {
+    invariant every done in 0..i { has_first_leads(pieces, done, pieces.size, leads) }
+
     for j, other in pieces {
+      invariant every done in 0..i { has_first_leads(pieces, done, pieces.size, leads) }
+      invariant has_first_leads(pieces, i, j, leads)
+
       if i != j and piece.strip_prefix(other) is some(lead) { leads[lead] = piece }
     }
   }
@@ -19,10 +28,24 @@ pub fn find_ambiguous(pieces: [Text]) -> Text? {
   // This ends because every lead is the end of some piece, and none is followed twice.
   var followed = 0
   while followed < leads.size {
+    invariant 0 <= followed <= leads.size
+    invariant every done in 0..pieces.size { has_first_leads(pieces, done, pieces.size, leads) }
+    invariant every done in 0..followed {
+      leads.key_at(done).size > 0 and has_next_leads(pieces, leads.key_at(done), leads)
+    }
+
     lead = copy leads.key_at(followed)
     text = copy leads.value_at(followed)
     if lead.is_empty() { return text }
-    for piece in pieces {
+    for at, piece in pieces {
+      invariant followed < leads.size and leads.key_at(followed) == lead
+      invariant every done in 0..pieces.size { has_first_leads(pieces, done, pieces.size, leads) }
+      invariant every done in 0..followed {
+        leads.key_at(done).size > 0 and has_next_leads(pieces, leads.key_at(done), leads)
+      }
+
+      invariant has_next_leads(pieces[..at], lead, leads)
+
       if lead.strip_prefix(piece) is some(rest) {
         _ = leads.get_or_insert(rest, text)
       } else if piece.strip_prefix(lead) is some(rest) {
@@ -33,5 +56,35 @@ pub fn find_ambiguous(pieces: [Text]) -> Text? {
     followed += 1
   }
 
+  proof closed_is_unambiguous(pieces, leads)
   none
+}
+
+// Some pieces, one after another.
+pub spec data Run { pieces: List<List<u8>> }
+
+pub spec fn is_unambiguous(pieces: [Text]) -> Bool {
+  opaque
+  every i, piece in pieces {
+    piece.size > 0 and every j in 0..i { pieces[j] != piece }
+  }
+    and every a: Run {
+      every b: Run {
+        if is_made_of(a.pieces, pieces)
+            and is_made_of(b.pieces, pieces)
+            and spelled(a.pieces) == spelled(b.pieces) {
+          a.pieces == b.pieces
+        }
+      }
+    }
+}
+
+pub spec fn is_made_of(run: [[u8]], pieces: [Text]) -> Bool {
+  every used in run {
+    any piece in pieces { piece == used }
+  }
+}
+
+pub spec fn spelled(run: [[u8]]) -> [u8] {
+  if run.size == 0 { "" } else { run[0] + spelled(run[1..]) }
 }
