@@ -10,7 +10,7 @@ import ./src/keystrokes
 import ./src/labels
 import ./src/layout
 import ./src/modifiers
-import ./src/names
+import ./src/names { has_clear_labels }
 import ./src/platform
 import ./src/pressing { is_real, is_simplest, is_unreachable }
 import ./src/reading { is_family_label, is_keystroke_label }
@@ -51,6 +51,8 @@ pub type Clash = clashes.Clash
 
 // One layout on one platform.
 pub type Keyboard { pub readonly layout: Layout, pub readonly platform: Platform }
+  // A label can be read in just one way.
+  claim has_clear_labels(@layout, @platform)
 
 // Fails if the platform's names would leave a person unsure which keys a label means.
 pub fn Keyboard.new(take layout: Layout, take platform: Platform) -> Keyboard fails NameError {

@@ -80,6 +80,7 @@ fn join(parts: [Label], between: Label) -> Label {
 
 pub fn cap_label(platform: Platform, cap: Str) -> Label {
   claim never panics
+  claim terminates
   claim if platform.keys.get(cap) is some(name) { result == name }
 
   if platform.keys.get(cap) is some(label) { return label }
@@ -90,7 +91,7 @@ pub fn cap_label(platform: Platform, cap: Str) -> Label {
   code = "U+{Int(character).hex(4).upper_ascii()}"
   if is_invisible(character) { return Label { symbols: code, words: code, spoken: code } }
 
-  written = if is_combining(character) { "◌{cap}" } else { "{cap}" }
+  written = if is_combining(character) { "◌{character}" } else { "{character}" }
   is_read_aloud = unicode.is_letter(character) or unicode.is_digit(character)
   Label { symbols: written, words: written, spoken: if is_read_aloud { cap } else { code } }
 }

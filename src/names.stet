@@ -1,9 +1,16 @@
 // Refuses a keyboard on which a label could mean more than one thing.
 
-import ./ambiguity { find_ambiguous }
+part proofs/names
+
+import ./ambiguity { Run, find_ambiguous, is_made_of, is_unambiguous, spelled }
+import ./families { Keys, Range, Series, Span }
 import ./labels { cap_label }
 import ./layout { Layout }
+import ./modifiers { Modifier, Modifiers }
 import ./platform { Label, Platform, Style }
+import ./reading {
+  key_name, keys_text, listed, modifier_name, modifiers_text, span_text, spans_text,
+}
 
 pub type NameError =
   | blank_name(Label)
@@ -25,16 +32,30 @@ NameError is Shown {
 // Fails unless each modifier, each of the layout's keys and the group of arrows has a name of its
 // own in every style, and no label that's made of those names can be read in two ways.
 pub fn check_names(layout: Layout, platform: Platform) fails NameError {
+  claim never panics
+  claim if succeeds { has_clear_labels(layout, platform) }
+
   key_labels = layout.keys.map(key => cap_label(platform, key.cap))
   check_each_name(platform.modifiers.values() + key_labels + [platform.arrows])
-  for style in Style.all {
+  for at, style in Style.all {
+    invariant every done in Style.all[..at] { is_clear(layout, platform, done) }
+
     if find_ambiguous(label_pieces(platform, key_labels, style)) is some(text) {
       fail :ambiguous_label(text.trim_suffix(platform.separator.in_style(style)))
     }
+
+    prove are_pieces(layout, platform, label_pieces(platform, key_labels, style), style)
+    proof labels_are_clear(layout, platform, label_pieces(platform, key_labels, style), style)
   }
 }
 
 fn check_each_name(labels: [Label]) fails NameError {
+  claim if succeeds {
+    every label in labels {
+      every style: Style { label.in_style(style).size > 0 }
+    }
+  }
+
   var symbols = Set<Text>(), words = Set<Text>(), spoken = Set<Text>()
   for label in labels {
     if label.symbols.is_blank() or label.words.is_blank() or label.spoken.is_blank() {
@@ -60,3 +81,36 @@ fn label_pieces(platform: Platform, key_labels: [Label], style: Style) -> List<T
 fn piece(name: Label, ending: Label, style: Style) -> Text {
   name.in_style(style) + ending.in_style(style)
 }
+
+// In no style do two different lists of this keyboard's spans have the same text.
+pub spec fn has_clear_labels(layout: Layout, platform: Platform) -> Bool {
+  every style: Style { is_clear(layout, platform, style) }
+}
+
+spec fn is_clear(layout: Layout, platform: Platform, style: Style) -> Bool {
+  opaque
+  every a: List<Span> {
+    every b: List<Span> {
+      if are_on(layout, platform, a)
+          and are_on(layout, platform, b)
+          and spans_text(platform, a, style) == spans_text(platform, b, style) {
+        a == b
+      }
+    }
+  }
+}
+
+// The keyboard has each modifier and each key that the spans name.
+spec fn are_on(layout: Layout, platform: Platform, spans: [Span]) -> Bool {
+  every span in spans {
+    Modifier.all.all(modifier => platform.modifiers.has(modifier) or not span.held.has(modifier))
+      and match span.keys {
+        :one(cap) => has_cap(layout, cap)
+        :range(range) => has_cap(layout, range.series.caps()[range.first])
+          and has_cap(layout, range.series.caps()[range.last])
+        :arrows => true
+      }
+  }
+}
+
+spec fn has_cap(layout: Layout, cap: Text) -> Bool { layout.keys.any(key => key.cap == cap) }
