@@ -101,7 +101,7 @@ spec fn is_clear(layout: Layout, platform: Platform, style: Style) -> Bool {
 }
 
 // The keyboard has each modifier and each key that the spans name.
-spec fn are_on(layout: Layout, platform: Platform, spans: [Span]) -> Bool {
+pub spec fn are_on(layout: Layout, platform: Platform, spans: [Span]) -> Bool {
   every span in spans {
     Modifier.all.all(modifier => platform.modifiers.has(modifier) or not span.held.has(modifier))
       and match span.keys {
