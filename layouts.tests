@@ -21,3 +21,40 @@ test "each sample's top row spells its name" {
   expect top_letters(german) == "QWERTZ"
   expect top_letters(french) == "AZERTY"
 }
+
+// The main block's positions, from left to right.
+const rows: List<Text> = [
+  "Backquote Digit1 Digit2 Digit3 Digit4 Digit5 Digit6 Digit7 Digit8 Digit9 Digit0 Minus Equal",
+  "KeyQ KeyW KeyE KeyR KeyT KeyY KeyU KeyI KeyO KeyP BracketLeft BracketRight",
+  "KeyA KeyS KeyD KeyF KeyG KeyH KeyJ KeyK KeyL Semicolon Quote Backslash",
+  "IntlBackslash KeyZ KeyX KeyC KeyV KeyB KeyN KeyM Comma Period Slash",
+]
+
+// Draws one level of the main block, with a space where there's no key or it gives nothing.
+fn drawn(table: Str, level: Level) -> List<Text> {
+  keys = Layout.parse(table).keys
+  rows.map(row => {
+    cells = row.words().map(position => {
+      key = keys.first_where(key => key.position == position) else return " "
+      match key.output(level) {
+        :character(character) | :dead(character) => "{character}"
+        :nothing => " "
+      }
+    })
+
+    "{cells.join("").trim_end()}"
+  })
+}
+
+test "each sample has its characters where the real keyboard does" {
+  expect drawn(us, :plain) == ["`1234567890-=", "qwertyuiop[]", `asdfghjkl;'\`, " zxcvbnm,./"]
+  expect drawn(us, :shift) == ["~!@#$%^&*()_+", `QWERTYUIOP{}`, `ASDFGHJKL:"|`, " ZXCVBNM<>?"]
+
+  expect drawn(german, :plain) == ["^1234567890ß´", "qwertzuiopü+", "asdfghjklöä#", "<yxcvbnm,.-"]
+  expect drawn(german, :shift) == ["°!\"§$%&/()=?`", "QWERTZUIOPÜ*", "ASDFGHJKLÖÄ'", ">YXCVBNM;:_"]
+  expect drawn(german, :alt_graph) == [`  ²³   {[]}\`, "@ €        ~", "", "|      µ"]
+
+  expect drawn(french, :plain) == [`²&é"'(-è_çà)=`, "azertyuiop^$", "qsdfghjklmù*", "<wxcvbn,;:!"]
+  expect drawn(french, :shift) == [" 1234567890°+", "AZERTYUIOP¨£", "QSDFGHJKLM%µ", ">WXCVBN?./§"]
+  expect drawn(french, :alt_graph) == ["  ~#\{[|`\\^@]}", "  €        ¤", "", ""]
+}

@@ -56,6 +56,11 @@ pub type Keyboard { pub readonly layout: Layout, pub readonly platform: Platform
 
 // Fails if the platform's names would leave a person unsure which keys a label means.
 pub fn Keyboard.new(take layout: Layout, take platform: Platform) -> Keyboard fails NameError {
+  claim never panics
+  claim if succeeds {
+    identical(result.layout, old layout) and identical(result.platform, old platform)
+  }
+
   names.check_names(layout, platform)
   Keyboard { layout, platform }
 }

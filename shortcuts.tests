@@ -76,6 +76,34 @@ test "a name can't run together with its neighbors into another label" {
   expect ambiguous_label("One cap=A or\nTwo cap=or B\nKeyA a A\nKeyB b B", mac()) == "A or or B"
 }
 
+test "no label can be given to one more key as its name" (
+  picks: [(u8, Bool, Bool); 4],
+  count: u8,
+  style: Style,
+) {
+  table = each(us, german) + keypad
+  var platform = each(mac(), windows())
+  sample = keyboard(table, platform)
+
+  // Each pick starts three keys in a row, so that ranges are common.
+  keys = sample.layout.keys
+  members = picks.flat_map(((start, primary, shift)) => List.filled_by(3, i => {
+    Shortcut { primary, shift, trigger: :position(keys[(Int(start) + i) % keys.size].position) }
+  }))
+
+  taken = sample.family_label(members.first_items(1 + Int(count) % members.size))
+  var name = Label { symbols: "Extra", words: "Extra", spoken: "Extra" }
+  match style {
+    :symbols => name.symbols = taken.symbols
+    :words => name.words = taken.words
+    :spoken => name.spoken = taken.spoken
+  }
+
+  platform.keys["Extra"] = name
+  expect keyboard(table + "Extra", platform) fails NameError.ambiguous_label(_)
+    | NameError.repeated_name(_)
+}
+
 test "what stands between names can't make two labels alike" {
   nothing = Label { symbols: "", words: "", spoken: "" }
 
@@ -104,6 +132,17 @@ test "a caller can choose other usual joiners" {
   }
 
   _ = keyboard(german + keypad, platform)
+}
+
+test "a refusal says which names are at fault" {
+  expect keyboard("KeyA cap=Alt", windows()) fails error
+    and "{error}" == "two keys are both called \"Alt\""
+  expect keyboard("KeyA a A\nExtra cap=Ctrl+A", windows()) fails error
+    and "{error}" == "the label \"Ctrl+A\" could be read in two ways"
+
+  silent = Platform { ..windows(), arrows: Label { symbols: "✥", words: "Arrows", spoken: "" } }
+  expect keyboard(us, silent) fails error
+    and "{error}" == "a key needs three names, and has \"✥\", \"Arrows\" and \"\""
 }
 
 // Labels a family in words. Each of the keys, which have spaces between them, follows the prefix.
@@ -149,6 +188,17 @@ test "a range goes by the caps, and not by the definitions" {
 test "function keys and keypad digits have ranges of their own" {
   expect family(us, "", "F8 F9 F10 F11") == "F8–F11"
   expect family(us + keypad, "", "1 Numpad2 Numpad3 Numpad4 5") == "1 or Num 2–Num 4 or 5"
+}
+
+test "each series runs from its first key to its last" {
+  letters = "A B C D E F G H I J K L M N O P Q R S T U V W X Y Z"
+  expect family(each(us, german, french), "", letters) == "A–Z"
+
+  digits = List.filled_by(10, digit => "{digit}").join(" ")
+  expect family(keypad, "Numpad", digits) == "Num 0–Num 9"
+
+  function_keys = List.filled_by(25, i => "F{i + 1}")
+  expect family(function_keys.join("\n"), "", function_keys.join(" ")) == "F1–F24 or F25"
 }
 
 test "the arrows are a group only if all four are there" {

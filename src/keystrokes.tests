@@ -69,3 +69,8 @@ test "what the platform lacks is named" {
   expect keys(german, terminal, "Meta+S") == "the platform has no meta modifier"
   expect keys(german, terminal, "@") == "the platform has no alt_graph modifier"
 }
+
+test "the obstacle is the one at the character's simplest level" {
+  expect keys("KeyA a b x\nKeyB c x", windows(), "Ctrl+Shift+x")
+    == "{Obstacle.modifier_in_use(:shift)}"
+}

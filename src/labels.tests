@@ -47,6 +47,46 @@ test "a character with no name is never invisible or silent" {
   expect written(linux(), control, "\u{a0}") == "Ctrl+U+00A0 | Ctrl+U+00A0 | Control U+00A0"
 }
 
+test "each kind of mark gets a circle to sit on" {
+  mark = each("\u{301}", "\u{93e}", "\u{20dd}")
+  expect cap_label(linux(), mark).words == "◌{mark}"
+}
+
+test "a space with no name, or a letter that shows nothing, is written as its code" {
+  expect written(Platform { ..linux(), keys: Map() }, control, " ")
+    == "Ctrl+U+0020 | Ctrl+U+0020 | Control U+0020"
+  expect written(linux(), control, "\u{3164}") == "Ctrl+U+3164 | Ctrl+U+3164 | Control U+3164"
+}
+
+test "keys that come in pairs have their names the right way round" {
+  platform = each(mac(), windows(), linux())
+  expect ["Up", "Down", "Left", "Right"].map(way => styles(cap_label(platform, "Arrow{way}"))) == [
+    "↑ | Up Arrow | Up Arrow",
+    "↓ | Down Arrow | Down Arrow",
+    "← | Left Arrow | Left Arrow",
+    "→ | Right Arrow | Right Arrow",
+  ]
+
+  expect "()[]\{}<>/\\".char_list().map(cap => cap_label(platform, "{cap}").spoken) == [
+    "left parenthesis", "right parenthesis", "left bracket", "right bracket", "left brace",
+    "right brace", "less than", "greater than", "slash", "backslash",
+  ]
+}
+
+test "a Mac's keys have the signs and names of its own menus" {
+  caps = ["Enter", "Delete", "Tab", "Escape", "Home", "End", "PageUp", "PageDown"]
+  expect caps.map(cap => styles(cap_label(mac(), cap))) == [
+    "↩ | Return | Return",
+    "⌦ | Forward Delete | Forward Delete",
+    "⇥ | Tab | Tab",
+    "⎋ | Esc | Escape",
+    "↖ | Home | Home",
+    "↘ | End | End",
+    "⇞ | Page Up | Page Up",
+    "⇟ | Page Down | Page Down",
+  ]
+}
+
 test "a caller can translate a name, and it keeps its place in the order" {
   var platform = windows()
   platform.modifiers[:control] = Label { symbols: "Strg", words: "Strg", spoken: "Steuerung" }

@@ -74,9 +74,13 @@ pub fn Key.is_on_keypad(self) -> Bool { @position.starts_with("Numpad") }
 
 pub type Layout { pub readonly keys: List<Key> }
   // A position or a cap is enough to pick out one key.
-  claim every i, key in @keys {
-    every other in @keys[..i] { other.position != key.position and other.cap != key.cap }
+  claim are_distinct(@keys)
+
+spec fn are_distinct(keys: [Key]) -> Bool {
+  every i, key in keys {
+    every other in keys[..i] { other.position != key.position and other.cap != key.cap }
   }
+}
 
 pub type LayoutError = repeated_position(Text) | repeated_cap(CapInUse)
 pub data CapInUse { cap: Text, first_position: Text, second_position: Text }
@@ -93,6 +97,7 @@ LayoutError is Shown {
 
 // Two keys with the same cap are refused, since a label couldn't say which of them to press.
 pub fn Layout.new(take keys: List<Key>) -> Layout fails LayoutError {
+  claim succeeds == are_distinct(old keys)
   claim if succeeds { result.keys == old keys }
 
   for i, key in keys {

@@ -78,3 +78,8 @@ test "a table is checked like any other layout" {
 test "any table is either read or refused" (text: Text) {
   _ = Layout.parse(text) catch _ { return }
 }
+
+test "only a position that starts with Numpad is on the keypad" {
+  expect Key.new(each("Numpad0", "NumpadEnter")).is_on_keypad()
+  expect not Key.new(each("NumLock", "Digit0", "Enter")).is_on_keypad()
+}

@@ -23,6 +23,11 @@ test "modifiers go by their usual names, in any case and order" {
     == Shortcut { meta: true, trigger: :character('x') }
 }
 
+test "a modifier that's named twice is still held" {
+  word = each("Primary", "Ctrl", "Alt", "Shift", "Meta")
+  expect "{Shortcut.parse("{word}+{word}+x")}" == "{word}+x"
+}
+
 test "a shortcut needs a key" {
   text = each("", " ", "Ctrl+", "Ctrl+Shift", "Alt")
   expect Shortcut.parse(text) fails :missing_key(_)
