@@ -16,7 +16,7 @@ pub proof fn shortcuts_read_apart(keyboard: Keyboard, a: Shortcut, b: Shortcut, 
 
   if keyboard.label(a) returns first and keyboard.label(b) returns second {
     is_a_family_of_one(keyboard, first, keyboard.keystroke(a))
-    is_a_family_of_one(keyboard, second, keyboard.keystroke(b))
+    is_a_family_of_one(keyboard, second, keyboard.keystroke(b))  // Now the general rule applies.
     labels_read_apart(
       keyboard,
       first,
@@ -111,7 +111,4 @@ proof fn is_a_family_of_one(keyboard: Keyboard, label: Label, keystroke: Keystro
 
   spans: List<Span> = [Span { held: keystroke.held, keys: :one(keystroke.key.cap) }]
   prove covers_exactly(spans, [keystroke])
-  prove every style: Style {
-    label.in_style(style) == spans_text(keyboard.platform, spans, style)
-  }
 }

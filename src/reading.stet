@@ -66,6 +66,7 @@ pub spec fn key_name(platform: Platform, cap: Text, style: Style) -> [u8] {
   cap_label(platform, cap).in_style(style)
 }
 
+// Joining puts what stands between after each text but the last, as a joiner follows each modifier.
 pub proof fn join_ends_each(texts: [[u8]], last: [u8], between: [u8]) {
   claim (texts + [last]).join(between) == texts.flat_map(text => text + between) + last
 }

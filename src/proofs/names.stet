@@ -95,9 +95,9 @@ proof fn text_gives_spans(
   claim a == b
 
   terms_are_known(layout, platform, a)
-  terms_are_known(layout, platform, b)
+  terms_are_known(layout, platform, b)  // So both texts are runs of the pieces.
   terms_spell_text(platform, a, style)
-  terms_spell_text(platform, b, style)
+  terms_spell_text(platform, b, style)  // So both runs spell the same text.
   text_is_not_empty(layout, platform, a, style)
   text_is_not_empty(layout, platform, b, style)
   if a.size > 0 and b.size > 0 {
@@ -117,10 +117,6 @@ proof fn terms_are_known(layout: Layout, platform: Platform, spans: [Span]) {
 proof fn text_is_not_empty(layout: Layout, platform: Platform, spans: [Span], style: Style) {
   require has_names(layout, platform, style), are_on(layout, platform, spans)
   claim (spans_text(platform, spans, style).size > 0) == (spans.size > 0)
-
-  if spans.size > 0 {
-    prove span_text(platform, spans[spans.size - 1], style).size > 0
-  }
 }
 
 proof fn terms_spell_text(platform: Platform, spans: [Span], style: Style) {
@@ -213,10 +209,7 @@ proof fn keys_agree(a: Keys, after_a: [Term], b: Keys, after_b: [Term]) {
   require key_terms(a) + after_a == key_terms(b) + after_b
   claim a == b and after_a == after_b
 
-  if a is :range(x) and b is :range(y) {
-    cap_is_in_one_place(x.series, x.first, y.series, y.first)
-    cap_is_in_one_place(x.series, x.last, y.series, y.last)
-  }
+  if a is :range(x) and b is :range(y) { cap_is_in_one_place(x.series, x.first, y.series, y.first) }
 }
 
 proof fn cap_is_in_one_place(a: Series, i: Int, b: Series, j: Int) {
