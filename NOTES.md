@@ -3,6 +3,7 @@
 - **Can one modifier both type a character and count toward the shortcut?** On a German keyboard the slash takes Shift, so Ctrl+Shift+/ would be the very keys of Ctrl+/. Toolkits disagree. The safer answer is the default: such a shortcut is unreachable. A platform can allow it for Shift, and the two shortcuts then clash.
 - **Is a shortcut ever a sequence,** as in Ctrl+K and then Ctrl+C, or a dead key and then Space? Taken as no: a shortcut is one key with modifiers held, and a character that only a dead key gives is unreachable.
 - **Do two shortcuts clash if only one of them needs the keys?** Ctrl+/ also answers to the keypad's slash, which may be another shortcut's label. Taken as yes, since that label would set off both.
+- **May a key's name look like a label that the keyboard can't have?** Taken as yes: `cap=Ctrl+Break` is accepted if no key is called Break, since it has only one reading. Names that merely look or sound alike, such as Slash and slash, are accepted too.
 
 ## Rules that must always hold
 1. If I press the keys in a label, on my platform and layout, I get the shortcut that it stands for.
@@ -22,7 +23,7 @@
 - A shortcut isn't reported just because its keys would otherwise type a character, as Option-Q does on a Mac.
 - A Latin letter that the layout doesn't type, as on a Russian one, is unreachable. Nothing falls back to a US position.
 - A cap is the letter's capital, or the digit if Shift gives one (as on a French keyboard), or else what the key types alone. Keypad keys, and keys that type nothing alone, go by their position.
-- A keyboard is refused if its names could run together into a label with two readings, as with a cap of Ctrl+A, 1–3 or A or B where those keys exist too. That includes what a reader would take for a label although it's never written, such as 9–1 or Shift+Ctrl+A.
+- A keyboard is also refused if a second reading is one that's never written but that a reader could take for a label, such as 9–1 or Shift+Ctrl+A. The same goes for a separator or a range's dash that makes two labels alike, even if the caller never labels a family.
 - A table's cell is one Unicode character. Caps Lock and Num Lock are taken to change nothing.
 - A character that the platform doesn't name is written as its code, such as U+2116, where it would be invisible or a screen reader might skip it.
 - A range is three or more keys in a row from 0–9, keypad 0–9, F1–F24 or the English A–Z, with the same modifiers. All four arrows make a group. A family's parts come in the order of their first members.

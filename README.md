@@ -72,17 +72,37 @@ var platform = platforms.windows()
 platform.modifiers[:control] = shortcuts.Label { symbols: "Strg", words: "Strg", spoken: "Steuerung" }
 ```
 
+**A keyboard** is a layout and a platform together. Making one fails with `NameError` if a name is blank or repeated, or if names could run together into a label with two readings. On Windows, a key with `cap=Ctrl+A` is refused beside an A key, and `cap=1–3` beside the digits, but `cap=Shift Lock` is fine.
+
 ## What's proved
-These hold for every layout, platform and shortcut. What a key press does is defined in src/pressing.stet. The package doesn't know about shortcuts that the system keeps for itself.
+These hold of what `keystroke`, `label`, `family_label` and `sheet` return, for every keyboard and shortcut. The claims are in shortcuts.stet and proved.stet.
+
+**Keys**
 - The keystroke that's found is on the layout, and produces the shortcut.
-- A shortcut is called unreachable only if no key, with any modifiers, produces it.
 - No keystroke for it has fewer modifiers, counting AltGr as those that it stands for. The exception is the keypad, which is used only if nothing else works.
-- Each binding is either among its command's keystrokes or listed as unreachable, and each keystroke in a row runs that row's command.
-- Two bindings that are given the same keystroke are named in one clash, as is any other that the keystroke sets off. Each clash has at least two bindings, and they're exactly those that its keystroke sets off.
-- The ranges and groups that a family is condensed into cover all of its keystrokes and no others.
-- The held modifiers are listed in the platform's order, with none that it has left out.
+- A shortcut is called unreachable only if no key, with any modifiers, produces it. The reason that's given is true of the layout and the platform.
+
+**Labels,** in all three styles
+- A shortcut's label is the names of its keystroke's modifiers, in the platform's order, and then the name of its key.
+- A family's label is written in the same way from keys, ranges and the group of arrows, which cover all of its members' keystrokes and no others.
+- If two labels from one keyboard have the same text in any style, they stand for the same keystrokes. That's proved of every keyboard that's accepted.
+
+**Sheets**
+- Each command has one row. Each binding either has its keystroke in that row or is listed as unreachable, and each keystroke in a row is the simplest for one of that command's shortcuts.
+- A row's label is a family's label for just that row's keystrokes, and is none only if it has no keystrokes.
+- If a row's keystroke sets off two or more bindings, one clash on those keys names them all. Each clash is on a row's keystroke, has that keystroke's label, and lists exactly the bindings that it sets off, which are at least two.
+
+None of the four calls can panic, and nor can making a keyboard. `Layout.new` accepts a list of keys just when no two share a position or a cap.
+
+## Where the proofs stop
+- They take src/pressing.stet as the definition of what a key press does, and src/reading.stet as that of a label's text. They don't know about shortcuts that the system keeps for itself, or whether a table matches the real keyboard.
+- Texts are compared exactly. Two names that only look or sound alike, such as a Latin and a Cyrillic A, count as different.
+- They assume that memory doesn't run out, and don't show that a call ends.
 
 ## What's only tested or checked
-- **Turning those keystrokes, ranges and modifier lists into text is only tested.** A model of a person reads labels in all three styles, presses their keys, and compares whole sheets with what it finds by trying every key.
-- Reading shortcuts and tables, choosing caps, breaking ties, the reason given for an unreachable shortcut, and making ranges as long as they can be are only tested.
-- That no two keys share a position or a cap is checked whenever a layout is made. That no two share a name, and none has a blank one, is checked whenever a keyboard is made.
+- **A key's own name.** It's proved to be the platform's, if that has one for its cap. Choosing the cap, and writing a character that has no name, are only tested.
+- **That a keyboard is refused only for a good reason.** The search for a text with two readings is compared with trying every reading, on small cases. The samples, and some unusual names and joiners, are tested to be accepted.
+- Which keys make up each series, such as F1–F24, which keys are on the keypad, and the accessors `Modifiers.has`, `Key.output` and `Label.in_style`. The proofs take these as given.
+- Reading shortcuts and tables, the sample tables and names, breaking ties, which reason is given if several are true, the order of rows and of a family's parts, and making ranges as long as they can be.
+- A model of a person reads labels in all three styles, presses their keys, and compares whole sheets with what it finds by trying every key. That tests the two definitions as well.
+- That no key, modifier or group of arrows has a blank name, or another's, is checked whenever a keyboard is made.
