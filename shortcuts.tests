@@ -104,6 +104,22 @@ test "no label can be given to one more key as its name" (
     | NameError.repeated_name(_)
 }
 
+test "two keys can't have names that differ only in ways that nobody can hear or see" {
+  // These would be spoken like the backslash key, or shown like the keys A, ù and Page Up.
+  cap = each("Backslash", "A\u{200b}", "u\u{300}", "Page\u{a0}Up")
+  table = if cap == "Backslash" { us } else { french }
+  expect keyboard(table + "Extra cap={cap}", windows()) fails NameError.repeated_name(name)
+    and name == cap
+}
+
+test "a key can't have a name that sounds like other keys together" {
+  expect ambiguous_label(us + "Extra cap=control A", windows()) == "control a"
+}
+
+test "a name that shows nothing is blank" {
+  expect keyboard("Extra cap=\u{ad}\u{200e}", windows()) fails NameError.blank_name(_)
+}
+
 test "what stands between names can't make two labels alike" {
   nothing = Label { symbols: "", words: "", spoken: "" }
 
