@@ -1,3 +1,4 @@
+import unicode
 import ./layouts { french, german, keypad, us }
 import ./platforms { linux, mac, windows }
 
@@ -76,32 +77,75 @@ test "a name can't run together with its neighbors into another label" {
   expect ambiguous_label("One cap=A or\nTwo cap=or B\nKeyA a A\nKeyB b B", mac()) == "A or or B"
 }
 
-test "no label can be given to one more key as its name" (
-  picks: [(u8, Bool, Bool); 4],
-  count: u8,
-  style: Style,
-) {
-  table = each(us, german) + keypad
-  var platform = each(mac(), windows())
-  sample = keyboard(table, platform)
+// Each pick starts three keys in a row, so that ranges are common.
+data DrawnFamily { picks: [(u8, Bool, Bool); 4], count: u8 }
 
-  // Each pick starts three keys in a row, so that ranges are common.
+fn DrawnFamily.label_on(self, sample: Keyboard) -> Label {
   keys = sample.layout.keys
-  members = picks.flat_map(((start, primary, shift)) => List.filled_by(3, i => {
+  members = @picks.flat_map(((start, primary, shift)) => List.filled_by(3, i => {
     Shortcut { primary, shift, trigger: :position(keys[(Int(start) + i) % keys.size].position) }
   }))
 
-  taken = sample.family_label(members.first_items(1 + Int(count) % members.size))
+  sample.family_label(members.first_items(1 + Int(@count) % members.size))
+}
+
+// Adds a key that has this name in one style.
+fn with_extra_key(sample: Keyboard, style: Style, text: Str) -> Keyboard {
   var name = Label { symbols: "Extra", words: "Extra", spoken: "Extra" }
   match style {
-    :symbols => name.symbols = taken.symbols
-    :words => name.words = taken.words
-    :spoken => name.spoken = taken.spoken
+    :symbols => name.symbols = text
+    :words => name.words = text
+    :spoken => name.spoken = text
   }
 
+  var platform = sample.platform
   platform.keys["Extra"] = name
-  expect keyboard(table + "Extra", platform) fails NameError.ambiguous_label(_)
+  Keyboard(Layout(sample.layout.keys + [Key.new("Extra")]), platform)
+}
+
+test "no label can be given to one more key as its name" (drawn: DrawnFamily, style: Style) {
+  sample = keyboard(each(us, german) + keypad, each(mac(), windows()))
+  taken = drawn.label_on(sample)
+  expect with_extra_key(sample, style, taken.in_style(style)) fails NameError.ambiguous_label(_)
     | NameError.repeated_name(_)
+}
+
+// Ways to write a text differently that leave it looking, or sounding, as it did.
+type Disguise = hidden_character(u8, u8) | other_spaces(u8) | padded(u8) | accents_apart | capitals
+
+const hidden: List<Text> = ["\u{1}", "\u{ad}", "\u{200b}", "\u{200e}", "\u{fe0f}", "\u{feff}"]
+const spaces: List<Text> = ["  ", "\t", "\u{a0}", " \u{2009}", "\u{3000}"]
+
+fn Disguise.put_on(self, text: Str, style: Style) -> Text {
+  match self {
+    :hidden_character(place, pick) => {
+      var characters = text.char_list().map(character => "{character}")
+      characters.insert(Int(place) % (characters.size + 1), hidden[Int(pick) % hidden.size])
+      characters.join("")
+    }
+    :other_spaces(pick) => text.replace(" ", spaces[Int(pick) % spaces.size])
+    :padded(pick) => spaces[Int(pick) % spaces.size] + text + spaces[Int(pick) % spaces.size]
+    :accents_apart => unicode.nfd(text)
+    :capitals => if style == :spoken { text.upper_ascii() } else { text }
+  }
+}
+
+test "no name can look or sound like a label, however it's written" (
+  drawn: DrawnFamily,
+  disguises: [Disguise; 3],
+  style: Style,
+) {
+  sample = keyboard(each(german, french) + keypad, each(mac(), windows()))
+  var name: Text = drawn.label_on(sample).in_style(style)
+  for disguise in disguises { name = disguise.put_on(name, style) }
+  expect with_extra_key(sample, style, name) fails NameError.ambiguous_label(_)
+    | NameError.repeated_name(_)
+}
+
+test "no name can show nothing, however it's written" (disguises: List<Disguise>, style: Style) {
+  var name = ""
+  for disguise in disguises.first_items(4) { name = disguise.put_on(name, style) }
+  expect with_extra_key(keyboard("", linux()), style, name) fails NameError.blank_name(_)
 }
 
 test "two keys can't have names that differ only in ways that nobody can hear or see" {
