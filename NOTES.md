@@ -3,7 +3,8 @@
 - **Can one modifier both type a character and count toward the shortcut?** On a German keyboard the slash takes Shift, so Ctrl+Shift+/ would be the very keys of Ctrl+/. Toolkits disagree. The safer answer is the default: such a shortcut is unreachable. A platform can allow it for Shift, and the two shortcuts then clash.
 - **Is a shortcut ever a sequence,** as in Ctrl+K and then Ctrl+C, or a dead key and then Space? Taken as no: a shortcut is one key with modifiers held, and a character that only a dead key gives is unreachable.
 - **Do two shortcuts clash if only one of them needs the keys?** Ctrl+/ also answers to the keypad's slash, which may be another shortcut's label. Taken as yes, since that label would set off both.
-- **May a key's name look like a label that the keyboard can't have?** Taken as yes: `cap=Ctrl+Break` is accepted if no key is called Break, since it has only one reading. Names that merely look or sound alike, such as Slash and slash, are accepted too.
+- **May a key's name look like a label that the keyboard can't have?** Taken as yes: `cap=Ctrl+Break` is accepted if no key is called Break, since it has only one reading.
+- **Should different letters or words that look or sound alike be refused,** such as a Latin and a Cyrillic A, or 2 and Two? They're accepted, since that depends on the font and the voice. Refusing them would take a table of look-alikes.
 
 ## Rules that must always hold
 1. If I press the keys in a label, on my platform and layout, I get the shortcut that it stands for.

@@ -72,7 +72,7 @@ var platform = platforms.windows()
 platform.modifiers[:control] = shortcuts.Label { symbols: "Strg", words: "Strg", spoken: "Steuerung" }
 ```
 
-**A keyboard** is a layout and a platform together. Making one fails with `NameError` if a name is blank or repeated, or if names could run together into a label with two readings. On Windows, a key with `cap=Ctrl+A` is refused beside an A key, and `cap=1–3` beside the digits, but `cap=Shift Lock` is fine.
+**A keyboard** is a layout and a platform together. Making one fails with `NameError` if a name is blank or repeated, or if names could run together into a label with two readings. On Windows, a key with `cap=Ctrl+A` is refused beside an A key, and `cap=1–3` beside the digits, but `cap=Shift Lock` is fine. Names are compared as a person would get them, so invisible characters, the kind of space and the encoding of an accent make no difference, and nor does case in speech. `cap=Backslash` is refused beside a `\` key, which is spoken as "backslash".
 
 ## What's proved
 These hold of what `keystroke`, `label`, `family_label` and `sheet` return, for every keyboard and shortcut. The claims are in shortcuts.stet and proved.stet.
@@ -96,7 +96,7 @@ None of the four calls can panic, and nor can making a keyboard. `Layout.new` ac
 
 ## Where the proofs stop
 - They take src/pressing.stet as the definition of what a key press does, and src/reading.stet as that of a label's text. They don't know about shortcuts that the system keeps for itself, or whether a table matches the real keyboard.
-- Texts are compared exactly. Two names that only look or sound alike, such as a Latin and a Cyrillic A, count as different.
+- They compare texts byte for byte.
 - They assume that memory doesn't run out, and don't show that a call ends.
 
 ## What's only tested or checked
@@ -105,4 +105,4 @@ None of the four calls can panic, and nor can making a keyboard. `Layout.new` ac
 - Which keys make up each series, such as F1–F24, which keys are on the keypad, and the accessors `Modifiers.has`, `Key.output` and `Label.in_style`. The proofs take these as given.
 - Reading shortcuts and tables, the sample tables and names, breaking ties, which reason is given if several are true, the order of rows and of a family's parts, and making ranges as long as they can be.
 - A model of a person reads labels in all three styles, presses their keys, and compares whole sheets with what it finds by trying every key. That tests the two definitions as well.
-- That no key, modifier or group of arrows has a blank name, or another's, is checked whenever a keyboard is made.
+- That no key, modifier or group of arrows has a blank name, or another's, is checked whenever a keyboard is made. So is the rule that two labels can't differ only in invisible characters, spacing, the encoding of accents or spoken case. Different letters or words that look or sound alike, such as a Latin and a Cyrillic A, aren't caught.

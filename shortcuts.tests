@@ -182,6 +182,18 @@ test "a name may hold a joiner or another name, if it can still be read in just 
   expect accepted.label(Shortcut.parse("Extra")).words == cap
 }
 
+test "keys that a person can tell apart are accepted" {
+  table = each(
+    "KeyI ı I\nQuote i İ",
+    "KeyW ς dead:΅\nKeyS σ Σ",
+    "Digit2 2\nBackquote ²",
+    "KeyE e E\nSlash é É",
+    "One cap=\u{f8ff} Key\nTwo cap=\u{e000} Key",
+  )
+
+  _ = keyboard(table, each(mac(), windows(), linux()))
+}
+
 test "a caller can choose other usual joiners" {
   between = each(", ", "/", " / ", " ")
   to = each("-", "…", "..", " to ")

@@ -3,6 +3,7 @@
 part proofs/names
 
 import ./ambiguity { Run, find_ambiguous, is_made_of, is_unambiguous, spelled }
+import ./characters { perceived }
 import ./families { Keys, Range, Series, Span }
 import ./labels { cap_label }
 import ./layout { Layout }
@@ -37,12 +38,17 @@ pub fn check_names(layout: Layout, platform: Platform) fails NameError {
 
   key_labels = layout.keys.map(key => cap_label(platform, key.cap))
   check_each_name(platform.modifiers.values() + key_labels + [platform.arrows])
+  perceived_labels = key_labels.map(perceived_name)
   for at, style in Style.all {
     invariant every done in Style.all[..at] { is_clear(layout, platform, done) }
 
-    if find_ambiguous(label_pieces(platform, key_labels, style)) is some(text) {
-      fail :ambiguous_label(text.trim_suffix(platform.separator.in_style(style)))
-    }
+    // A program may compare labels exactly, while a person goes by how they look or sound.
+    separator = platform.separator.in_style(style)
+    check_pieces(label_pieces(platform, key_labels, style), separator)
+    check_pieces(
+      label_pieces(platform, perceived_labels, style).map(piece => perceived(piece, style)),
+      perceived(separator, style),
+    )
 
     prove are_pieces(layout, platform, label_pieces(platform, key_labels, style), style)
     proof labels_are_clear(layout, platform, label_pieces(platform, key_labels, style), style)
@@ -58,14 +64,27 @@ fn check_each_name(labels: [Label]) fails NameError {
 
   var symbols = Set<Text>(), words = Set<Text>(), spoken = Set<Text>()
   for label in labels {
-    if label.symbols.is_blank() or label.words.is_blank() or label.spoken.is_blank() {
+    name = perceived_name(label)
+    if name.symbols.is_empty() or name.words.is_empty() or name.spoken.is_empty() {
       fail :blank_name(label)
     }
 
-    if not symbols.add(label.symbols) { fail :repeated_name(label.symbols) }
-    if not words.add(label.words) { fail :repeated_name(label.words) }
-    if not spoken.add(label.spoken) { fail :repeated_name(label.spoken) }
+    if not symbols.add(name.symbols) { fail :repeated_name(label.symbols) }
+    if not words.add(name.words) { fail :repeated_name(label.words) }
+    if not spoken.add(name.spoken) { fail :repeated_name(label.spoken) }
   }
+}
+
+fn perceived_name(name: Label) -> Label {
+  Label {
+    symbols: perceived(name.symbols, :symbols).trim(),
+    words: perceived(name.words, :words).trim(),
+    spoken: perceived(name.spoken, :spoken).trim(),
+  }
+}
+
+fn check_pieces(pieces: [Text], separator: Str) fails NameError {
+  if find_ambiguous(pieces) is some(text) { fail :ambiguous_label(text.trim_suffix(separator)) }
 }
 
 // Each name, with what may follow it. Any label is a run of these, once a separator is put at its

@@ -1,0 +1,30 @@
+// What a person can tell of a text by seeing or hearing it, which is less than its bytes say.
+
+import unicode
+import ./platform { Style }
+
+// A private-use character doesn't count, since a font may have a picture for it.
+pub fn shows_nothing(character: Char) -> Bool {
+  character.is_space()
+    or unicode.is_default_ignorable(character)
+    or unicode.category(character) == :control
+}
+
+// Gives one spelling to texts that differ only in invisible characters, in the kind or number of
+// spaces, in how accents are encoded or, when they're spoken, in case.
+pub fn perceived(text: Str, style: Style) -> Text {
+  claim if text.is_empty() { result.is_empty() }
+
+  var shown = ""
+  for character in text.chars {
+    if not shows_nothing(character) {
+      shown.push_char(character)
+    } else if character.is_space() and not shown.ends_with(" ") {
+      shown.push(' ')
+    }
+  }
+
+  // Folding the case would merge Greek ς and Σ, and lowering each character by itself would merge
+  // Turkish İ and I. Each of those has a key of its own.
+  unicode.nfc(if style == :spoken { unicode.lower(shown) } else { shown })
+}
