@@ -67,6 +67,17 @@ test "a bad cell is reported with its line" {
     and cell == Cell { line_number: 2, text }
 }
 
+test "a table that starts with a byte order mark can be joined to another" {
+  table = "Enter\n" + each("\u{feff}Insert", "\u{feff}# More keys\nInsert")
+  expect Layout.parse(table).keys == [Key.new("Enter"), Key.new("Insert")]
+}
+
+test "a no-break space between cells isn't taken for a position or a character" {
+  expect Layout.parse("KeyA\u{a0}a\u{a0}A") fails :bad_cell(_)
+  expect Layout.parse("KeyA \u{a0} a A") fails error
+    and "{error}" == "line 1 of the layout: can't read \"<U+00A0>\""
+}
+
 test "a key has four levels" {
   expect Layout.parse("KeyA a b c d e") fails :extra_cell(Cell { line_number: 1, text: "e" })
 }

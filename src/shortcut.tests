@@ -40,6 +40,12 @@ test "slips and sequences are refused" {
   expect Shortcut.parse("G I") fails :not_one_key("G I")
 }
 
+test "an invisible character doesn't turn a key into a position" {
+  expect Shortcut.parse("Ctrl+\u{a0}S") fails error
+    and "{error}" == "\"<U+00A0>S\" is neither one character nor a position"
+  expect Shortcut.parse("\u{feff}F5") fails :not_one_key(_)
+}
+
 test "a written definition reads back the same" (drawn: Shortcut) {
   trigger: Trigger = each(:character('+'), :character('é'), :position("Enter"))
   shortcut = Shortcut { ..drawn, trigger }
