@@ -17,7 +17,7 @@
 
 ## Other rules that a user would notice
 - In text, a capital letter means its small letter, so Ctrl+S has no Shift. A `Shortcut` record's character is exact, so `:character('S')` takes Shift.
-- Modifier words in text ignore case. Control, Option, Cmd, Command, Super, Win and Mod are accepted too. Positions are exact, and a misspelled one is unreachable.
+- Modifier words in text ignore case. Control, Option, Cmd, Command, Super, Win and Mod are accepted too. Positions are exact, and a misspelled one is unreachable. One with a space or an invisible character in it is refused, in a shortcut or a table.
 - Primary+Ctrl is just Ctrl where Ctrl is the primary modifier.
 - Among equally simple keystrokes, Shift beats AltGr, and then the table's earlier key wins. A keypad key is one whose position starts with Numpad.
 - Windows takes AltGr for Ctrl and Alt. So Ctrl with an AltGr character is unreachable there, and Ctrl+Alt+Q clashes with a shortcut for the character on AltGr+Q.
@@ -25,7 +25,7 @@
 - A Latin letter that the layout doesn't type, as on a Russian one, is unreachable. Nothing falls back to a US position.
 - A cap is the letter's capital, or the digit if Shift gives one (as on a French keyboard), or else what the key types alone. Keypad keys, and keys that type nothing alone, go by their position.
 - A keyboard is also refused if a second reading is one that's never written but that a reader could take for a label, such as 9–1 or Shift+Ctrl+A. The same goes for a separator or a range's dash that makes two labels alike, even if the caller never labels a family.
-- A table's cell is one Unicode character. Caps Lock and Num Lock are taken to change nothing.
+- A table's cell is one Unicode character. A byte order mark at the start of any line is ignored. Caps Lock and Num Lock are taken to change nothing.
 - A character that the platform doesn't name is written as its code, such as U+2116, where it would be invisible or a screen reader might skip it.
 - A range is three or more keys in a row from 0–9, keypad 0–9, F1–F24 or the English A–Z, with the same modifiers. All four arrows make a group. A family's parts come in the order of their first members.
 - Two bindings clash even if they're for the same command, or are the same binding given twice. A clash doesn't change either label.

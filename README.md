@@ -64,7 +64,7 @@ Space          U+0020
 IntlBackslash  \       |       cap=Left Backslash
 Enter
 ```
-A key's cap, which is what labels call it, follows from what it types unless `cap=` gives one. `layouts` has samples: `us`, `german`, `french`, and a `keypad` to add to any of them. They're PC tables, so supply your own for a Mac's Option characters. To skip the text, pass `Key` records to `Layout.new`.
+An invisible character, such as a no-break space, has to be given by its code. A key's cap, which is what labels call it, follows from what it types unless `cap=` gives one. `layouts` has samples: `us`, `german`, `french`, and a `keypad` to add to any of them. They're PC tables, so supply your own for a Mac's Option characters. To skip the text, pass `Key` records to `Layout.new`.
 
 **A platform** is a record of modifiers in their order, names for keys, joiners, and what AltGr counts as. Start from `platforms.mac()`, `windows()` or `linux()`, and change what you like:
 ```stet

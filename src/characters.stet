@@ -10,6 +10,23 @@ pub fn shows_nothing(character: Char) -> Bool {
     or unicode.category(character) == :control
 }
 
+pub fn shows_every_character(text: Str) -> Bool { not text.char_list().any(shows_nothing) }
+
+pub fn code_of(character: Char) -> Text { "U+{Int(character).hex(4).upper_ascii()}" }
+
+// Writes text for an error message, in which an invisible character may be the fault.
+pub fn revealed(text: Str) -> Text {
+  text.char_list()
+    .map(character => {
+      if character != ' ' and shows_nothing(character) {
+        "<{code_of(character)}>"
+      } else {
+        "{character}"
+      }
+    })
+    .join("")
+}
+
 // Gives one spelling to texts that differ only in invisible characters, in the kind or number of
 // spaces, in how accents are encoded or, when they're spoken, in case.
 pub fn perceived(text: Str, style: Style) -> Text {

@@ -1,6 +1,7 @@
 // Writes keystrokes as text.
 
 import unicode
+import ./characters { code_of }
 import ./families { Keys, condense }
 import ./keystrokes { Keystroke }
 import ./modifiers { Modifiers }
@@ -88,7 +89,7 @@ pub fn cap_label(platform: Platform, cap: Str) -> Label {
 
   // The platform has no name for this character. Its code stands in wherever the character itself
   // wouldn't be seen or heard, which would leave a label with no key.
-  code = "U+{Int(character).hex(4).upper_ascii()}"
+  code = code_of(character)
   if is_invisible(character) { return Label { symbols: code, words: code, spoken: code } }
 
   written = if is_combining(character) { "◌{character}" } else { "{character}" }

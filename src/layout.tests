@@ -78,6 +78,11 @@ test "a no-break space between cells isn't taken for a position or a character" 
     and "{error}" == "line 1 of the layout: can't read \"<U+00A0>\""
 }
 
+test "a key can type an invisible character by its code, and a private-use one as it is" {
+  expect Layout.parse("KeyK U+200C \u{f8ff}").keys
+    == [Key.new("KeyK", :character('\u{200c}'), :character('\u{f8ff}'))]
+}
+
 test "a key has four levels" {
   expect Layout.parse("KeyA a b c d e") fails :extra_cell(Cell { line_number: 1, text: "e" })
 }

@@ -8,7 +8,8 @@ pub data Cell { line_number: Int, text: Text }
 TableError is Shown {
   fn text(self) -> Text {
     match self {
-      :bad_cell(cell) => "line {cell.line_number} of the layout: can't read \"{cell.text}\""
+      :bad_cell(cell) =>
+        "line {cell.line_number} of the layout: can't read \"{revealed(cell.text)}\""
       :extra_cell(cell) => "line {cell.line_number} of the layout: \"{cell.text}\" is a fifth level"
     }
   }
@@ -20,7 +21,8 @@ TableError is Shown {
 pub fn Layout.parse(text: Str) -> Layout fails TableError | LayoutError {
   var keys = List<Key>()
   for index, line in text.lines() {
-    words = line.words().list()
+    // Tables can be joined, so a file's byte order mark may come before any line.
+    words = line.trim_prefix("\u{feff}").words().list()
     if words.is_empty() or words[0].starts_with("#") { continue }
     keys.push(parse_key(words[0], words[1..], index + 1))
   }
@@ -30,6 +32,13 @@ pub fn Layout.parse(text: Str) -> Layout fails TableError | LayoutError {
 
 fn parse_key(position: Str, words: [Str], line_number: Int) -> Key fails TableError {
   cap_start = words.find_where(word => word.starts_with("cap=")) else words.size
+
+  // An invisible character would make a position that no shortcut names, or move the columns along.
+  // A key that types one gives its code.
+  for word in [position] + words[..cap_start] {
+    if not shows_every_character(word) { fail :bad_cell(Cell { line_number, text: word }) }
+  }
+
   var outputs = List.filled(Level.all.size, Output.nothing)
   for i, word in words[..cap_start] {
     if i >= outputs.size { fail :extra_cell(Cell { line_number, text: word }) }

@@ -1,6 +1,7 @@
 // Shortcuts as a program defines them, before any platform or layout is known.
 
 import unicode
+import ./characters { revealed, shows_every_character }
 
 pub type Trigger =
   // Whichever key types exactly this character. So 'S' takes Shift, and 's' doesn't.
@@ -32,8 +33,8 @@ ShortcutError is Shown {
   fn text(self) -> Text {
     match self {
       :missing_key(shortcut) => "the shortcut \"{shortcut}\" doesn't end with a key"
-      :unknown_modifier(word) => "\"{word}\" isn't a modifier"
-      :not_one_key(key) => "\"{key}\" is neither one character nor a position"
+      :unknown_modifier(word) => "\"{revealed(word)}\" isn't a modifier"
+      :not_one_key(key) => "\"{revealed(key)}\" is neither one character nor a position"
     }
   }
 }
@@ -77,7 +78,7 @@ fn parse_trigger(key: Str) -> Trigger fails ShortcutError {
   if key.char_list() is [character] { return :character(unicode.lower_char(character)) }
 
   // A layout's table can't have such a position, so this is a slip or a sequence like "G I".
-  if key.words().count() > 1 { fail :not_one_key(key) }
+  if not shows_every_character(key) { fail :not_one_key(key) }
   :position(key)
 }
 

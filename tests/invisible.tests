@@ -27,10 +27,8 @@ test "a table is either refused or means what it shows" {
   }
 }
 
-test "a shortcut is either refused or means what it shows" {
-  definition = each("Ctrl+S", "Alt + KeyW", "F5", "Ctrl++", "é")
-  for text in spoiled(definition) {
-    shortcut = Shortcut.parse(text) catch _ { continue }
-    expect shortcut == Shortcut.parse(definition)
+test "a shortcut with an invisible character beside its words is refused" {
+  for text in spoiled(each("Ctrl+S", "Alt + KeyW", "F5", "Ctrl++", "é")) {
+    expect Shortcut.parse(text) fails _
   }
 }
