@@ -28,6 +28,14 @@ test "an unreachable shortcut has a reason and no label" {
     and "{error}" == "Primary+` can't be pressed: that character is only on a dead key"
 }
 
+test "an accented letter is one character, even if its accent is encoded apart" {
+  expect keyboard(german, windows()).label(Shortcut.parse("Ctrl+O\u{308}")).words == "Ctrl+Ö"
+
+  letter = each("é", "Å", "й", "ệ", "ά")
+  expect Shortcut.parse(unicode.nfd(letter)) == Shortcut.parse(letter)
+  expect Layout.parse(unicode.nfd("KeyA {letter}")).keys == Layout.parse("KeyA {letter}").keys
+}
+
 test "the samples can be used on every platform" {
   _ = keyboard(each(us, german, french) + keypad, each(mac(), windows(), linux()))
 }
