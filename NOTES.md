@@ -25,7 +25,7 @@
 - A Latin letter that the layout doesn't type, as on a Russian one, is unreachable. Nothing falls back to a US position.
 - A cap is the letter's capital, or the digit if Shift gives one (as on a French keyboard), or else what the key types alone. Keypad keys, and keys that type nothing alone, go by their position.
 - A keyboard is also refused if a second reading is one that's never written but that a reader could take for a label, such as 9–1 or Shift+Ctrl+A. The same goes for a separator or a range's dash that makes two labels alike, even if the caller never labels a family.
-- A table's cell is one Unicode character. A byte order mark at the start of any line is ignored. Caps Lock and Num Lock are taken to change nothing.
+- A shortcut's character, or a table's cell, is one Unicode character, or a letter and accents that compose into one. A byte order mark at the start of any line is ignored. Caps Lock and Num Lock are taken to change nothing.
 - A character that the platform doesn't name is written as its code, such as U+2116, where it would be invisible or a screen reader might skip it.
 - A range is three or more keys in a row from 0–9, keypad 0–9, F1–F24 or the English A–Z, with the same modifiers. All four arrows make a group. A family's parts come in the order of their first members.
 - Two bindings clash even if they're for the same command, or are the same binding given twice. A clash doesn't change either label.

@@ -12,6 +12,13 @@ pub fn shows_nothing(character: Char) -> Bool {
 
 pub fn shows_every_character(text: Str) -> Bool { not text.char_list().any(shows_nothing) }
 
+// Returns the text's only character, even if it's encoded as a letter and then its accents. A lone
+// one is kept as it is, since normalizing would turn a Greek question mark into a semicolon.
+pub fn only_character(text: Str) -> Char? {
+  if text.char_list() is [character] { return character }
+  if unicode.nfc(text).char_list() is [composed] { composed } else { none }
+}
+
 pub fn code_of(character: Char) -> Text { "U+{Int(character).hex(4).upper_ascii()}" }
 
 // Writes text for an error message, in which an invisible character may be the fault.

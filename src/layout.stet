@@ -3,7 +3,7 @@
 part layout_table
 
 import unicode
-import ./characters { revealed, shows_every_character }
+import ./characters { only_character, revealed, shows_every_character }
 
 // What a key gives at one level. A dead key types nothing until the next key is pressed.
 pub type Output = nothing | character(Char) | dead(Char)

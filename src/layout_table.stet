@@ -61,7 +61,7 @@ fn parse_output(cell: Str) -> Output? {
 }
 
 fn parse_character(cell: Str) -> Char? {
-  if cell.char_list() is [character] { return character }
+  if only_character(cell) is some(character) { return character }
   digits = try cell.strip_prefix("U+")
   Char.of(try u32.of(try digits.parse_digits(16)))
 }

@@ -1,7 +1,7 @@
 // Shortcuts as a program defines them, before any platform or layout is known.
 
 import unicode
-import ./characters { revealed, shows_every_character }
+import ./characters { only_character, revealed, shows_every_character }
 
 pub type Trigger =
   // Whichever key types exactly this character. So 'S' takes Shift, and 's' doesn't.
@@ -75,7 +75,7 @@ pub fn Shortcut.parse(text: Str) -> Shortcut fails ShortcutError {
 }
 
 fn parse_trigger(key: Str) -> Trigger fails ShortcutError {
-  if key.char_list() is [character] { return :character(unicode.lower_char(character)) }
+  if only_character(key) is some(character) { return :character(unicode.lower_char(character)) }
 
   // A layout's table can't have such a position, so this is a slip or a sequence like "G I".
   if not shows_every_character(key) { fail :not_one_key(key) }
