@@ -20,6 +20,10 @@ test "a key with a digit above it goes by the digit" {
   expect cap_of('&', '1') == "1" and cap_of('é', '2') == "2"
 }
 
+test "a dead key with a digit above it goes by the digit" {
+  expect Key.new("Digit6", :dead('^'), :character('6')).cap == "6"
+}
+
 test "keypad keys, and keys that type nothing, go by their position" {
   expect Key.new("NumpadAdd", :character('+')).cap == "NumpadAdd"
   expect Key.new("Enter").cap == "Enter"
