@@ -193,6 +193,28 @@ test "any keys of a sample read back from their family's label" (
   expect Set.of(presses) == expected and presses.size == expected.size
 }
 
+test "the digits make a range, whatever shares their keys" (
+  others: [(Bool, u8); 9],
+  digits_take_shift: Bool,
+) {
+  keys = List.filled_by(9, i => {
+    (is_dead, pick) = others[i]
+    character = "&é^ß´+aQ".char_list()[Int(pick) % 8]
+    other: Output = if is_dead { :dead(character) } else { :character(character) }
+    digit = Output.character("123456789".char_list()[i])
+    position = "Digit{i + 1}"
+    if digits_take_shift {
+      Key.new(position, other, digit)
+    } else {
+      Key.new(position, digit, other)
+    }
+  })
+
+  members = List.filled_by(9, i => Shortcut.parse("{i + 1}"))
+  expect Keyboard(Layout(keys), windows()).family_label(members).words
+    == if digits_take_shift { "Shift+1–9" } else { "1–9" }
+}
+
 test "each set of digits is condensed as far as it can be" {
   keyboard = Keyboard(Layout.parse(us), windows())
   for chosen in 0..1024 {
