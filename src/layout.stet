@@ -51,6 +51,7 @@ fn printed_character(plain: Output, shift: Output) -> Char? {
 
     // The top row of a French or Czech keyboard is known by its digits, although they take Shift.
     (:character(other), :character(digit)) if digit.is_digit() and not other.is_digit() => digit
+    (:dead(_), :character(digit)) if digit.is_digit() => digit
 
     // The table's own capital comes first, since a Turkish i has İ for its capital.
     (:character(small), :character(capital)) if is_capital_of(capital, small) => capital
