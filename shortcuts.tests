@@ -21,6 +21,9 @@ test "a position is labeled with the cap that the layout has there" {
 test "Windows says AltGr for typing, and Ctrl+Alt for a shortcut's own modifiers" {
   expect keyboard(german, windows()).label(Shortcut.parse("@")).words == "AltGr+Q"
   expect keyboard(german, windows()).label(Shortcut.parse("Alt+Ctrl+Q")).words == "Ctrl+Alt+Q"
+  expect keyboard(us, windows()).label(Shortcut.parse("Alt+Ctrl+Shift+Q")).words
+    == "Ctrl+Alt+Shift+Q"
+  expect keyboard("KeyQ q Q @ ¿", windows()).label(Shortcut.parse("¿")).words == "AltGr+Shift+Q"
 }
 
 test "an unreachable shortcut has a reason and no label" {

@@ -82,6 +82,7 @@ pub spec fn is_simplest(
 ) -> Bool {
   layout.keys.has(found.key)
     and produces(platform, found.held, found.key, shortcut)
+    and holds_nothing_spare(platform, found, shortcut)
     and every key in layout.keys {
       every held: Modifiers {
         if produces(platform, held, key, shortcut) {
@@ -93,6 +94,22 @@ pub spec fn is_simplest(
         }
       }
     }
+}
+
+// Counting what's sensed isn't enough, since Windows senses the same for AltGr, Ctrl+Alt and
+// Ctrl+Alt+AltGr. No modifier could be let go, and AltGr is held only on a key that types the
+// character with it, as a US keyboard has no such key.
+spec fn holds_nothing_spare(platform: Platform, found: Keystroke, shortcut: Shortcut) -> Bool {
+  types_with_alt_graph = shortcut.trigger is :character(character) and Level.all.any(level => {
+    level.takes_alt_graph and found.key.output(level) == :character(character)
+  })
+
+  (types_with_alt_graph or not found.held.alt_graph) and every held: Modifiers {
+    if held != found.held
+        and Modifier.all.all(modifier => found.held.has(modifier) or not held.has(modifier)) {
+      not produces(platform, held, found.key, shortcut)
+    }
+  }
 }
 
 pub spec fn is_unreachable(layout: Layout, platform: Platform, shortcut: Shortcut) -> Bool {
