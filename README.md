@@ -81,7 +81,7 @@ These hold of what `keystroke`, `label`, `family_label` and `sheet` return, for 
 - The keystroke that's found is on the layout, and produces the shortcut.
 - No keystroke for it has fewer modifiers, counting AltGr as those that it stands for. The exception is the keypad, which is used only if nothing else works.
 - None of its modifiers could be let go, and it has AltGr only on a key that types the character with AltGr.
-- A shortcut is called unreachable only if no key, with any modifiers, produces it. The reason that's given is true of the layout and the platform.
+- A shortcut is called unreachable only if no key, with any modifiers, produces it. The reason that's given is true of the layout and the platform, and a modifier is blamed only if the shortcut asks for it or its character is typed with it.
 
 **Labels,** in all three styles
 - A shortcut's label is the names of its keystroke's modifiers, in the platform's order, and then the name of its key.

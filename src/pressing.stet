@@ -118,7 +118,7 @@ pub spec fn is_unreachable(layout: Layout, platform: Platform, shortcut: Shortcu
   }
 }
 
-// What the obstacle says about the layout or the platform is so.
+// What the obstacle says about the layout or the platform is so, and it bears on this shortcut.
 pub spec fn is_real(
   layout: Layout,
   platform: Platform,
@@ -131,13 +131,26 @@ pub spec fn is_real(
       not gives(layout, :character(character)) and not gives(layout, :dead(character))
     (:dead_key, :character(character)) =>
       not gives(layout, :character(character)) and gives(layout, :dead(character))
-    (:missing_modifier(modifier), _) => not platform.modifiers.has(modifier)
+    (:missing_modifier(modifier), :position(_)) =>
+      not platform.modifiers.has(modifier) and asks_for(platform, shortcut, modifier)
+    (:missing_modifier(modifier), :character(character)) => not platform.modifiers.has(modifier)
+      and (asks_for(platform, shortcut, modifier)
+        or is_typed_with(layout, platform, character, modifier))
     (:modifier_in_use(modifier), :character(character)) => asks_for(platform, shortcut, modifier)
-      and layout.keys.any(key => Level.all.any(level => {
-        key.output(level) == :character(character) and types_with(platform, level, modifier)
-      }))
+      and is_typed_with(layout, platform, character, modifier)
     else => false
   }
+}
+
+spec fn is_typed_with(
+  layout: Layout,
+  platform: Platform,
+  character: Char,
+  modifier: Modifier,
+) -> Bool {
+  layout.keys.any(key => Level.all.any(level => {
+    key.output(level) == :character(character) and types_with(platform, level, modifier)
+  }))
 }
 
 spec fn gives(layout: Layout, output: Output) -> Bool {
