@@ -101,7 +101,7 @@ None of the four calls can panic, and nor can making a keyboard. `Layout.new` ac
 - They assume that memory doesn't run out, and don't show that a call ends.
 
 ## What's only tested or checked
-- **A key's own name.** It's proved to be the platform's, if that has one for its cap. Choosing the cap, and writing a character that has no name, are only tested.
+- **A key's own name.** It's proved to be the platform's, if that has one for its cap, and otherwise to be the cap itself or its character's code. Choosing the cap, when a code or a dotted circle is used, and how the code is written are only tested.
 - **That a keyboard is refused only for a good reason.** The search for a text with two readings is compared with trying every reading, on small cases. The samples, and some unusual names and joiners, are tested to be accepted.
 - Which keys make up each series, such as F1–F24, which keys are on the keypad, and the accessors `Modifiers.has`, `Key.output` and `Label.in_style`. The proofs take these as given.
 - Reading shortcuts and tables, the sample tables and names, breaking ties, which reason is given if several are true, the order of rows and of a family's parts, and making ranges as long as they can be.

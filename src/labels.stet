@@ -84,6 +84,16 @@ pub fn cap_label(platform: Platform, cap: Str) -> Label {
   claim terminates
   claim if platform.keys.get(cap) is some(name) { result == name }
 
+  // Any other key is called by its cap, or by its character's code.
+  claim if not platform.keys.has(cap) {
+    every style: Style {
+      text = result.in_style(style)
+      text == cap
+        or (cap.char_list() is [only]
+          and (text == "{only}" or text == "◌{only}" or text == code_of(only)))
+    }
+  }
+
   if platform.keys.get(cap) is some(label) { return label }
   [character] = cap.char_list() else return Label { symbols: cap, words: cap, spoken: cap }
 
