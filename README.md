@@ -93,12 +93,12 @@ These hold of what `keystroke`, `label`, `family_label` and `sheet` return, for 
 - A row's label is a family's label for just that row's keystrokes, and is none only if it has no keystrokes.
 - If a row's keystroke sets off two or more bindings, one clash on those keys names them all. Each clash is on a row's keystroke, has that keystroke's label, and lists exactly the bindings that it sets off, which are at least two.
 
-None of the four calls can panic, and nor can making a keyboard. `Layout.new` accepts a list of keys just when no two share a position or a cap.
+None of the four calls can panic or run for ever, and nor can making a keyboard. `Layout.new` accepts a list of keys just when no two share a position or a cap.
 
 ## Where the proofs stop
 - They take src/pressing.stet as the definition of what a key press does, and src/reading.stet as that of a label's text. They don't know about shortcuts that the system keeps for itself, or whether a table matches the real keyboard.
 - They compare texts byte for byte.
-- They assume that memory doesn't run out, and don't show that a call ends.
+- They assume that memory doesn't run out, and don't say how long a call takes. Making a keyboard takes time that grows with the square of the number of keys, and at worst time and memory that grow with the square of a name's length.
 
 ## What's only tested or checked
 - **A key's own name.** It's proved to be the platform's, if that has one for its cap, and otherwise to be the cap itself or its character's code. Choosing the cap, when a code or a dotted circle is used, and how the code is written are only tested.

@@ -57,6 +57,7 @@ pub type Keyboard { pub readonly layout: Layout, pub readonly platform: Platform
 // Fails if the platform's names would leave a person unsure which keys a label means.
 pub fn Keyboard.new(take layout: Layout, take platform: Platform) -> Keyboard fails NameError {
   claim never panics
+  claim terminates
   claim if succeeds {
     identical(result.layout, old layout) and identical(result.platform, old platform)
   }
@@ -68,6 +69,7 @@ pub fn Keyboard.new(take layout: Layout, take platform: Platform) -> Keyboard fa
 // Returns the simplest keys that set off the shortcut.
 pub fn Keyboard.keystroke(self, shortcut: Shortcut) -> Keystroke fails Unreachable {
   claim never panics
+  claim terminates
   claim if succeeds { is_simplest(@layout, @platform, result, shortcut) }
   claim if fails Unreachable(error) {
     error.shortcut == shortcut and @is_blocked(error.shortcut, error.obstacle)
@@ -79,6 +81,7 @@ pub fn Keyboard.keystroke(self, shortcut: Shortcut) -> Keystroke fails Unreachab
 
 pub fn Keyboard.label(self, shortcut: Shortcut) -> Label fails Unreachable {
   claim never panics
+  claim terminates
   claim if succeeds { is_keystroke_label(@platform, result, @keystroke(shortcut)) }
   claim if fails Unreachable(error) {
     error.shortcut == shortcut and @is_blocked(error.shortcut, error.obstacle)
@@ -91,6 +94,7 @@ pub fn Keyboard.label(self, shortcut: Shortcut) -> Label fails Unreachable {
 // any of them is unreachable.
 pub fn Keyboard.family_label(self, members: [Shortcut]) -> Label fails Unreachable {
   claim never panics
+  claim terminates
   claim if succeeds {
     is_family_label(@platform, result, members.map(member => @keystroke(member)))
   }
@@ -106,6 +110,7 @@ pub fn Keyboard.family_label(self, members: [Shortcut]) -> Label fails Unreachab
 // that are active together, since any two of them can clash.
 pub fn Keyboard.sheet(self, bindings: [Binding]) -> Sheet {
   claim never panics
+  claim terminates
 
   // No shortcut goes missing, and the sheet gives it the same keys as `keystroke` does.
   claim every binding in bindings {

@@ -9,6 +9,7 @@ part proofs/ambiguity
 // Returns none if no run of these pieces, however long, spells the same text as another.
 pub fn find_ambiguous(pieces: [Text]) -> Text? {
   claim if result is none { is_unambiguous(pieces) }
+  claim terminates
 
   if pieces.any(piece => piece.is_empty()) { return "" }
 
@@ -16,10 +17,12 @@ pub fn find_ambiguous(pieces: [Text]) -> Text? {
   var leads = Map<Text, Text>()
   for i, piece in pieces {
     invariant every done in 0..i { has_first_leads(pieces, done, pieces.size, leads) }
+    invariant are_ends(pieces, leads)
 
     for j, other in pieces {
       invariant every done in 0..i { has_first_leads(pieces, done, pieces.size, leads) }
       invariant has_first_leads(pieces, i, j, leads)
+      invariant are_ends(pieces, leads)
 
       if i != j and piece.strip_prefix(other) is some(lead) { leads[lead] = piece }
     }
@@ -28,12 +31,15 @@ pub fn find_ambiguous(pieces: [Text]) -> Text? {
   // This ends because every lead is the end of some piece, and none is followed twice.
   var followed = 0
   while followed < leads.size {
+    decreases ends(pieces).size - followed
     invariant 0 <= followed <= leads.size
+    invariant are_ends(pieces, leads)
     invariant every done in 0..pieces.size { has_first_leads(pieces, done, pieces.size, leads) }
     invariant every done in 0..followed {
       leads.key_at(done).size > 0 and has_next_leads(pieces, leads.key_at(done), leads)
     }
 
+    proof leads_are_few(pieces, leads)
     lead = copy leads.key_at(followed)
     text = copy leads.value_at(followed)
     if lead.is_empty() { return text }
@@ -45,6 +51,7 @@ pub fn find_ambiguous(pieces: [Text]) -> Text? {
       }
 
       invariant has_next_leads(pieces[..at], lead, leads)
+      invariant are_ends(pieces, leads)
 
       if lead.strip_prefix(piece) is some(rest) {
         _ = leads.get_or_insert(rest, text)

@@ -1,4 +1,5 @@
-// Why the pieces are unambiguous once every lead has been followed and none is empty.
+// Why the pieces are unambiguous once every lead has been followed and none is empty, and why the
+// leads run out.
 
 part of ambiguity
 
@@ -85,4 +86,41 @@ proof fn never_draws_level(
       never_draws_level(pieces, leads, piece[lead.size..], behind[1..], ahead)
     }
   }
+}
+
+// Each piece, with none, some or all of its start left off.
+spec fn ends(pieces: [Text]) -> [[u8]] { pieces.flat_map(piece => ends_of(piece)) }
+
+spec fn ends_of(piece: [u8]) -> [[u8]] { range_list(0, piece.size + 1).map(at => piece[at..]) }
+
+spec fn are_ends(pieces: [Text], leads: Map<Text, Text>) -> Bool {
+  every at in 0..leads.size { is_an_end(pieces, leads.key_at(at)) }
+}
+
+spec fn is_an_end(pieces: [Text], lead: [u8]) -> Bool {
+  any piece in pieces {
+    lead.size <= piece.size and piece.bytes[piece.size - lead.size..] == lead
+  }
+}
+
+proof fn leads_are_few(pieces: [Text], leads: Map<Text, Text>) {
+  require are_ends(pieces, leads)
+  claim leads.size <= ends(pieces).size
+
+  prove every lead in leads.keys() { ends(pieces).has(lead.bytes) } by { is_listed(pieces, lead) }
+
+  pigeonhole(leads.keys(), lead => lead.bytes, ends(pieces))
+}
+
+proof fn is_listed(pieces: [Text], lead: [u8]) {
+  require is_an_end(pieces, lead)
+  claim ends(pieces).has(lead)
+
+  prove every piece in pieces {
+    if lead.size <= piece.size {
+      ends_of(piece)[piece.size - lead.size] == piece.bytes[piece.size - lead.size..]
+    }
+  }
+
+  prove any piece in pieces { ends_of(piece).has(lead) }
 }
