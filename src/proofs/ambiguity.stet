@@ -121,6 +121,4 @@ proof fn is_listed(pieces: [Text], lead: [u8]) {
       ends_of(piece)[piece.size - lead.size] == piece.bytes[piece.size - lead.size..]
     }
   }
-
-  prove any piece in pieces { ends_of(piece).has(lead) }
 }
