@@ -64,7 +64,7 @@ Space          U+0020
 IntlBackslash  \       |       cap=Left Backslash
 Enter
 ```
-An invisible character, such as a no-break space, has to be given by its code. A key's cap, which is what labels call it, follows from what it types unless `cap=` gives one. `layouts` has samples: `us`, `german`, `french`, and a `keypad` to add to any of them. They're PC tables, so supply your own for a Mac's Option characters. To skip the text, pass `Key` records to `Layout.new`.
+An invisible character, such as a no-break space, has to be given by its code. A key's cap, which is what labels call it, follows from what it types unless `cap=` gives one. `layouts` has samples: `us`, `german`, `french`, and a `keypad` to add to any of them. They're PC tables, so supply your own for a Mac's Option characters. They leave out keys that many keyboards lack, such as Insert, which you can add as in `layouts.us + "Insert"`. To skip the text, pass `Key` records to `Layout.new`.
 
 **A platform** is a record of modifiers in their order, names for keys, joiners, and what AltGr counts as. Start from `platforms.mac()`, `windows()` or `linux()`, and change what you like:
 ```stet
@@ -104,6 +104,6 @@ None of the four calls can panic or run for ever, and nor can making a keyboard.
 - **A key's own name.** It's proved to be the platform's, if that has one for its cap, and otherwise to be the cap itself or its character's code. Choosing the cap, when a code or a dotted circle is used, and how the code is written are only tested.
 - **That a keyboard is refused only for a good reason.** The search for a text with two readings is compared with trying every reading, on small cases. The samples, and some unusual names and joiners, are tested to be accepted.
 - Which keys make up each series, such as F1–F24, which keys are on the keypad, and the accessors `Modifiers.has`, `Key.output` and `Label.in_style`. The proofs take these as given.
-- Reading shortcuts and tables, the sample tables and names, breaking ties, which reason is given if several are true, the order of rows and of a family's parts, and making ranges as long as they can be.
+- Reading shortcuts and tables, the sample tables and names, breaking ties, which reason is given if several are true, the order of rows and of a family's parts, and condensing itself: that ranges are made, are as long as they can be and name no key twice.
 - A model of a person reads labels in all three styles, presses their keys, and compares whole sheets with what it finds by trying every key. That tests the two definitions as well.
 - That no key, modifier or group of arrows has a blank name, or another's, is checked whenever a keyboard is made. So is the rule that two labels can't differ only in invisible characters, spacing, the encoding of accents or spoken case. Different letters or words that look or sound alike, such as a Latin and a Cyrillic A, aren't caught.
