@@ -98,7 +98,7 @@ None of the four calls can panic or run for ever, and nor can making a keyboard.
 ## Where the proofs stop
 - They take src/pressing.stet as the definition of what a key press does, and src/reading.stet as that of a label's text. They don't know about shortcuts that the system keeps for itself, or whether a table matches the real keyboard.
 - They compare texts byte for byte.
-- They assume that memory doesn't run out, and don't say how long a call takes. Making a keyboard takes time that grows with the square of the number of keys, and at worst time and memory that grow with the square of a name's length.
+- They assume that memory doesn't run out, and don't say how long a call takes. Making a keyboard takes time that grows with the square of the number of keys, and a name of many thousand characters that repeats other names can take much time and memory.
 
 ## What's only tested or checked
 - **A key's own name.** It's proved to be the platform's, if that has one for its cap, and otherwise to be the cap itself or its character's code. Choosing the cap, when a code or a dotted circle is used, and how the code is written are only tested.
@@ -106,4 +106,4 @@ None of the four calls can panic or run for ever, and nor can making a keyboard.
 - Which keys make up each series, such as F1–F24, which keys are on the keypad, and the accessors `Modifiers.has`, `Key.output` and `Label.in_style`. The proofs take these as given.
 - Reading shortcuts and tables, the sample tables and names, breaking ties, which reason is given if several are true, the order of rows and of a family's parts, and condensing itself: that ranges are made, are as long as they can be and name no key twice.
 - A model of a person reads labels in all three styles, presses their keys, and compares whole sheets with what it finds by trying every key. That tests the two definitions as well.
-- That no key, modifier or group of arrows has a blank name, or another's, is checked whenever a keyboard is made. So is the rule that two labels can't differ only in invisible characters, spacing, the encoding of accents or spoken case. Different letters or words that look or sound alike, such as a Latin and a Cyrillic A, aren't caught.
+- That no key, modifier or group of arrows has a blank name, or another's, is checked whenever a keyboard is made. So is the rule that two labels can't differ only in invisible characters, the kind or width of a space between words, the encoding of accents or spoken case. Different letters or words that look or sound alike, such as a Latin and a Cyrillic A, aren't caught.
