@@ -18,6 +18,7 @@ import ./src/sheets { has_row_for_each_command, is_labeled, runs_its_command }
 import ./src/shortcut
 
 pub type Shortcut = shortcut.Shortcut
+pub type Step = shortcut.Step
 pub type Binding = shortcut.Binding
 pub type Trigger = shortcut.Trigger
 pub type ShortcutError = shortcut.ShortcutError

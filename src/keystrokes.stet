@@ -4,7 +4,7 @@ import ./layout { Key, Layout, Level }
 import ./modifiers { Modifier, Modifiers }
 import ./platform { Platform }
 import ./pressing { is_real, is_simplest, is_unreachable, produces }
-import ./shortcut { Shortcut }
+import ./shortcut { Shortcut, Step }
 
 // One key, and the modifier keys to hold while it's pressed.
 pub data Keystroke { held: Modifiers, key: Key }
@@ -39,84 +39,83 @@ pub Unreachable is Shown {
 
 // Returns the keystroke with the fewest modifiers. The keypad is a last resort, since many
 // keyboards have none. In a tie, Shift beats AltGr, and then the layout's earlier key wins.
-pub fn simplest(layout: Layout, platform: Platform, shortcut: Shortcut) -> Keystroke? {
+pub fn simplest(layout: Layout, platform: Platform, step: Step) -> Keystroke? {
   claim match result {
-    some(found) => is_simplest(layout, platform, found, shortcut)
-    none => is_unreachable(layout, platform, shortcut)
+    some(found) => is_simplest(layout, platform, found, step)
+    none => is_unreachable(layout, platform, step)
   }
 
   for on_keypad in [false, true] {
     for level in Level.all {
-      if obstacle_at(platform, shortcut, level) is not none { continue }
+      if obstacle_at(platform, step, level) is not none { continue }
       key = layout.keys.first_where(key => {
-        has_trigger(key, level, shortcut) and key.is_on_keypad() == on_keypad
+        has_trigger(key, level, step) and key.is_on_keypad() == on_keypad
       }) else continue
 
-      return Keystroke { held: keys_to_hold(platform, shortcut, level), key }
+      return Keystroke { held: keys_to_hold(platform, step, level), key }
     }
   }
 
   none
 }
 
-// Says why a shortcut has no keystroke. If the layout has its character more than once, that's
+// Says why a step has no keystroke. If the layout has its character more than once, that's
 // what stands in the way of the simplest.
-pub fn obstacle(layout: Layout, platform: Platform, shortcut: Shortcut) -> Obstacle {
-  proved require is_unreachable(layout, platform, shortcut)
+pub fn obstacle(layout: Layout, platform: Platform, step: Step) -> Obstacle {
+  proved require is_unreachable(layout, platform, step)
   claim never panics
-  claim is_real(layout, platform, result, shortcut)
+  claim is_real(layout, platform, result, step)
 
   for level in Level.all {
-    if layout.keys.any(key => has_trigger(key, level, shortcut)) {
-      return obstacle_at(platform, shortcut, level) else panic("the shortcut can be pressed")
+    if layout.keys.any(key => has_trigger(key, level, step)) {
+      return obstacle_at(platform, step, level) else panic("the step can be pressed")
     }
   }
 
-  :character(character) = shortcut.trigger else return :no_such_position
+  :character(character) = step.trigger else return :no_such_position
   is_dead = layout.keys.any(key => Level.all.any(level => key.output(level) == :dead(character)))
   if is_dead { :dead_key } else { :no_such_character }
 }
 
-// Whether a keystroke sets off a shortcut, even if it isn't that shortcut's simplest.
-pub fn sets_off(platform: Platform, keystroke: Keystroke, shortcut: Shortcut) -> Bool {
-  claim result == produces(platform, keystroke.held, keystroke.key, shortcut)
+// Whether a keystroke sets off a step, even if it isn't that step's simplest.
+pub fn sets_off(platform: Platform, keystroke: Keystroke, step: Step) -> Bool {
+  claim result == produces(platform, keystroke.held, keystroke.key, step)
 
   Level.all.any(level => {
-    has_trigger(keystroke.key, level, shortcut)
-      and platform.sensed(keystroke.held)
-        == platform.sensed(keys_to_hold(platform, shortcut, level))
-      and obstacle_at(platform, shortcut, level) is none
+    has_trigger(keystroke.key, level, step)
+      and platform.sensed(keystroke.held) == platform.sensed(keys_to_hold(platform, step, level))
+      and obstacle_at(platform, step, level) is none
       and platform.missing_modifier(keystroke.held) is none
   })
 }
 
 // A position takes no modifiers of its own, so it counts as being on the plain level.
-fn has_trigger(key: Key, level: Level, shortcut: Shortcut) -> Bool {
-  match shortcut.trigger {
+fn has_trigger(key: Key, level: Level, step: Step) -> Bool {
+  match step.trigger {
     :position(position) => level == :plain and key.position == position
     :character(character) => key.output(level) == :character(character)
   }
 }
 
-// What keeps a shortcut from being pressed on any key that has its trigger at this level.
-fn obstacle_at(platform: Platform, shortcut: Shortcut, level: Level) -> Obstacle? {
-  if platform.missing_modifier(keys_to_hold(platform, shortcut, level)) is some(modifier) {
+// What keeps a step from being pressed on any key that has its trigger at this level.
+fn obstacle_at(platform: Platform, step: Step, level: Level) -> Obstacle? {
+  if platform.missing_modifier(keys_to_hold(platform, step, level)) is some(modifier) {
     return :missing_modifier(modifier)
   }
 
   var in_use = platform.sensed(level_keys(platform, level))
   if platform.shift_counts_twice { in_use.shift = false }
-  :modifier_in_use(try in_use.shared_with(shortcut_keys(platform, shortcut)))
+  :modifier_in_use(try in_use.shared_with(step_keys(platform, step)))
 }
 
-fn keys_to_hold(platform: Platform, shortcut: Shortcut, level: Level) -> Modifiers {
-  shortcut_keys(platform, shortcut).union(level_keys(platform, level))
+fn keys_to_hold(platform: Platform, step: Step, level: Level) -> Modifiers {
+  step_keys(platform, step).union(level_keys(platform, level))
 }
 
-fn shortcut_keys(platform: Platform, shortcut: Shortcut) -> Modifiers {
-  Shortcut { control, alt, shift, meta, .. } = shortcut
+fn step_keys(platform: Platform, step: Step) -> Modifiers {
+  Step { control, alt, shift, meta, .. } = step
   var keys = Modifiers { control, alt, shift, meta }
-  if shortcut.primary {
+  if step.primary {
     match platform.primary {
       :control => keys.control = true
       :alt => keys.alt = true

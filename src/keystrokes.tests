@@ -4,8 +4,8 @@ import ../platforms { linux, mac, windows }
 // Gives the keystroke as in "control shift Digit7", or else the obstacle.
 fn keys(table: Str, platform: Platform, definition: Str) -> Text {
   layout = Layout.parse(table)
-  shortcut = Shortcut.parse(definition)
-  found = simplest(layout, platform, shortcut) else return "{obstacle(layout, platform, shortcut)}"
+  step = Step.parse(definition)
+  found = simplest(layout, platform, step) else return "{obstacle(layout, platform, step)}"
   held = Modifier.all.filter(modifier => found.held.has(modifier))
   (held.map(modifier => "{modifier.name}") + [found.key.position]).join(" ")
 }
@@ -43,7 +43,7 @@ test "the keypad is a last resort" {
   expect keys(keypad + german, windows(), "Ctrl+Shift+/") == "control shift NumpadDivide"
 }
 
-test "a modifier can't both type the character and be part of the shortcut" {
+test "a modifier can't both type the character and be part of the step" {
   expect keys(german, windows(), "Ctrl+Shift+/") == "{Obstacle.modifier_in_use(:shift)}"
   expect keys(german, windows(), "Ctrl+[") == "{Obstacle.modifier_in_use(:control)}"
   expect keys(german, mac(), "Alt+[") == "alt is already needed to type that character"

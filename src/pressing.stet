@@ -5,14 +5,14 @@ import ./keystrokes { Keystroke, Obstacle }
 import ./layout { Key, Layout, Level, Output }
 import ./modifiers { Modifier, Modifiers }
 import ./platform { Platform }
-import ./shortcut { Shortcut }
+import ./shortcut { Step }
 
-// Whether pressing the key, with these modifiers held, sets off the shortcut.
-pub spec fn produces(platform: Platform, held: Modifiers, key: Key, shortcut: Shortcut) -> Bool {
-  can_hold(platform, held) and match shortcut.trigger {
-    :position(position) => key.position == position and adds_up(platform, held, :plain, shortcut)
+// Whether pressing the key, with these modifiers held, sets off the step.
+pub spec fn produces(platform: Platform, held: Modifiers, key: Key, step: Step) -> Bool {
+  can_hold(platform, held) and match step.trigger {
+    :position(position) => key.position == position and adds_up(platform, held, :plain, step)
     :character(character) => Level.all.any(level => {
-      key.output(level) == :character(character) and adds_up(platform, held, level, shortcut)
+      key.output(level) == :character(character) and adds_up(platform, held, level, step)
     })
   }
 }
@@ -23,10 +23,10 @@ pub spec fn can_hold(platform: Platform, held: Modifiers) -> Bool {
   })
 }
 
-// The system senses just the shortcut's modifiers and the level's, and none has to do both jobs.
-spec fn adds_up(platform: Platform, held: Modifiers, level: Level, shortcut: Shortcut) -> Bool {
+// The system senses just the step's modifiers and the level's, and none has to do both jobs.
+spec fn adds_up(platform: Platform, held: Modifiers, level: Level, step: Step) -> Bool {
   Modifier.all.all(modifier => {
-    is_asked = asks_for(platform, shortcut, modifier)
+    is_asked = asks_for(platform, step, modifier)
     is_typing = types_with(platform, level, modifier)
     may_do_both = modifier == :shift and platform.shift_counts_twice
     senses(platform, held, modifier) == (is_asked or is_typing)
@@ -39,12 +39,12 @@ spec fn types_with(platform: Platform, level: Level, modifier: Modifier) -> Bool
   senses(platform, level_keys, modifier)
 }
 
-spec fn asks_for(platform: Platform, shortcut: Shortcut, modifier: Modifier) -> Bool {
+spec fn asks_for(platform: Platform, step: Step, modifier: Modifier) -> Bool {
   match modifier {
-    :control => shortcut.control or (shortcut.primary and platform.primary == :control)
-    :alt => shortcut.alt or (shortcut.primary and platform.primary == :alt)
-    :meta => shortcut.meta or (shortcut.primary and platform.primary == :meta)
-    :shift => shortcut.shift
+    :control => step.control or (step.primary and platform.primary == :control)
+    :alt => step.alt or (step.primary and platform.primary == :alt)
+    :meta => step.meta or (step.primary and platform.primary == :meta)
+    :shift => step.shift
     :alt_graph => false
   }
 }
@@ -74,18 +74,13 @@ spec fn modifier_count(platform: Platform, held: Modifiers) -> Int {
 
 // The keystroke works, and no other takes fewer modifiers. The keypad is only for when nothing else
 // works.
-pub spec fn is_simplest(
-  layout: Layout,
-  platform: Platform,
-  found: Keystroke,
-  shortcut: Shortcut,
-) -> Bool {
+pub spec fn is_simplest(layout: Layout, platform: Platform, found: Keystroke, step: Step) -> Bool {
   layout.keys.has(found.key)
-    and produces(platform, found.held, found.key, shortcut)
-    and holds_nothing_spare(platform, found, shortcut)
+    and produces(platform, found.held, found.key, step)
+    and holds_nothing_spare(platform, found, step)
     and every key in layout.keys {
       every held: Modifiers {
-        if produces(platform, held, key, shortcut) {
+        if produces(platform, held, key, step) {
           if found.key.is_on_keypad() == key.is_on_keypad() {
             modifier_count(platform, found.held) <= modifier_count(platform, held)
           } else {
@@ -99,45 +94,40 @@ pub spec fn is_simplest(
 // Counting what's sensed isn't enough, since Windows senses the same for AltGr, Ctrl+Alt and
 // Ctrl+Alt+AltGr. No modifier could be let go, and AltGr is held only on a key that types the
 // character with it, as a US keyboard has no such key.
-spec fn holds_nothing_spare(platform: Platform, found: Keystroke, shortcut: Shortcut) -> Bool {
-  types_with_alt_graph = shortcut.trigger is :character(character) and Level.all.any(level => {
+spec fn holds_nothing_spare(platform: Platform, found: Keystroke, step: Step) -> Bool {
+  types_with_alt_graph = step.trigger is :character(character) and Level.all.any(level => {
     level.takes_alt_graph and found.key.output(level) == :character(character)
   })
 
   (types_with_alt_graph or not found.held.alt_graph) and every held: Modifiers {
     if held != found.held
         and Modifier.all.all(modifier => found.held.has(modifier) or not held.has(modifier)) {
-      not produces(platform, held, found.key, shortcut)
+      not produces(platform, held, found.key, step)
     }
   }
 }
 
-pub spec fn is_unreachable(layout: Layout, platform: Platform, shortcut: Shortcut) -> Bool {
+pub spec fn is_unreachable(layout: Layout, platform: Platform, step: Step) -> Bool {
   every key in layout.keys {
-    every held: Modifiers { not produces(platform, held, key, shortcut) }
+    every held: Modifiers { not produces(platform, held, key, step) }
   }
 }
 
-// What the obstacle says about the layout or the platform is so, and it bears on this shortcut.
-pub spec fn is_real(
-  layout: Layout,
-  platform: Platform,
-  obstacle: Obstacle,
-  shortcut: Shortcut,
-) -> Bool {
-  match (obstacle, shortcut.trigger) {
+// What the obstacle says about the layout or the platform is so, and it bears on this step.
+pub spec fn is_real(layout: Layout, platform: Platform, obstacle: Obstacle, step: Step) -> Bool {
+  match (obstacle, step.trigger) {
     (:no_such_position, :position(position)) => layout.keys.all(key => key.position != position)
     (:no_such_character, :character(character)) =>
       not gives(layout, :character(character)) and not gives(layout, :dead(character))
     (:dead_key, :character(character)) =>
       not gives(layout, :character(character)) and gives(layout, :dead(character))
     (:missing_modifier(modifier), :position(_)) =>
-      not platform.modifiers.has(modifier) and asks_for(platform, shortcut, modifier)
+      not platform.modifiers.has(modifier) and asks_for(platform, step, modifier)
     (:missing_modifier(modifier), :character(character)) => not platform.modifiers.has(modifier)
-      and (asks_for(platform, shortcut, modifier)
+      and (asks_for(platform, step, modifier)
         or is_typed_with(layout, platform, character, modifier))
-    (:modifier_in_use(modifier), :character(character)) => asks_for(platform, shortcut, modifier)
-      and is_typed_with(layout, platform, character, modifier)
+    (:modifier_in_use(modifier), :character(character)) =>
+      asks_for(platform, step, modifier) and is_typed_with(layout, platform, character, modifier)
     else => false
   }
 }

@@ -9,8 +9,8 @@ pub type Trigger =
   // The key in this place, such as "KeyW" or "Enter", whatever it types.
   | position(Text)
 
-// The modifiers are held on top of any that it takes to type the trigger's character.
-pub data Shortcut {
+// One key with its modifiers, which are held on top of any that it takes to type its character.
+pub data Step {
   trigger: Trigger,
   // The platform's usual modifier for commands, such as Command on a Mac.
   primary: Bool = false,
@@ -19,6 +19,8 @@ pub data Shortcut {
   shift: Bool = false,
   meta: Bool = false,
 }
+
+pub type Shortcut = Step
 
 // A shortcut for a command. A command that has several, such as "Go to tab", is a family.
 pub data Binding { command: Text, shortcut: Shortcut }
@@ -52,7 +54,7 @@ table modifier_word(lowercase: Str) -> ModifierWord? {
 
 // Reads text such as "Primary+/", "Ctrl++" or "Alt+Shift+KeyW". It ends with one character or with
 // a position. "Ctrl+S" means the small letter, as it does in a menu.
-pub fn Shortcut.parse(text: Str) -> Shortcut fails ShortcutError {
+pub fn Step.parse(text: Str) -> Step fails ShortcutError {
   var words = text.split('+').map(word => word.trim())
 
   // The plus key leaves an empty word on each side of it.
@@ -60,18 +62,18 @@ pub fn Shortcut.parse(text: Str) -> Shortcut fails ShortcutError {
   key = words.pop() else panic("splitting gives at least one word")
   if key.is_empty() or modifier_word(key.lower_ascii()) is not none { fail :missing_key(text) }
 
-  var shortcut = Shortcut { trigger: parse_trigger(key) }
+  var step = Step { trigger: parse_trigger(key) }
   for word in words {
     match modifier_word(word.lower_ascii()) else fail :unknown_modifier(word) {
-      :primary => shortcut.primary = true
-      :control => shortcut.control = true
-      :alt => shortcut.alt = true
-      :shift => shortcut.shift = true
-      :meta => shortcut.meta = true
+      :primary => step.primary = true
+      :control => step.control = true
+      :alt => step.alt = true
+      :shift => step.shift = true
+      :meta => step.meta = true
     }
   }
 
-  shortcut
+  step
 }
 
 fn parse_trigger(key: Str) -> Trigger fails ShortcutError {
@@ -83,7 +85,7 @@ fn parse_trigger(key: Str) -> Trigger fails ShortcutError {
 }
 
 // Writes the definition, for a developer. What a user should press depends on the keyboard.
-pub Shortcut is Shown {
+pub Step is Shown {
   fn text(self) -> Text {
     var text = ""
     if @primary { text.add("Primary+") }

@@ -1,7 +1,7 @@
 // A slow model of a person who reads a label and presses its keys. It sees only the label's text,
 // the layout and the platform's conventions, and calls none of the package's functions.
 
-import ../shortcuts { Key, Keyboard, Label, Modifier, Platform, Shortcut }
+import ../shortcuts { Key, Keyboard, Label, Modifier, Platform, Step }
 
 pub type Style = symbols | words | spoken
 
@@ -104,31 +104,31 @@ pub fn sensed(platform: Platform, held: [Modifier]) -> Set<Modifier> {
   }))
 }
 
-// Whether a program that's waiting for the shortcut would get it from this press.
-pub fn fires(platform: Platform, press: Press, shortcut: Shortcut) -> Bool {
+// Whether a program that's waiting for the step would get it from this press.
+pub fn fires(platform: Platform, press: Press, step: Step) -> Bool {
   down = sensed(platform, press.held)
   if down.any(modifier => not platform.modifiers.has(modifier)) { return false }
 
   var wanted = Set<Modifier>()
-  if shortcut.primary {
+  if step.primary {
     wanted.add(Modifier.from_name(platform.primary.name) else panic("unknown"))
   }
 
-  if shortcut.control { wanted.add(:control) }
-  if shortcut.alt { wanted.add(:alt) }
-  if shortcut.shift { wanted.add(:shift) }
-  if shortcut.meta { wanted.add(:meta) }
+  if step.control { wanted.add(:control) }
+  if step.alt { wanted.add(:alt) }
+  if step.shift { wanted.add(:shift) }
+  if step.meta { wanted.add(:meta) }
 
   key = press.key
   :character(character) =
-    shortcut.trigger else return shortcut.trigger == :position(key.position) and down == wanted
+    step.trigger else return step.trigger == :position(key.position) and down == wanted
 
   levels: List<List<Modifier>> = [[], [:shift], [:alt_graph], [:shift, :alt_graph]]
   for i, output in [key.plain, key.shift, key.alt_graph, key.shift_alt_graph] {
     typing = sensed(platform, levels[i])
     if output != :character(character) or not down.has_all(typing) { continue }
 
-    // What's left once the character has been typed is the shortcut's.
+    // What's left once the character has been typed is the step's.
     var left = down.difference(typing)
     if left == wanted { return true }
     if platform.shift_counts_twice and down.has(:shift) { left.add(:shift) }
