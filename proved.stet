@@ -1,10 +1,11 @@
 // Rules that compare two labels. Nothing calls these, and `stet prove` proves them.
 
-import ./shortcuts { Keyboard, Keystroke, Label, Shortcut, Style }
-import ./src/families { Span }
+import ./shortcuts { Keyboard, Label, Shortcut, Style }
+import ./src/families { Part, Span }
+import ./src/keystrokes { Keystrokes, alone }
 import ./src/names { are_on }
 import ./src/pressing { can_hold }
-import ./src/reading { covers_exactly, is_family_label, is_keystroke_label, spans_text }
+import ./src/reading { covers_exactly, is_family_label, is_shortcut_label, parts_text }
 
 // If two shortcuts' labels read the same in any style, they have the same keystroke.
 pub proof fn shortcuts_read_apart(keyboard: Keyboard, a: Shortcut, b: Shortcut, style: Style) {
@@ -15,14 +16,16 @@ pub proof fn shortcuts_read_apart(keyboard: Keyboard, a: Shortcut, b: Shortcut, 
   }
 
   if keyboard.label(a) returns first and keyboard.label(b) returns second {
-    is_a_family_of_one(keyboard, first, keyboard.keystroke(a))
-    is_a_family_of_one(keyboard, second, keyboard.keystroke(b))  // Now the general rule applies.
+    is_a_family_of_one(keyboard, first, alone(keyboard.keystroke(a)))
+
+    // Now the general rule applies.
+    is_a_family_of_one(keyboard, second, alone(keyboard.keystroke(b)))
     labels_read_apart(
       keyboard,
       first,
-      [keyboard.keystroke(a)],
+      [alone(keyboard.keystroke(a))],
       second,
-      [keyboard.keystroke(b)],
+      [alone(keyboard.keystroke(b))],
       style,
     )
   }
@@ -42,60 +45,63 @@ pub proof fn a_family_reads_apart(
   }
 
   if keyboard.family_label(members) returns first and keyboard.label(other) returns second {
-    is_a_family_of_one(keyboard, second, keyboard.keystroke(other))
+    is_a_family_of_one(keyboard, second, alone(keyboard.keystroke(other)))
     labels_read_apart(
       keyboard,
       first,
-      members.map(member => keyboard.keystroke(member)),
+      members.map(member => alone(keyboard.keystroke(member))),
       second,
-      [keyboard.keystroke(other)],
+      [alone(keyboard.keystroke(other))],
       style,
     )
   }
 }
 
 // The same for any two labels, including those of a sheet's rows: if they read the same, then the
-// second has each keystroke of the first.
+// second has each member of the first.
 pub proof fn labels_read_apart(
   keyboard: Keyboard,
   first: Label,
-  a: [Keystroke],
+  a: [Keystrokes],
   second: Label,
-  b: [Keystroke],
+  b: [Keystrokes],
   style: Style,
 ) {
   require is_family_label(keyboard.platform, first, a), can_press(keyboard, a)
   require is_family_label(keyboard.platform, second, b), can_press(keyboard, b)
   claim if first.in_style(style) == second.in_style(style) {
-    every keystroke in a { b.has(keystroke) }
+    every member in a { b.has(member) }
   }
 
-  prove every x: List<Span> {
-    every y: List<Span> {
+  prove every x: List<Part> {
+    every y: List<Part> {
       if covers_exactly(x, a)
           and covers_exactly(y, b)
-          and spans_text(keyboard.platform, x, style) == spans_text(keyboard.platform, y, style) {
-        every keystroke in a { b.has(keystroke) }
+          and parts_text(keyboard.platform, x, style) == parts_text(keyboard.platform, y, style) {
+        every member in a { b.has(member) }
       }
     }
   } by {
-    spans_are_on(keyboard, x, a)
-    spans_are_on(keyboard, y, b)
+    parts_are_on(keyboard, x, a)
+    parts_are_on(keyboard, y, b)
     prove x == y
   }
 }
 
-spec fn can_press(keyboard: Keyboard, keystrokes: [Keystroke]) -> Bool {
-  every keystroke in keystrokes {
-    keyboard.layout.keys.has(keystroke.key) and can_hold(keyboard.platform, keystroke.held)
+spec fn can_press(keyboard: Keyboard, members: [Keystrokes]) -> Bool {
+  every member in members {
+    every keystroke in member {
+      keyboard.layout.keys.has(keystroke.key) and can_hold(keyboard.platform, keystroke.held)
+    }
   }
 }
 
-proof fn spans_are_on(keyboard: Keyboard, spans: [Span], members: [Keystroke]) {
-  require covers_exactly(spans, members), can_press(keyboard, members)
-  claim are_on(keyboard.layout, keyboard.platform, spans)
+proof fn parts_are_on(keyboard: Keyboard, parts: [Part], members: [Keystrokes]) {
+  require covers_exactly(parts, members), can_press(keyboard, members)
+  claim are_on(keyboard.layout, keyboard.platform, parts)
 
-  prove every span in spans {
+  prove every part in parts {
+    span = part.last
     match span.keys {
       :one(cap) => span.covers(span.held, cap)
       :range(range) => span.covers(span.held, range.series.caps()[range.first])
@@ -105,10 +111,12 @@ proof fn spans_are_on(keyboard: Keyboard, spans: [Span], members: [Keystroke]) {
   }
 }
 
-proof fn is_a_family_of_one(keyboard: Keyboard, label: Label, keystroke: Keystroke) {
-  require is_keystroke_label(keyboard.platform, label, keystroke)
-  claim is_family_label(keyboard.platform, label, [keystroke])
+proof fn is_a_family_of_one(keyboard: Keyboard, label: Label, keystrokes: Keystrokes) {
+  require is_shortcut_label(keyboard.platform, label, keystrokes)
+  claim is_family_label(keyboard.platform, label, [keystrokes])
 
-  spans: List<Span> = [Span { held: keystroke.held, keys: :one(keystroke.key.cap) }]
-  prove covers_exactly(spans, [keystroke])
+  last = keystrokes[keystrokes.size - 1]
+  span = Span { held: last.held, keys: :one(last.key.cap) }
+  parts: List<Part> = [Part { earlier: keystrokes[..keystrokes.size - 1], last: span }]
+  prove covers_exactly(parts, [keystrokes])
 }

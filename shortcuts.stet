@@ -13,7 +13,7 @@ import ./src/modifiers
 import ./src/names { has_clear_labels }
 import ./src/platform
 import ./src/pressing { is_real, is_simplest, is_unreachable }
-import ./src/reading { is_family_label, is_keystroke_label }
+import ./src/reading { is_family_label, is_shortcut_label }
 import ./src/sheets { has_row_for_each_command, is_labeled, runs_its_command }
 import ./src/shortcut
 
@@ -83,12 +83,12 @@ pub fn Keyboard.keystroke(self, shortcut: Shortcut) -> Keystroke fails Unreachab
 pub fn Keyboard.label(self, shortcut: Shortcut) -> Label fails Unreachable {
   claim never panics
   claim terminates
-  claim if succeeds { is_keystroke_label(@platform, result, @keystroke(shortcut)) }
+  claim if succeeds { is_shortcut_label(@platform, result, [@keystroke(shortcut)]) }
   claim if fails Unreachable(error) {
     error.shortcut == shortcut and @is_blocked(error.shortcut, error.obstacle)
   }
 
-  labels.keystroke_label(@platform, @keystroke(shortcut))
+  labels.shortcut_label(@platform, [@keystroke(shortcut)])
 }
 
 // Returns one label for several shortcuts, such as "Ctrl+1–9", and blank text for none. It fails if
@@ -97,14 +97,14 @@ pub fn Keyboard.family_label(self, members: [Shortcut]) -> Label fails Unreachab
   claim never panics
   claim terminates
   claim if succeeds {
-    is_family_label(@platform, result, members.map(member => @keystroke(member)))
+    is_family_label(@platform, result, members.map(member => keystrokes.alone(@keystroke(member))))
   }
 
   claim if fails Unreachable(error) {
     members.has(error.shortcut) and @is_blocked(error.shortcut, error.obstacle)
   }
 
-  labels.family_label(@platform, members.map(member => @keystroke(member)))
+  labels.family_label(@platform, members.map(member => keystrokes.alone(@keystroke(member))))
 }
 
 // Labels each command, and lists the bindings that are unreachable or that clash. Pass the bindings
@@ -134,7 +134,7 @@ pub fn Keyboard.sheet(self, bindings: [Binding]) -> Sheet {
   claim every clash in result.clashes {
     clash.bindings.size >= 2
       and clash.bindings == set_off_by(@platform, clash.keystroke, bindings)
-      and is_keystroke_label(@platform, clash.label, clash.keystroke)
+      and is_shortcut_label(@platform, clash.label, [clash.keystroke])
       and result.rows.any(row => row.keystrokes.has(clash.keystroke))
   }
 

@@ -1,11 +1,11 @@
 // Finds the labels whose keys would set off more than one shortcut.
 
 import ./keystrokes { Keystroke, sets_off, simplest }
-import ./labels { keystroke_label }
+import ./labels { shortcut_label }
 import ./layout { Layout }
 import ./platform { Label, Platform }
 import ./pressing { can_hold, is_same_press, produces }
-import ./reading { is_keystroke_label }
+import ./reading { is_shortcut_label }
 import ./shortcut { Binding }
 
 // A keystroke, its label, and all the bindings that it sets off.
@@ -16,7 +16,7 @@ pub fn find_clashes(layout: Layout, platform: Platform, bindings: [Binding]) -> 
   claim every clash in result {
     clash.bindings.size >= 2
       and clash.bindings == set_off_by(platform, clash.keystroke, bindings)
-      and is_keystroke_label(platform, clash.label, clash.keystroke)
+      and is_shortcut_label(platform, clash.label, [clash.keystroke])
       and bindings.any(binding => simplest(layout, platform, binding.shortcut) == clash.keystroke)
   }
 
@@ -52,7 +52,7 @@ pub fn find_clashes(layout: Layout, platform: Platform, bindings: [Binding]) -> 
     if rivals.size >= 2 {
       clashes.push(Clash {
         keystroke,
-        label: keystroke_label(platform, keystroke),
+        label: shortcut_label(platform, [keystroke]),
         bindings: rivals,
       })
     }

@@ -1,9 +1,9 @@
-// Condenses a family of keystrokes, such as Ctrl+1 to Ctrl+9, into as few spans as it can.
+// Condenses a family of keystrokes, such as Ctrl+1 to Ctrl+9, into as few parts as it can.
 //
 // It goes by the caps and the modifiers that are really pressed, and not by how the shortcuts were
 // defined, since a layout may put neighboring characters on different levels.
 
-import ./keystrokes { Keystroke }
+import ./keystrokes { Keystroke, Keystrokes }
 import ./modifiers { Modifiers }
 
 // "1–2" is no shorter than naming both keys.
@@ -61,20 +61,60 @@ fn Span.has(self, keystroke: Keystroke) -> Bool {
   }
 }
 
-// The spans come in the order of their earliest members.
-pub fn condense(members: [Keystroke]) -> List<Span> {
-  claim every member in members { result.any(span => span.covers(member.held, member.key.cap)) }
-  claim every span in result { covers_only(span, members) }
+// One part of a family's label: some keystrokes in order, and then any one of a span's.
+pub data Part { earlier: List<Keystroke>, last: Span }
 
-  var spans = List<Span>()
-  for member in members {
-    if not spans.any(span => span.has(member)) { spans.push(widest_span(member, members)) }
-  }
-
-  spans
+// Whether a reader of the part's label would take it to include these keystrokes.
+pub spec fn Part.covers(self, member: Keystrokes) -> Bool {
+  last = member[member.size - 1]
+  member[..member.size - 1] == @earlier and @last.covers(last.held, last.key.cap)
 }
 
-pub spec fn covers_only(span: Span, members: [Keystroke]) -> Bool {
+// The parts come in the order of their earliest members.
+pub fn condense(members: [Keystrokes]) -> List<Part> {
+  claim every member in members { result.any(part => part.covers(member)) }
+  claim every part in result { covers_only(part, members) }
+
+  endings = last_steps(members)
+  var parts = List<Part>(), spans_after = Map<List<Keystroke>, List<Span>>()
+  for member in members {
+    earlier = member[..member.size - 1]
+    last = member[member.size - 1]
+    edit spans = spans_after.get_or_insert(earlier, [])
+    if spans.any(span => span.has(last)) { continue }
+
+    span = widest_span(last, endings[earlier])
+    spans.push(span)
+    parts.push(Part { earlier, last: span })
+  }
+
+  parts
+}
+
+// Groups the members' last keystrokes by those that come before them.
+fn last_steps(members: [Keystrokes]) -> Map<List<Keystroke>, List<Keystroke>> {
+  var endings = Map<List<Keystroke>, List<Keystroke>>()
+  for member in members {
+    endings.get_or_insert(member[..member.size - 1], []).push(member[member.size - 1])
+  }
+
+  endings
+}
+
+pub spec fn covers_only(part: Part, members: [Keystrokes]) -> Bool {
+  every cap: Text {
+    if part.last.covers(part.last.held, cap) {
+      any member in members {
+        last = member[member.size - 1]
+        member[..member.size - 1] == part.earlier
+          and last.held == part.last.held
+          and last.key.cap == cap
+      }
+    }
+  }
+}
+
+spec fn spans_only(span: Span, members: [Keystroke]) -> Bool {
   every cap: Text {
     if span.covers(span.held, cap) {
       any member in members { member.held == span.held and member.key.cap == cap }
@@ -84,7 +124,7 @@ pub spec fn covers_only(span: Span, members: [Keystroke]) -> Bool {
 
 fn widest_span(member: Keystroke, members: [Keystroke]) -> Span {
   require members.has(member)
-  claim result.covers(member.held, member.key.cap) and covers_only(result, members)
+  claim result.covers(member.held, member.key.cap) and spans_only(result, members)
 
   held = member.held
   cap = member.key.cap

@@ -2,28 +2,44 @@
 
 import unicode
 import ./characters { code_of }
-import ./families { Keys, condense }
-import ./keystrokes { Keystroke }
+import ./families { Keys, Part, condense }
+import ./keystrokes { Keystroke, Keystrokes }
 import ./modifiers { Modifiers }
 import ./platform { Label, Platform, Style }
 import ./reading {
-  is_family_label, is_keystroke_label, join_ends_each, keys_text, listed, modifier_name,
-  modifiers_text,
+  is_family_label, is_shortcut_label, join_ends_each, keys_text, keystroke_text, part_text, listed,
+  modifier_name, modifiers_text,
 }
 
-pub fn keystroke_label(platform: Platform, keystroke: Keystroke) -> Label {
-  claim is_keystroke_label(platform, result, keystroke)
+pub fn shortcut_label(platform: Platform, keystrokes: [Keystroke]) -> Label {
+  claim is_shortcut_label(platform, result, keystrokes)
 
-  with_modifiers(platform, keystroke.held, cap_label(platform, keystroke.key.cap))
+  join(keystrokes.map(keystroke => keystroke_label(platform, keystroke)), platform.step_joiner)
 }
 
-pub fn family_label(platform: Platform, members: [Keystroke]) -> Label {
+pub fn family_label(platform: Platform, members: [Keystrokes]) -> Label {
   claim is_family_label(platform, result, members)
 
   parts = condense(members)
-    .map(span => with_modifiers(platform, span.held, keys_label(platform, span.keys)))
+  has_sequence = parts.any(part => not part.earlier.is_empty())
+  separator = if has_sequence { platform.sequence_separator } else { platform.separator }
+  join(parts.map(part => part_label(platform, part)), separator)
+}
 
-  join(parts, platform.separator)
+fn part_label(platform: Platform, part: Part) -> Label {
+  claim every style: Style { result.in_style(style) == part_text(platform, part, style) }
+
+  earlier = part.earlier.map(keystroke => keystroke_label(platform, keystroke))
+  last = with_modifiers(platform, part.last.held, keys_label(platform, part.last.keys))
+  join(earlier + [last], platform.step_joiner)
+}
+
+fn keystroke_label(platform: Platform, keystroke: Keystroke) -> Label {
+  claim every style: Style {
+    result.in_style(style) == keystroke_text(platform, keystroke, style)
+  }
+
+  with_modifiers(platform, keystroke.held, cap_label(platform, keystroke.key.cap))
 }
 
 fn keys_label(platform: Platform, keys: Keys) -> Label {

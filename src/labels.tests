@@ -94,3 +94,22 @@ test "a caller can translate a name, and it keeps its place in the order" {
   expect written(platform, Modifiers { alt: true, control: true }, "Delete")
     == "Strg+Alt+Entf | Strg+Alt+Entf | Steuerung Alt Entfernen"
 }
+
+// Each cap is pressed with Ctrl, and they have spaces between them.
+fn with_control(caps: Str) -> Keystrokes {
+  caps.words().map(cap => Keystroke { held: control, key: Key { position: cap, cap } })
+}
+
+test "each step gives its own modifiers" {
+  expect styles(shortcut_label(windows(), with_control("K S")))
+    == "Ctrl+K Ctrl+S | Ctrl+K then Ctrl+S | Control K then Control S"
+}
+
+test "a sequence changes the separator for all of a family's parts, except in symbols" {
+  expect styles(family_label(mac(), ["A", "Z", "K 1", "K 2", "K 3"].map(with_control)))
+    == [
+      "⌃A or ⌃Z or ⌃K ⌃1–3",
+      "Control-A, or Control-Z, or Control-K then Control-1–3",
+      "Control A, or Control Z, or Control K then Control 1 through 3",
+    ].join(" | ")
+}

@@ -4,13 +4,13 @@ part proofs/names
 
 import ./ambiguity { Run, find_ambiguous, is_made_of, is_unambiguous, spelled }
 import ./characters { perceived }
-import ./families { Keys, Range, Series, Span }
+import ./families { Keys, Part, Range, Series, Span }
 import ./labels { cap_label }
 import ./layout { Layout }
 import ./modifiers { Modifier, Modifiers }
 import ./platform { Label, Platform, Style }
 import ./reading {
-  key_name, keys_text, listed, modifier_name, modifiers_text, span_text, spans_text,
+  key_name, keys_text, listed, modifier_name, modifiers_text, part_text, parts_text, span_text,
 }
 
 pub type NameError =
@@ -101,35 +101,44 @@ fn piece(name: Label, ending: Label, style: Style) -> Text {
   name.in_style(style) + ending.in_style(style)
 }
 
-// In no style do two different lists of this keyboard's spans have the same text.
+// In no style do two different lists of this keyboard's parts have the same text.
 pub spec fn has_clear_labels(layout: Layout, platform: Platform) -> Bool {
   every style: Style { is_clear(layout, platform, style) }
 }
 
 spec fn is_clear(layout: Layout, platform: Platform, style: Style) -> Bool {
   opaque
-  every a: List<Span> {
-    every b: List<Span> {
+  every a: List<Part> {
+    every b: List<Part> {
       if are_on(layout, platform, a)
           and are_on(layout, platform, b)
-          and spans_text(platform, a, style) == spans_text(platform, b, style) {
+          and parts_text(platform, a, style) == parts_text(platform, b, style) {
         a == b
       }
     }
   }
 }
 
-// The keyboard has each modifier and each key that the spans name.
-pub spec fn are_on(layout: Layout, platform: Platform, spans: [Span]) -> Bool {
-  every span in spans {
-    Modifier.all.all(modifier => platform.modifiers.has(modifier) or not span.held.has(modifier))
-      and match span.keys {
-        :one(cap) => has_cap(layout, cap)
-        :range(range) => has_cap(layout, range.series.caps()[range.first])
-          and has_cap(layout, range.series.caps()[range.last])
-        :arrows => true
-      }
+// The keyboard has each modifier and each key that the parts name.
+pub spec fn are_on(layout: Layout, platform: Platform, parts: [Part]) -> Bool {
+  every part in parts {
+    is_on(layout, platform, part.last) and every keystroke in part.earlier {
+      has_modifiers(platform, keystroke.held) and layout.keys.has(keystroke.key)
+    }
   }
+}
+
+spec fn is_on(layout: Layout, platform: Platform, span: Span) -> Bool {
+  has_modifiers(platform, span.held) and match span.keys {
+    :one(cap) => has_cap(layout, cap)
+    :range(range) => has_cap(layout, range.series.caps()[range.first])
+      and has_cap(layout, range.series.caps()[range.last])
+    :arrows => true
+  }
+}
+
+spec fn has_modifiers(platform: Platform, held: Modifiers) -> Bool {
+  Modifier.all.all(modifier => platform.modifiers.has(modifier) or not held.has(modifier))
 }
 
 spec fn has_cap(layout: Layout, cap: Text) -> Bool { layout.keys.any(key => key.cap == cap) }

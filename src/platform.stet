@@ -41,6 +41,10 @@ pub data Platform {
   separator: Label,
   // The four arrow keys together.
   arrows: Label,
+  // What stands between the steps of a sequence.
+  step_joiner: Label = Label { symbols: " ", words: " then ", spoken: " then " },
+  // The separator for a family that has a sequence in it, since "G then I or H" would mislead.
+  sequence_separator: Label = Label { symbols: " or ", words: ", or ", spoken: ", or " },
 }
 
 // What the system senses when these keys are held. Windows can't tell AltGr from Ctrl and Alt.

@@ -1,36 +1,60 @@
 // What a label says. The claims about labels rest on these definitions, so they're written apart
 // from the code that puts labels together. All that they take from it is each key's own name.
 
-import ./families { Keys, Span, covers_only }
-import ./keystrokes { Keystroke }
+import ./families { Keys, Part, Span, covers_only }
+import ./keystrokes { Keystroke, Keystrokes }
 import ./labels { cap_label }
 import ./modifiers { Modifier, Modifiers }
 import ./platform { Label, Platform, Style }
 
-// In each style, the label names the held modifiers in the platform's order, and then the key.
-pub spec fn is_keystroke_label(platform: Platform, label: Label, keystroke: Keystroke) -> Bool {
+// In each style, the label gives each keystroke in turn, with the joiner of steps between them.
+pub spec fn is_shortcut_label(platform: Platform, label: Label, keystrokes: [Keystroke]) -> Bool {
   every style: Style {
     label.in_style(style)
-      == modifiers_text(platform, keystroke.held, style)
-        + key_name(platform, keystroke.key.cap, style)
+      == keystrokes
+        .map(keystroke => keystroke_text(platform, keystroke, style))
+        .join(platform.step_joiner.in_style(style))
   }
 }
 
-// The label is some spans written out, and they cover all of the members and nothing else.
-pub spec fn is_family_label(platform: Platform, label: Label, members: [Keystroke]) -> Bool {
-  any spans: List<Span> {
-    covers_exactly(spans, members)
-      and every style: Style { label.in_style(style) == spans_text(platform, spans, style) }
+// The held modifiers in the platform's order, and then the key.
+pub spec fn keystroke_text(platform: Platform, keystroke: Keystroke, style: Style) -> [u8] {
+  modifiers_text(platform, keystroke.held, style) + key_name(platform, keystroke.key.cap, style)
+}
+
+// The label is some parts written out, and they cover all of the members and nothing else.
+pub spec fn is_family_label(platform: Platform, label: Label, members: [Keystrokes]) -> Bool {
+  any parts: List<Part> {
+    covers_exactly(parts, members)
+      and every style: Style { label.in_style(style) == parts_text(platform, parts, style) }
   }
 }
 
-pub spec fn covers_exactly(spans: [Span], members: [Keystroke]) -> Bool {
-  members.all(member => spans.any(span => span.covers(member.held, member.key.cap)))
-    and spans.all(span => covers_only(span, members))
+pub spec fn covers_exactly(parts: [Part], members: [Keystrokes]) -> Bool {
+  members.all(member => parts.any(part => part.covers(member)))
+    and parts.all(part => covers_only(part, members))
 }
 
-pub spec fn spans_text(platform: Platform, spans: [Span], style: Style) -> [u8] {
-  spans.map(span => span_text(platform, span, style)).join(platform.separator.in_style(style))
+pub spec fn parts_text(platform: Platform, parts: [Part], style: Style) -> [u8] {
+  parts.map(part => part_text(platform, part, style)).join(separator_text(platform, parts, style))
+}
+
+pub spec fn separator_text(platform: Platform, parts: [Part], style: Style) -> [u8] {
+  if every part in parts { part.earlier.size == 0 } {
+    platform.separator.in_style(style)
+  } else {
+    platform.sequence_separator.in_style(style)
+  }
+}
+
+pub spec fn part_text(platform: Platform, part: Part, style: Style) -> [u8] {
+  earlier_text(platform, part.earlier, style) + span_text(platform, part.last, style)
+}
+
+pub spec fn earlier_text(platform: Platform, earlier: [Keystroke], style: Style) -> [u8] {
+  earlier.flat_map(keystroke => {
+    keystroke_text(platform, keystroke, style) + platform.step_joiner.in_style(style)
+  })
 }
 
 pub spec fn span_text(platform: Platform, span: Span, style: Style) -> [u8] {

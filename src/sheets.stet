@@ -1,7 +1,7 @@
 // Labels a whole set of bindings, and says what's wrong with it on this keyboard.
 
 import ./clashes { Clash, find_clashes, is_accounted_for }
-import ./keystrokes { Keystroke, Obstacle, obstacle, simplest }
+import ./keystrokes { Keystroke, Obstacle, alone, obstacle, simplest }
 import ./labels { family_label }
 import ./layout { Layout }
 import ./platform { Label, Platform }
@@ -77,7 +77,12 @@ fn make_row(layout: Layout, platform: Platform, command: Text, members: [Binding
   }
 
   keystrokes = members.filter_map(member => simplest(layout, platform, member.shortcut))
-  label: Label? = if keystrokes.is_empty() { none } else { family_label(platform, keystrokes) }
+  label: Label? = if keystrokes.is_empty() {
+    none
+  } else {
+    family_label(platform, keystrokes.map(alone))
+  }
+
   Row { command, keystrokes, label }
 }
 
@@ -117,7 +122,7 @@ pub spec fn runs_its_command(
 pub spec fn is_labeled(platform: Platform, row: Row) -> Bool {
   match row.label {
     some(label) =>
-      not row.keystrokes.is_empty() and is_family_label(platform, label, row.keystrokes)
+      not row.keystrokes.is_empty() and is_family_label(platform, label, row.keystrokes.map(alone))
     none => row.keystrokes.is_empty()
   }
 }

@@ -1,5 +1,5 @@
 // Why a keyboard's labels are clear if their pieces are unambiguous. A label's text gives its
-// pieces, its pieces give its terms, and its terms give its spans.
+// pieces, its pieces give its terms, and its terms give its parts.
 
 part of names
 
@@ -51,11 +51,11 @@ spec fn key_terms(keys: Keys) -> [Term] {
   }
 }
 
-spec fn terms_of(platform: Platform, spans: [Span]) -> [Term] {
-  if spans.size == 0 { return [] }
-  modifier_terms(listed(platform, spans[0].held))
-    + key_terms(spans[0].keys)
-    + terms_of(platform, spans[1..])
+spec fn terms_of(platform: Platform, parts: [Part]) -> [Term] {
+  if parts.size == 0 { return [] }
+  modifier_terms(listed(platform, parts[0].last.held))
+    + key_terms(parts[0].last.keys)
+    + terms_of(platform, parts[1..])
 }
 
 spec fn texts_of(platform: Platform, terms: [Term], style: Style) -> [[u8]] {
@@ -67,31 +67,31 @@ proof fn labels_are_clear(layout: Layout, platform: Platform, pieces: [Text], st
   require has_names(layout, platform, style)
   claim is_clear(layout, platform, style)
 
-  prove every a: List<Span> {
-    every b: List<Span> {
+  prove every a: List<Part> {
+    every b: List<Part> {
       if are_on(layout, platform, a)
           and are_on(layout, platform, b)
-          and spans_text(platform, a, style) == spans_text(platform, b, style) {
+          and parts_text(platform, a, style) == parts_text(platform, b, style) {
         a == b
       }
     }
   } by {
-    text_gives_spans(layout, platform, pieces, style, a, b)
+    text_gives_parts(layout, platform, pieces, style, a, b)
   }
 }
 
-proof fn text_gives_spans(
+proof fn text_gives_parts(
   layout: Layout,
   platform: Platform,
   pieces: [Text],
   style: Style,
-  a: [Span],
-  b: [Span],
+  a: [Part],
+  b: [Part],
 ) {
   require are_pieces(layout, platform, pieces, style), is_unambiguous(pieces)
   require has_names(layout, platform, style)
   require are_on(layout, platform, a), are_on(layout, platform, b)
-  require spans_text(platform, a, style) == spans_text(platform, b, style)
+  require parts_text(platform, a, style) == parts_text(platform, b, style)
   claim a == b
 
   terms_are_known(layout, platform, a)
@@ -102,45 +102,45 @@ proof fn text_gives_spans(
   text_is_not_empty(layout, platform, b, style)
   if a.size > 0 and b.size > 0 {
     text_gives_terms(layout, platform, pieces, style, terms_of(platform, a), terms_of(platform, b))
-    terms_give_spans(layout, platform, a, b)
+    terms_give_parts(layout, platform, a, b)
   }
 }
 
-proof fn terms_are_known(layout: Layout, platform: Platform, spans: [Span]) {
-  require are_on(layout, platform, spans)
-  claim every term in terms_of(platform, spans) { all_terms(layout, platform).has(term) }
-  decreases spans.size
+proof fn terms_are_known(layout: Layout, platform: Platform, parts: [Part]) {
+  require are_on(layout, platform, parts)
+  claim every term in terms_of(platform, parts) { all_terms(layout, platform).has(term) }
+  decreases parts.size
 
-  if spans.size > 0 { terms_are_known(layout, platform, spans[1..]) }
+  if parts.size > 0 { terms_are_known(layout, platform, parts[1..]) }
 }
 
-proof fn text_is_not_empty(layout: Layout, platform: Platform, spans: [Span], style: Style) {
-  require has_names(layout, platform, style), are_on(layout, platform, spans)
-  claim (spans_text(platform, spans, style).size > 0) == (spans.size > 0)
+proof fn text_is_not_empty(layout: Layout, platform: Platform, parts: [Part], style: Style) {
+  require has_names(layout, platform, style), are_on(layout, platform, parts)
+  claim (parts_text(platform, parts, style).size > 0) == (parts.size > 0)
 }
 
-proof fn terms_spell_text(platform: Platform, spans: [Span], style: Style) {
-  claim if spans.size > 0 {
-    spelled(texts_of(platform, terms_of(platform, spans), style))
-      == spans_text(platform, spans, style) + platform.separator.in_style(style)
+proof fn terms_spell_text(platform: Platform, parts: [Part], style: Style) {
+  claim if parts.size > 0 {
+    spelled(texts_of(platform, terms_of(platform, parts), style))
+      == parts_text(platform, parts, style) + platform.separator.in_style(style)
   }
 
-  decreases spans.size
+  decreases parts.size
 
-  if spans.size > 0 {
-    modifiers = texts_of(platform, modifier_terms(listed(platform, spans[0].held)), style)
-    keys = texts_of(platform, key_terms(spans[0].keys), style)
-    rest = texts_of(platform, terms_of(platform, spans[1..]), style)
+  if parts.size > 0 {
+    modifiers = texts_of(platform, modifier_terms(listed(platform, parts[0].last.held)), style)
+    keys = texts_of(platform, key_terms(parts[0].last.keys), style)
+    rest = texts_of(platform, terms_of(platform, parts[1..]), style)
     separator = platform.separator.in_style(style).bytes
-    prove texts_of(platform, terms_of(platform, spans), style) == modifiers + keys + rest
+    prove texts_of(platform, terms_of(platform, parts), style) == modifiers + keys + rest
     spelled_adds(modifiers, keys)
     spelled_adds(modifiers + keys, rest)
-    terms_spell_modifiers(platform, listed(platform, spans[0].held), style)
-    prove spelled(modifiers) == modifiers_text(platform, spans[0].held, style)
-    prove spelled(keys) == keys_text(platform, spans[0].keys, style) + separator
-    terms_spell_text(platform, spans[1..], style)
-    texts = spans.map(span => span_text(platform, span, style))
-    prove texts[1..] == spans[1..].map(span => span_text(platform, span, style))
+    terms_spell_modifiers(platform, listed(platform, parts[0].last.held), style)
+    prove spelled(modifiers) == modifiers_text(platform, parts[0].last.held, style)
+    prove spelled(keys) == keys_text(platform, parts[0].last.keys, style) + separator
+    terms_spell_text(platform, parts[1..], style)
+    texts = parts.map(part => part_text(platform, part, style))
+    prove texts[1..] == parts[1..].map(part => part_text(platform, part, style))
     join_from_front(texts, separator)
   }
 }
@@ -180,19 +180,29 @@ proof fn text_gives_terms(
   prove every i in 0..a.size { a[i] == b[i] }
 }
 
-proof fn terms_give_spans(layout: Layout, platform: Platform, a: [Span], b: [Span]) {
+proof fn terms_give_parts(layout: Layout, platform: Platform, a: [Part], b: [Part]) {
   require are_on(layout, platform, a), are_on(layout, platform, b)
   require terms_of(platform, a) == terms_of(platform, b)
   claim a == b
   decreases a.size
 
   if a.size > 0 and b.size > 0 {
-    after_a = key_terms(a[0].keys) + terms_of(platform, a[1..])
-    after_b = key_terms(b[0].keys) + terms_of(platform, b[1..])
-    modifiers_agree(listed(platform, a[0].held), after_a, listed(platform, b[0].held), after_b)
-    prove a[0].held == b[0].held
-    keys_agree(a[0].keys, terms_of(platform, a[1..]), b[0].keys, terms_of(platform, b[1..]))
-    terms_give_spans(layout, platform, a[1..], b[1..])
+    after_a = key_terms(a[0].last.keys) + terms_of(platform, a[1..])
+    after_b = key_terms(b[0].last.keys) + terms_of(platform, b[1..])
+    modifiers_agree(
+      listed(platform, a[0].last.held),
+      after_a,
+      listed(platform, b[0].last.held),
+      after_b,
+    )
+    prove a[0].last.held == b[0].last.held
+    keys_agree(
+      a[0].last.keys,
+      terms_of(platform, a[1..]),
+      b[0].last.keys,
+      terms_of(platform, b[1..]),
+    )
+    terms_give_parts(layout, platform, a[1..], b[1..])
   }
 }
 
