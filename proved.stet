@@ -1,37 +1,36 @@
 // Rules that compare two labels. Nothing calls these, and `stet prove` proves them.
 
-import ./shortcuts { Keyboard, Label, Shortcut, Style }
+import ./shortcuts { Keyboard, Keystrokes, Label, Shortcut, Style }
 import ./src/families { Part, Span }
-import ./src/keystrokes { Keystrokes, alone }
 import ./src/names { are_on }
 import ./src/pressing { can_hold }
 import ./src/reading { covers_exactly, is_family_label, is_shortcut_label, parts_text }
 
-// If two shortcuts' labels read the same in any style, they have the same keystroke.
+// If two shortcuts' labels read the same in any style, they have the same keystrokes.
 pub proof fn shortcuts_read_apart(keyboard: Keyboard, a: Shortcut, b: Shortcut, style: Style) {
   claim if keyboard.label(a) returns first
       and keyboard.label(b) returns second
       and first.in_style(style) == second.in_style(style) {
-    keyboard.keystroke(a) == keyboard.keystroke(b)
+    keyboard.keystrokes(a) == keyboard.keystrokes(b)
   }
 
   if keyboard.label(a) returns first and keyboard.label(b) returns second {
-    is_a_family_of_one(keyboard, first, alone(keyboard.keystroke(a)))
+    is_a_family_of_one(keyboard, first, keyboard.keystrokes(a))
 
     // Now the general rule applies.
-    is_a_family_of_one(keyboard, second, alone(keyboard.keystroke(b)))
+    is_a_family_of_one(keyboard, second, keyboard.keystrokes(b))
     labels_read_apart(
       keyboard,
       first,
-      [alone(keyboard.keystroke(a))],
+      [keyboard.keystrokes(a)],
       second,
-      [alone(keyboard.keystroke(b))],
+      [keyboard.keystrokes(b)],
       style,
     )
   }
 }
 
-// A family's label reads like one shortcut's only if every member has that shortcut's keystroke.
+// A family's label reads like one shortcut's only if every member has that shortcut's keystrokes.
 pub proof fn a_family_reads_apart(
   keyboard: Keyboard,
   members: [Shortcut],
@@ -41,17 +40,17 @@ pub proof fn a_family_reads_apart(
   claim if keyboard.family_label(members) returns first
       and keyboard.label(other) returns second
       and first.in_style(style) == second.in_style(style) {
-    every member in members { keyboard.keystroke(member) == keyboard.keystroke(other) }
+    every member in members { keyboard.keystrokes(member) == keyboard.keystrokes(other) }
   }
 
   if keyboard.family_label(members) returns first and keyboard.label(other) returns second {
-    is_a_family_of_one(keyboard, second, alone(keyboard.keystroke(other)))
+    is_a_family_of_one(keyboard, second, keyboard.keystrokes(other))
     labels_read_apart(
       keyboard,
       first,
-      members.map(member => alone(keyboard.keystroke(member))),
+      members.map(member => keyboard.keystrokes(member)),
       second,
-      [alone(keyboard.keystroke(other))],
+      [keyboard.keystrokes(other)],
       style,
     )
   }

@@ -12,7 +12,7 @@ import ./src/layout
 import ./src/modifiers
 import ./src/names { has_clear_labels }
 import ./src/platform
-import ./src/pressing { is_real, is_simplest, is_unreachable }
+import ./src/pressing { are_simplest, is_blocked, is_real, is_unreachable }
 import ./src/reading { is_family_label, is_shortcut_label }
 import ./src/sheets { has_row_for_each_command, is_labeled, runs_its_command }
 import ./src/shortcut
@@ -42,6 +42,7 @@ pub type Modifier = modifiers.Modifier
 pub type Modifiers = modifiers.Modifiers
 
 pub type Keystroke = keystrokes.Keystroke
+pub type Keystrokes = keystrokes.Keystrokes
 pub type Obstacle = keystrokes.Obstacle
 pub type Unreachable = keystrokes.Unreachable
 
@@ -67,28 +68,30 @@ pub fn Keyboard.new(take layout: Layout, take platform: Platform) -> Keyboard fa
   Keyboard { layout, platform }
 }
 
-// Returns the simplest keys that set off the shortcut.
-pub fn Keyboard.keystroke(self, shortcut: Shortcut) -> Keystroke fails Unreachable {
+// Returns the simplest keys that set off each of the shortcut's steps.
+pub fn Keyboard.keystrokes(self, shortcut: Shortcut) -> Keystrokes fails Unreachable {
   claim never panics
   claim terminates
-  claim if succeeds { is_simplest(@layout, @platform, result, shortcut) }
+  claim if succeeds { are_simplest(@layout, @platform, result, shortcut) }
   claim if fails Unreachable(error) {
-    error.shortcut == shortcut and @is_blocked(error.shortcut, error.obstacle)
+    error.shortcut == shortcut
+      and is_blocked(@layout, @platform, error.shortcut, error.step, error.obstacle)
   }
 
-  keystrokes.simplest(@layout, @platform, shortcut)
-    else fail Unreachable { shortcut, obstacle: keystrokes.obstacle(@layout, @platform, shortcut) }
+  keystrokes.keystrokes_for(@layout, @platform, shortcut)
+    else fail keystrokes.why_unreachable(@layout, @platform, shortcut)
 }
 
 pub fn Keyboard.label(self, shortcut: Shortcut) -> Label fails Unreachable {
   claim never panics
   claim terminates
-  claim if succeeds { is_shortcut_label(@platform, result, [@keystroke(shortcut)]) }
+  claim if succeeds { is_shortcut_label(@platform, result, @keystrokes(shortcut)) }
   claim if fails Unreachable(error) {
-    error.shortcut == shortcut and @is_blocked(error.shortcut, error.obstacle)
+    error.shortcut == shortcut
+      and is_blocked(@layout, @platform, error.shortcut, error.step, error.obstacle)
   }
 
-  labels.shortcut_label(@platform, [@keystroke(shortcut)])
+  labels.shortcut_label(@platform, @keystrokes(shortcut))
 }
 
 // Returns one label for several shortcuts, such as "Ctrl+1–9", and blank text for none. It fails if
@@ -97,14 +100,15 @@ pub fn Keyboard.family_label(self, members: [Shortcut]) -> Label fails Unreachab
   claim never panics
   claim terminates
   claim if succeeds {
-    is_family_label(@platform, result, members.map(member => keystrokes.alone(@keystroke(member))))
+    is_family_label(@platform, result, members.map(member => @keystrokes(member)))
   }
 
   claim if fails Unreachable(error) {
-    members.has(error.shortcut) and @is_blocked(error.shortcut, error.obstacle)
+    members.has(error.shortcut)
+      and is_blocked(@layout, @platform, error.shortcut, error.step, error.obstacle)
   }
 
-  labels.family_label(@platform, members.map(member => keystrokes.alone(@keystroke(member))))
+  labels.family_label(@platform, members.map(member => @keystrokes(member)))
 }
 
 // Labels each command, and lists the bindings that are unreachable or that clash. Pass the bindings
@@ -115,14 +119,16 @@ pub fn Keyboard.sheet(self, bindings: [Binding]) -> Sheet {
 
   // No shortcut goes missing, and the sheet gives it the same keys as `keystroke` does.
   claim every binding in bindings {
-    if @keystroke(binding.shortcut) returns keystroke {
+    if keystrokes.simplest(@layout, @platform, binding.shortcut) is some(keystroke) {
       result.rows.any(row => row.command == binding.command and row.keystrokes.has(keystroke))
     }
   }
 
   claim result.unreachable.map(entry => entry.binding)
     == bindings.filter(binding => is_unreachable(@layout, @platform, binding.shortcut))
-  claim every entry in result.unreachable { @is_blocked(entry.binding.shortcut, entry.obstacle) }
+  claim every entry in result.unreachable {
+    is_real(@layout, @platform, entry.obstacle, entry.binding.shortcut)
+  }
 
   // A row's label says just its keystrokes, and never gives keys that don't run its command.
   claim has_row_for_each_command(result.rows, bindings)
@@ -150,8 +156,8 @@ pub fn Keyboard.sheet(self, bindings: [Binding]) -> Sheet {
   // Nobody is given the same keys for two bindings without a clash that names both.
   claim every later in 0..bindings.size {
     every earlier in 0..later {
-      if @keystroke(bindings[earlier].shortcut) returns first
-          and @keystroke(bindings[later].shortcut) returns second
+      if keystrokes.simplest(@layout, @platform, bindings[earlier].shortcut) is some(first)
+          and keystrokes.simplest(@layout, @platform, bindings[later].shortcut) is some(second)
           and first == second {
         any clash in result.clashes {
           clash.bindings.has(bindings[earlier]) and clash.bindings.has(bindings[later])
@@ -161,9 +167,4 @@ pub fn Keyboard.sheet(self, bindings: [Binding]) -> Sheet {
   }
 
   sheets.make_sheet(@layout, @platform, bindings)
-}
-
-// No keys set off the shortcut, and the reason that's given is true.
-spec fn Keyboard.is_blocked(self, shortcut: Shortcut, obstacle: Obstacle) -> Bool {
-  is_unreachable(@layout, @platform, shortcut) and is_real(@layout, @platform, obstacle, shortcut)
 }

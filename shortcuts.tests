@@ -39,6 +39,50 @@ test "an accented letter is one character, even if its accent is encoded apart" 
   expect Layout.parse(unicode.nfd("KeyA {letter}")).keys == Layout.parse("KeyA {letter}").keys
 }
 
+fn words(table: Str, shortcut: Str) -> Text {
+  keyboard(table, windows()).label(Shortcut.parse(shortcut)).words
+}
+
+test "a sequence's steps are joined by a space in symbols, and otherwise by then" {
+  keys = Shortcut.parse("Primary+K Primary+S")
+  expect keyboard(us, windows()).label(keys) == Label {
+    symbols: "Ctrl+K Ctrl+S",
+    words: "Ctrl+K then Ctrl+S",
+    spoken: "Control K then Control S",
+  }
+
+  expect keyboard(us, mac()).label(keys) == Label {
+    symbols: "⌘K ⌘S",
+    words: "Command-K then Command-S",
+    spoken: "Command K then Command S",
+  }
+}
+
+test "each step gets its own simplest keystroke" {
+  expect words(german, "Primary+K Primary+/") == "Ctrl+K then Ctrl+Shift+7"
+  expect words(us, each("g i", "g  i")) == "G then I"
+  expect words(us, "Ctrl++ Ctrl+,") == "Ctrl+Shift+= then Ctrl+Comma"
+  expect words(us, "Ctrl + S") == "Ctrl+S"
+}
+
+test "a sequence can be built without text, and its keys are given as data" {
+  steps: List<Step> = [
+    Step { primary: true, trigger: :character('k') },
+    Step { trigger: :character('/') },
+  ]
+  pressed = keyboard(german, windows()).keystrokes(Shortcut { steps })
+  expect pressed.map(keystroke => (keystroke.held, keystroke.key.position))
+    == [(Modifiers { control: true }, "KeyK"), (Modifiers { shift: true }, "Digit7")]
+}
+
+test "a sequence is unreachable at its first step that is" {
+  expect words(us, "Ctrl+Page Up") fails Unreachable { step: 1, obstacle: :no_such_position, .. }
+  expect words(us, "ö") fails Unreachable { step: 1, obstacle: :no_such_character, .. }
+  expect words(german, "Ctrl+K Ctrl+` Ctrl+ж") fails error
+    and "{error}"
+      == "Ctrl+k Ctrl+` Ctrl+ж can't be pressed at step 2: that character is only on a dead key"
+}
+
 test "the samples can be used on every platform" {
   _ = keyboard(each(us, german, french) + keypad, each(mac(), windows(), linux()))
 }
@@ -94,7 +138,8 @@ data DrawnFamily { picks: [(u8, Bool, Bool); 4], count: u8 }
 fn DrawnFamily.label_on(self, sample: Keyboard) -> Label {
   keys = sample.layout.keys
   members = @picks.flat_map(((start, primary, shift)) => List.filled_by(3, i => {
-    Shortcut { primary, shift, trigger: :position(keys[(Int(start) + i) % keys.size].position) }
+    trigger: Trigger = :position(keys[(Int(start) + i) % keys.size].position)
+    Shortcut { steps: [Step { primary, shift, trigger }] }
   }))
 
   sample.family_label(members.first_items(1 + Int(@count) % members.size))
@@ -294,6 +339,38 @@ test "a family isn't labeled as if an unreachable member weren't there" {
   expect family(us, "", "1 2 3 ö") fails Unreachable { obstacle: :no_such_character, .. }
 }
 
+fn family_of(table: Str, members: [Str]) -> Label {
+  keyboard(table, windows()).family_label(members.map(member => Shortcut.parse(member)))
+}
+
+test "sequences are condensed in their last step, and each part starts from its first" {
+  label =
+    family_of(us, ["Ctrl+K Ctrl+2", "Ctrl+4", "Ctrl+K Ctrl+1", "Ctrl+K Ctrl+5", "Ctrl+K Ctrl+3"])
+  expect label.words == "Ctrl+K then Ctrl+1–3, or Ctrl+4, or Ctrl+K then Ctrl+5"
+  expect label.symbols == "Ctrl+K Ctrl+1–3 or Ctrl+4 or Ctrl+K Ctrl+5"
+  expect family_of(us, ["Alt+1 x", "Alt+2 x", "Alt+3 x"]).words
+    == "Alt+1 then X, or Alt+2 then X, or Alt+3 then X"
+}
+
+test "sequences are condensed only if all their earlier keystrokes are the same" {
+  arrows = ["Ctrl+W ArrowUp", "Ctrl+W ArrowDown", "Ctrl+W ArrowLeft", "Ctrl+KeyW ArrowRight"]
+  expect family_of(us, arrows).words == "Ctrl+W then Arrow Keys"
+  expect family_of(us, ["a x 1", "b x 2", "a x 3", "x 2", "a x 1"]).symbols
+    == "A X 1 or B X 2 or A X 3 or X 2"
+  expect family_of(german, ["@ 1", "Ctrl+Alt+Q 2", "@ 3"]).symbols
+    == "AltGr+Q 1 or Ctrl+Alt+Q 2 or AltGr+Q 3"
+}
+
+test "a caller can translate the joiner of steps and the separator of sequences" {
+  var platform = windows()
+  platform.step_joiner.words = " dann "
+  platform.sequence_separator.words = ", oder "
+  translated = keyboard(us, platform)
+  expect translated.label(Shortcut.parse("g i")).words == "G dann I"
+  expect translated.family_label([Shortcut.parse("g i"), Shortcut.parse("h")]).words
+    == "G dann I, oder H"
+}
+
 test "a sheet has a row for each command, and lists what's unreachable and what clashes" {
   indent = Binding.parse("Indent", "Primary+]")
   comment = Binding.parse("Comment", "Primary+/")
@@ -335,7 +412,7 @@ test "a keymap that binds every keystroke twice has a clash on each" {
   var bindings = List<Binding>()
   for key in full.layout.keys {
     for bits in 0..16 {
-      shortcut = Shortcut {
+      shortcut = Step {
         trigger: :position(key.position),
         control: (bits & 1) != 0,
         alt: (bits & 2) != 0,

@@ -1,9 +1,11 @@
-// Finds the simplest keystroke for a shortcut, or says why there's none.
+// Finds the simplest keystrokes for a shortcut, or says why there are none.
 
 import ./layout { Key, Layout, Level }
 import ./modifiers { Modifier, Modifiers }
 import ./platform { Platform }
-import ./pressing { is_real, is_simplest, is_unreachable, produces }
+import ./pressing {
+  are_simplest, is_blocked, is_reachable, is_real, is_simplest, is_unreachable, produces,
+}
 import ./shortcut { Shortcut, Step }
 
 // One key, and the modifier keys to hold while it's pressed.
@@ -36,10 +38,38 @@ pub Obstacle is Shown {
   }
 }
 
-pub data Unreachable { shortcut: Shortcut, obstacle: Obstacle }
+// The shortcut's first step that can't be pressed, counting from 1, and why.
+pub data Unreachable { shortcut: Shortcut, step: Int, obstacle: Obstacle }
 
 pub Unreachable is Shown {
-  fn text(self) -> Text { "{@shortcut} can't be pressed: {@obstacle}" }
+  fn text(self) -> Text {
+    place = if @shortcut.steps.size > 1 { " at step {@step}" } else { "" }
+    "{@shortcut} can't be pressed{place}: {@obstacle}"
+  }
+}
+
+// Returns each step's simplest keystroke, or none if any step has none.
+pub fn keystrokes_for(layout: Layout, platform: Platform, shortcut: Shortcut) -> Keystrokes? {
+  claim match result {
+    some(found) => are_simplest(layout, platform, found, shortcut)
+    none => not is_reachable(layout, platform, shortcut.steps)
+  }
+
+  var found = List<Keystroke>()
+  for step in shortcut.steps { found.push(try simplest(layout, platform, step)) }
+  found
+}
+
+pub fn why_unreachable(layout: Layout, platform: Platform, shortcut: Shortcut) -> Unreachable {
+  proved require not is_reachable(layout, platform, shortcut.steps)
+  claim never panics
+  claim result.shortcut == shortcut
+  claim is_blocked(layout, platform, shortcut, result.step, result.obstacle)
+
+  at = shortcut.steps.find_where(step => simplest(layout, platform, step) is none)
+    else panic("every step can be pressed")
+
+  Unreachable { shortcut, step: at + 1, obstacle: obstacle(layout, platform, shortcut.steps[at]) }
 }
 
 // Returns the keystroke with the fewest modifiers. The keypad is a last resort, since many

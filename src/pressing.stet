@@ -5,7 +5,7 @@ import ./keystrokes { Keystroke, Obstacle }
 import ./layout { Key, Layout, Level, Output }
 import ./modifiers { Modifier, Modifiers }
 import ./platform { Platform }
-import ./shortcut { Step }
+import ./shortcut { Shortcut, Step }
 
 // Whether pressing the key, with these modifiers held, sets off the step.
 pub spec fn produces(platform: Platform, held: Modifiers, key: Key, step: Step) -> Bool {
@@ -111,6 +111,35 @@ pub spec fn is_unreachable(layout: Layout, platform: Platform, step: Step) -> Bo
   every key in layout.keys {
     every held: Modifiers { not produces(platform, held, key, step) }
   }
+}
+
+// There's one keystroke for each step, which is that step's simplest.
+pub spec fn are_simplest(
+  layout: Layout,
+  platform: Platform,
+  found: [Keystroke],
+  shortcut: Shortcut,
+) -> Bool {
+  found.size == shortcut.steps.size
+    and every i in 0..found.size { is_simplest(layout, platform, found[i], shortcut.steps[i]) }
+}
+
+pub spec fn is_reachable(layout: Layout, platform: Platform, steps: [Step]) -> Bool {
+  every step in steps { not is_unreachable(layout, platform, step) }
+}
+
+// The step with this number is the first that no keys set off, and the reason that's given is true.
+pub spec fn is_blocked(
+  layout: Layout,
+  platform: Platform,
+  shortcut: Shortcut,
+  number: Int,
+  obstacle: Obstacle,
+) -> Bool {
+  1 <= number <= shortcut.steps.size
+    and is_reachable(layout, platform, shortcut.steps[..number - 1])
+    and is_unreachable(layout, platform, shortcut.steps[number - 1])
+    and is_real(layout, platform, obstacle, shortcut.steps[number - 1])
 }
 
 // What the obstacle says about the layout or the platform is so, and it bears on this step.

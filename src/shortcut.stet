@@ -20,13 +20,14 @@ pub data Step {
   meta: Bool = false,
 }
 
-pub type Shortcut = Step
+// Steps to take in order. One that has several, such as Ctrl+K and then Ctrl+S, is a sequence.
+pub data Shortcut { steps: List<Step> } where steps.size > 0
 
 // A shortcut for a command. A command that has several, such as "Go to tab", is a family.
-pub data Binding { command: Text, shortcut: Shortcut }
+pub data Binding { command: Text, shortcut: Step }
 
 pub fn Binding.parse(command: Str, shortcut: Str) -> Binding fails ShortcutError {
-  Binding { command, shortcut: Shortcut.parse(shortcut) }
+  Binding { command, shortcut: Step.parse(shortcut) }
 }
 
 pub type ShortcutError = missing_key(Text) | unknown_modifier(Text) | not_one_key(Text)
@@ -50,6 +51,34 @@ table modifier_word(lowercase: Str) -> ModifierWord? {
   "shift"             => :shift
   "meta" or "cmd" or "command" or "super" or "win" => :meta
   else                => none
+}
+
+// Reads one step, or several with plain spaces between them, as in "Primary+K Primary+S". Only a
+// step that stands alone may have spaces inside it, as in "Ctrl + S".
+pub fn Shortcut.parse(text: Str) -> Shortcut fails ShortcutError {
+  only = Step.parse(text) catch error {
+    return parse_sequence(text) catch step_error {
+      // The fault in "Ctrl + Shfit + S" is the misspelling, and not that "Ctrl" is no step.
+      is_spaced_out = text.split('+').all(word => not word.trim().has(' '))
+      fail if is_spaced_out { error } else { step_error }
+    }
+  }
+
+  Shortcut { steps: [only] }
+}
+
+fn parse_sequence(text: Str) -> Shortcut fails ShortcutError {
+  var steps = List<Step>()
+  for word in text.trim().split(' ') {
+    if word.is_empty() { continue }
+
+    // A tab or a no-break space would pass for the plain spaces that part the steps.
+    if word.char_list().any(character => character.is_space()) { fail :not_one_key(word) }
+    steps.push(Step.parse(word))
+  }
+
+  if steps.is_empty() { fail :missing_key(text) }
+  Shortcut { steps }
 }
 
 // Reads text such as "Primary+/", "Ctrl++" or "Alt+Shift+KeyW". It ends with one character or with
@@ -79,12 +108,16 @@ pub fn Step.parse(text: Str) -> Step fails ShortcutError {
 fn parse_trigger(key: Str) -> Trigger fails ShortcutError {
   if only_character(key) is some(character) { return :character(unicode.lower_char(character)) }
 
-  // A layout's table can't have such a position, so this is a slip or a sequence like "G I".
+  // A layout's table can't have such a position, so this is a slip, or isn't one step.
   if not shows_every_character(key) { fail :not_one_key(key) }
   :position(key)
 }
 
 // Writes the definition, for a developer. What a user should press depends on the keyboard.
+pub Shortcut is Shown {
+  fn text(self) -> Text { @steps.map(step => "{step}").join(" ") }
+}
+
 pub Step is Shown {
   fn text(self) -> Text {
     var text = ""

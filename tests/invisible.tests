@@ -32,3 +32,7 @@ test "a shortcut with an invisible character beside its words is refused" {
     expect Shortcut.parse(text) fails _
   }
 }
+
+test "a sequence with an invisible character beside its words is refused" {
+  for text in spoiled("Ctrl+K g F5") { expect Shortcut.parse(text) fails _ }
+}

@@ -4,7 +4,8 @@ import sim
 import ../layouts { french, german, keypad, us }
 import ../platforms { linux, mac, windows }
 import ../shortcuts {
-  AltGraph, Binding, Key, Keyboard, Layout, Modifier, Output, Platform, Primary, Shortcut, Trigger,
+  AltGraph, Binding, Key, Keyboard, Layout, Modifier, Output, Platform, Primary, Shortcut, Step,
+  Trigger,
 }
 import ./person { Press, Style, fires, handfuls, read_label, sensed }
 
@@ -13,11 +14,11 @@ fn effort(platform: Platform, press: Press) -> (Bool, Int) {
 }
 
 // Tries every key with every set of modifiers, and returns the presses that take the least effort.
-fn easiest(keyboard: Keyboard, shortcut: Shortcut) -> List<Press> {
+fn easiest(keyboard: Keyboard, step: Step) -> List<Press> {
   platform = keyboard.platform
   ways = handfuls(platform)
     .flat_map(held => keyboard.layout.keys.map(key => Press { held, key }))
-    .filter(press => fires(platform, press, shortcut))
+    .filter(press => fires(platform, press, step))
 
   least = ways.map(press => effort(platform, press)).min()
   ways.filter(press => effort(platform, press) == least)
@@ -52,7 +53,7 @@ data DrawnKeyboard {
 }
 
 // Several triggers with the same modifiers, so that families and ranges are common.
-data DrawnBindings { is_second_command: Bool, modifiers: Shortcut, triggers: List<DrawnTrigger> }
+data DrawnBindings { is_second_command: Bool, modifiers: Step, triggers: List<DrawnTrigger> }
 
 fn DrawnOutput.build(self) -> Output {
   match self {
@@ -99,7 +100,7 @@ fn DrawnBindings.build(self) -> List<Binding> {
     }
 
     command = if @is_second_command { "second" } else { "first" }
-    Binding { command, shortcut: Shortcut { ..@modifiers, trigger } }
+    Binding { command, shortcut: Step { ..@modifiers, trigger } }
   })
 }
 
@@ -123,8 +124,8 @@ test "a sheet says just what a person would find by trying every key" (
       continue
     }
 
-    [press] =
-      read_label(keyboard, keyboard.label(binding.shortcut), style) else panic("not one key")
+    [press] = read_label(keyboard, keyboard.label(Shortcut { steps: [binding.shortcut] }), style)
+      else panic("not one key")
     expect ways.has(press)
     presses.add(press)
 
@@ -158,15 +159,15 @@ test "every character of the samples can be pressed from its label" {
   for key in keyboard.layout.keys {
     for output in [key.plain, key.shift, key.alt_graph] {
       :character(character) = output else continue
-      shortcut = Shortcut { primary: is_primary, trigger: :character(character) }
-      label = keyboard.label(shortcut) catch _ {
-        expect easiest(keyboard, shortcut) == []
+      step = Step { primary: is_primary, trigger: :character(character) }
+      label = keyboard.label(Shortcut { steps: [step] }) catch _ {
+        expect easiest(keyboard, step) == []
         continue
       }
 
       for style in Style.all {
         [press] = read_label(keyboard, label, style) else panic("not one key")
-        expect fires(keyboard.platform, press, shortcut)
+        expect fires(keyboard.platform, press, step)
       }
     }
   }
@@ -185,7 +186,7 @@ test "any keys of a sample read back from their family's label" (
   for i, key in keys {
     if left_out.any(pick => Int(pick) % keys.size == i) { continue }
     shift = shifted.any(pick => Int(pick) % keys.size == i)
-    members.push(Shortcut { shift, trigger: :position(key.position) })
+    members.push(Shortcut { steps: [Step { shift, trigger: :position(key.position) }] })
     expected.add(Press { held: if shift { [:shift] } else { [] }, key })
   }
 
