@@ -132,14 +132,55 @@ test "a name can't run together with its neighbors into another label" {
   expect ambiguous_label("One cap=A or\nTwo cap=or B\nKeyA a A\nKeyB b B", mac()) == "A or or B"
 }
 
+test "a key can't have a name that a sequence spells" {
+  cap = each("A then B", "A B", "Ctrl+K 1–3", "Control K then S", "A, or G then I", "1–3 then X")
+  expect ambiguous_label(us + "Extra cap={cap}", windows()) == cap
+}
+
+test "a name can't pass for what stands between steps or parts" {
+  // In symbols, "A or B" would also be three steps. In words, "A, or B then C" might start with
+  // "A,".
+  expect ambiguous_label(us + "Extra cap={each("or", "A,", "or B")}", windows()) is not none
+}
+
+test "a joiner of steps or a separator of sequences can't make two labels alike" {
+  var platform = windows()
+  match each(0..6) {
+    0 => platform.step_joiner.symbols = ""  // F12 would also be F1 and then 2.
+    1 => platform.step_joiner.words = " or "
+    2 => platform.step_joiner.spoken = " THROUGH "
+    3 => platform.sequence_separator.words = "\u{a0}then "
+    4 => platform.separator.symbols = " "
+    else => platform.separator.symbols = " / "  // A or B would also be A, slash and B.
+  }
+
+  expect keyboard(us, platform) fails NameError.ambiguous_label(_)
+}
+
+test "a caller can choose other usual joiners for sequences" {
+  joiner = each(", ", " ▸ ", " then ")
+  separator = each(" or ", " OR ", "\u{a0}or ", ", or ", "; ")
+  platform = Platform {
+    ..each(mac(), windows()),
+    step_joiner: Label { symbols: joiner, words: joiner, spoken: joiner },
+    sequence_separator: Label { symbols: separator, words: separator, spoken: separator },
+  }
+
+  expect ambiguous_label(german + keypad, platform) is none
+}
+
 // Each pick starts three keys in a row, so that ranges are common.
-data DrawnFamily { picks: [(u8, Bool, Bool); 4], count: u8 }
+data DrawnFamily { picks: [(u8, Bool, Bool); 4], count: u8, earlier: [u8?; 2] }
 
 fn DrawnFamily.label_on(self, sample: Keyboard) -> Label {
   keys = sample.layout.keys
+  earlier = @earlier.filter_map(pick => {
+    Step { trigger: :position(keys[Int(try pick) % keys.size].position) }
+  })
+
   members = @picks.flat_map(((start, primary, shift)) => List.filled_by(3, i => {
     trigger: Trigger = :position(keys[(Int(start) + i) % keys.size].position)
-    Shortcut { steps: [Step { primary, shift, trigger }] }
+    Shortcut { steps: earlier.first_items(Int(start) % 3) + [Step { primary, shift, trigger }] }
   }))
 
   sample.family_label(members.first_items(1 + Int(@count) % members.size))
@@ -233,7 +274,7 @@ test "what stands between names can't make two labels alike" {
 }
 
 test "a name may hold a joiner or another name, if it can still be read in just one way" {
-  cap = each("Shift Lock", "Left Control", "Ctrl+Break", "Kana–Eisu", "On or Off", "or", "–")
+  cap = each("Shift Lock", "Left Control", "Ctrl+Break", "Kana–Eisu", "On or Off", "–")
   accepted = keyboard(us + keypad + "Extra cap={cap}", each(mac(), windows(), linux()))
   expect accepted.label(Shortcut.parse("Extra")).words == cap
 }
@@ -253,13 +294,15 @@ test "keys that a person can tell apart are accepted" {
 test "a caller can choose other usual joiners" {
   between = each(", ", "/", " / ", " ")
   to = each("-", "…", "..", " to ")
-  platform = Platform {
+  var platform = Platform {
     ..each(mac(), windows()),
     separator: Label { symbols: between, words: between, spoken: " or " },
     through: Label { symbols: to, words: to, spoken: " to " },
   }
 
-  _ = keyboard(german + keypad, platform)
+  // One space can't part both a family's members and a sequence's steps.
+  if between == " " { platform.step_joiner.symbols = "▸" }
+  expect ambiguous_label(german + keypad, platform) is none
 }
 
 test "a refusal says which names are at fault" {

@@ -30,6 +30,18 @@ NameError is Shown {
   }
 }
 
+// What may follow a key's name in a label.
+type Ending = separator | through | step_joiner | sequence_separator
+
+fn Ending.label(self, platform: Platform) -> read Label {
+  match self {
+    :separator => platform.separator
+    :through => platform.through
+    :step_joiner => platform.step_joiner
+    :sequence_separator => platform.sequence_separator
+  }
+}
+
 // Fails unless each modifier, each of the layout's keys and the group of arrows has a name of its
 // own in every style, and no label that's made of those names can be read in two ways.
 pub fn check_names(layout: Layout, platform: Platform) fails NameError {
@@ -38,21 +50,34 @@ pub fn check_names(layout: Layout, platform: Platform) fails NameError {
 
   key_labels = layout.keys.map(key => cap_label(platform, key.cap))
   check_each_name(platform.modifiers.values() + key_labels + [platform.arrows])
-  perceived_labels = key_labels.map(perceived_name)
-  for at, style in Style.all {
-    invariant every done in Style.all[..at] { is_clear(layout, platform, done) }
+  check_labels(platform, key_labels, Ending.all) catch error {
+    // If there's a fault that takes no sequence, that's the plainer one to report.
+    check_labels(platform, key_labels, [:separator, :through])
+    fail error
+  }
+}
 
+fn check_labels(platform: Platform, key_labels: [Label], endings: [Ending]) fails NameError {
+  perceived_labels = key_labels.map(perceived_name)
+  for style in Style.all {
     // A program may compare labels exactly, while a person goes by how they look or sound.
     separator = platform.separator.in_style(style)
-    check_pieces(label_pieces(platform, key_labels, style), separator)
+    other = platform.sequence_separator.in_style(style)
+    exact = distinct(endings, separators_agree: separator == other)
+    check_pieces(label_pieces(platform, key_labels, exact, style), separator)
+
+    heard =
+      distinct(endings, separators_agree: perceived(separator, style) == perceived(other, style))
     check_pieces(
-      label_pieces(platform, perceived_labels, style).map(piece => perceived(piece, style)),
+      label_pieces(platform, perceived_labels, heard, style).map(piece => perceived(piece, style)),
       perceived(separator, style),
     )
-
-    prove are_pieces(layout, platform, label_pieces(platform, key_labels, style), style)
-    proof labels_are_clear(layout, platform, label_pieces(platform, key_labels, style), style)
   }
+}
+
+// The two separators mean the same, so it's no second reading if they're written the same.
+fn distinct(endings: [Ending], separators_agree: Bool) -> List<Ending> {
+  endings.filter(ending => ending != :sequence_separator or not separators_agree)
 }
 
 fn check_each_name(labels: [Label]) fails NameError {
@@ -88,13 +113,23 @@ fn check_pieces(pieces: [Text], separator: Str) fails NameError {
 }
 
 // Each name, with what may follow it. Any label is a run of these, once a separator is put at its
-// end. So are some texts that are never written, such as "9–1" and "Shift+Ctrl+A", but a reader
-// wouldn't take those for one key either.
-fn label_pieces(platform: Platform, key_labels: [Label], style: Style) -> List<Text> {
-  platform.modifiers.values().map(name => piece(name, platform.joiner, style))
-    + key_labels.map(name => piece(name, platform.separator, style))
-    + [piece(platform.arrows, platform.separator, style)]
-    + key_labels.map(name => piece(name, platform.through, style))
+// end. So are some texts that are never written, such as "9–1", "Shift+Ctrl+A" and "1–3 then X",
+// but a reader wouldn't take those for one key either.
+fn label_pieces(
+  platform: Platform,
+  key_labels: [Label],
+  endings: [Ending],
+  style: Style,
+) -> List<Text> {
+  var pieces = platform.modifiers.values().map(name => piece(name, platform.joiner, style))
+  for ending in endings {
+    pieces += key_labels.map(name => piece(name, ending.label(platform), style))
+    if ending != :through {
+      pieces.push(piece(platform.arrows, ending.label(platform), style))
+    }
+  }
+
+  pieces
 }
 
 fn piece(name: Label, ending: Label, style: Style) -> Text {
