@@ -5,14 +5,14 @@ pub module
 
 must only panic explicitly
 
-import ./src/clashes { has_no_repeats, is_accounted_for, set_off_by }
+import ./src/clashes { has_no_repeats, is_accounted_for, is_real_clash }
 import ./src/keystrokes
 import ./src/labels
 import ./src/layout
 import ./src/modifiers
 import ./src/names { has_clear_labels }
 import ./src/platform
-import ./src/pressing { are_simplest, is_blocked, is_real, is_unreachable }
+import ./src/pressing { are_simplest, is_blocked, is_reachable }
 import ./src/reading { is_family_label, is_shortcut_label }
 import ./src/sheets { has_row_for_each_command, is_labeled, runs_its_command }
 import ./src/shortcut
@@ -117,17 +117,17 @@ pub fn Keyboard.sheet(self, bindings: [Binding]) -> Sheet {
   claim never panics
   claim terminates
 
-  // No shortcut goes missing, and the sheet gives it the same keys as `keystroke` does.
+  // No shortcut goes missing, and the sheet gives it the same keys as `keystrokes` does.
   claim every binding in bindings {
-    if keystrokes.simplest(@layout, @platform, binding.shortcut) is some(keystroke) {
-      result.rows.any(row => row.command == binding.command and row.keystrokes.has(keystroke))
+    if @keystrokes(binding.shortcut) returns pressed {
+      result.rows.any(row => row.command == binding.command and row.keystrokes.has(pressed))
     }
   }
 
   claim result.unreachable.map(entry => entry.binding)
-    == bindings.filter(binding => is_unreachable(@layout, @platform, binding.shortcut))
+    == bindings.filter(binding => not is_reachable(@layout, @platform, binding.shortcut.steps))
   claim every entry in result.unreachable {
-    is_real(@layout, @platform, entry.obstacle, entry.binding.shortcut)
+    is_blocked(@layout, @platform, entry.binding.shortcut, entry.step, entry.obstacle)
   }
 
   // A row's label says just its keystrokes, and never gives keys that don't run its command.
@@ -136,31 +136,34 @@ pub fn Keyboard.sheet(self, bindings: [Binding]) -> Sheet {
     is_labeled(@platform, row) and runs_its_command(@layout, @platform, row, bindings)
   }
 
-  // Each clash is real, and its label says keys that some row gives.
+  // Each clash is real, and its label says keys that some row gives or starts with.
   claim every clash in result.clashes {
-    clash.bindings.size >= 2
-      and clash.bindings == set_off_by(@platform, clash.keystroke, bindings)
-      and is_shortcut_label(@platform, clash.label, [clash.keystroke])
-      and result.rows.any(row => row.keystrokes.has(clash.keystroke))
+    is_real_clash(@layout, @platform, clash, bindings) and any row in result.rows {
+      any pressed in row.keystrokes { clash.keystrokes.is_prefix_of(pressed) }
+    }
   }
 
   // None is missed, or reported twice.
   claim every row in result.rows {
-    every keystroke in row.keystrokes {
-      is_accounted_for(@platform, keystroke, bindings, result.clashes)
+    every pressed in row.keystrokes {
+      every count in 1..pressed.size + 1 {
+        is_accounted_for(@layout, @platform, pressed[..count], bindings, result.clashes)
+      }
     }
   }
 
   claim has_no_repeats(@platform, result.clashes)
 
-  // Nobody is given the same keys for two bindings without a clash that names both.
-  claim every later in 0..bindings.size {
-    every earlier in 0..later {
-      if keystrokes.simplest(@layout, @platform, bindings[earlier].shortcut) is some(first)
-          and keystrokes.simplest(@layout, @platform, bindings[later].shortcut) is some(second)
-          and first == second {
+  // Nobody is given keys for one binding that are another's, or the start of another's, without a
+  // clash that names both.
+  claim every i in 0..bindings.size {
+    every j in 0..bindings.size {
+      if i != j
+          and @keystrokes(bindings[i].shortcut) returns shorter
+          and @keystrokes(bindings[j].shortcut) returns longer
+          and shorter.is_prefix_of(longer) {
         any clash in result.clashes {
-          clash.bindings.has(bindings[earlier]) and clash.bindings.has(bindings[later])
+          clash.bindings.has(bindings[i]) and clash.bindings.has(bindings[j])
         }
       }
     }

@@ -425,8 +425,8 @@ test "a sheet has a row for each command, and lists what's unreachable and what 
   expect sheet.rows.map(row => "{row.command}: {row.label?.words else "none"}")
     == ["Indent: Tab", "Comment: Ctrl+Shift+7", "Console: none", "List: Ctrl+Shift+7"]
   expect sheet.unreachable == [
-    UnreachableBinding { binding: indent, obstacle: :modifier_in_use(:control) },
-    UnreachableBinding { binding: console, obstacle: :dead_key },
+    UnreachableBinding { binding: indent, step: 1, obstacle: :modifier_in_use(:control) },
+    UnreachableBinding { binding: console, step: 1, obstacle: :dead_key },
   ]
 
   expect sheet.clashes.map(clash => clash.bindings) == [[comment, list]]
@@ -446,6 +446,30 @@ test "two members of one family can clash" {
   expect sheet.clashes.map(clash => clash.bindings) == [bindings]
 }
 
+test "an unreachable sequence is in no row's label and no clash" {
+  console = Binding.parse("Console", "Ctrl+K Ctrl+` Ctrl+ж")
+  bindings = [Binding.parse("Kill", "Ctrl+K"), console, Binding.parse("Console", "F12")]
+  sheet = keyboard(german, windows()).sheet(bindings)
+
+  expect sheet.rows.map(row => row.label?.words) == ["Ctrl+K", "F12"]
+  expect sheet.unreachable
+    == [UnreachableBinding { binding: console, step: 2, obstacle: :dead_key }]
+  expect "{sheet.unreachable[0]}"
+    == "Ctrl+k Ctrl+` Ctrl+ж can't be pressed at step 2: that character is only on a dead key"
+  expect sheet.clashes == []
+}
+
+test "a row and a clash give a sequence's keys as data" {
+  sample = keyboard(us, windows())
+  bindings = ["g i x", "h", "g i"].map(shortcut => Binding.parse("Go", shortcut))
+  sheet = sample.sheet(bindings)
+  pressed = bindings.map(binding => sample.keystrokes(binding.shortcut))
+
+  expect sheet.rows.map(row => row.label?.words) == ["G then I then X, or H, or G then I"]
+  expect sheet.rows[0].keystrokes == pressed
+  expect sheet.clashes.map(clash => clash.keystrokes) == [pressed[2]]
+}
+
 test "no bindings make an empty sheet" {
   expect keyboard(us, mac()).sheet([]) == Sheet { rows: [], unreachable: [], clashes: [] }
 }
@@ -455,7 +479,7 @@ test "a keymap that binds every keystroke twice has a clash on each" {
   var bindings = List<Binding>()
   for key in full.layout.keys {
     for bits in 0..16 {
-      shortcut = Step {
+      step = Step {
         trigger: :position(key.position),
         control: (bits & 1) != 0,
         alt: (bits & 2) != 0,
@@ -463,6 +487,7 @@ test "a keymap that binds every keystroke twice has a clash on each" {
         meta: (bits & 8) != 0,
       }
 
+      shortcut = Shortcut { steps: [step] }
       bindings.push(Binding { command: "first", shortcut })
       bindings.push(Binding { command: "second", shortcut })
     }

@@ -1,110 +1,114 @@
-// Finds the labels whose keys would set off more than one shortcut.
+// Finds the keys that complete one binding, and complete or begin another.
 
-import ./keystrokes { Keystroke, sets_off, simplest }
+import ./keystrokes { Keystroke, Keystrokes, keystrokes_for, sets_off }
 import ./labels { shortcut_label }
 import ./layout { Layout }
 import ./platform { Label, Platform }
-import ./pressing { can_hold, is_same_press, produces }
+import ./pressing { are_same_presses, is_reachable, leads_to }
 import ./reading { is_shortcut_label }
 import ./shortcut { Binding }
 
-// A keystroke, its label, and all the bindings that it sets off.
-pub data Clash { keystroke: Keystroke, label: Label, bindings: List<Binding> }
+// Some keystrokes, their label, and all the bindings that they complete or begin.
+pub data Clash { keystrokes: Keystrokes, label: Label, bindings: List<Binding> }
 
+// The clashes come in the order of the first bindings that have their keystrokes.
 pub fn find_clashes(layout: Layout, platform: Platform, bindings: [Binding]) -> List<Clash> {
-  // Each clash is real, and is on keys that some label gives.
+  // Each clash is real, and is on keys that some label gives or starts with.
   claim every clash in result {
-    clash.bindings.size >= 2
-      and clash.bindings == set_off_by(platform, clash.keystroke, bindings)
-      and is_shortcut_label(platform, clash.label, [clash.keystroke])
-      and bindings.any(binding => simplest(layout, platform, binding.shortcut) == clash.keystroke)
+    is_real_clash(layout, platform, clash, bindings) and any binding in bindings {
+      keystrokes_for(layout, platform, binding.shortcut) is some(keystrokes)
+        and clash.keystrokes.is_prefix_of(keystrokes)
+    }
   }
 
   // None is missed.
   claim every binding in bindings {
-    if simplest(layout, platform, binding.shortcut) is some(keystroke) {
-      is_accounted_for(platform, keystroke, bindings, result)
+    if keystrokes_for(layout, platform, binding.shortcut) is some(keystrokes) {
+      every count in 1..keystrokes.size + 1 {
+        is_accounted_for(layout, platform, keystrokes[..count], bindings, result)
+      }
     }
   }
 
   claim has_no_repeats(platform, result)
 
-  var clashes = List<Clash>()
-  for at, binding in bindings {
-    invariant every clash in clashes {
-      can_hold(platform, clash.keystroke.held)
-        and clash.bindings == set_off_by(platform, clash.keystroke, bindings)
-    }
+  reachable =
+    bindings.filter(binding => keystrokes_for(layout, platform, binding.shortcut) is not none)
 
-    invariant every done in bindings[..at] {
-      if simplest(layout, platform, done.shortcut) is some(keystroke) {
-        is_accounted_for(platform, keystroke, bindings, clashes)
-      }
-    }
-
-    keystroke = simplest(layout, platform, binding.shortcut) else continue
-    if clashes.first_where(clash => is_alike(platform, clash.keystroke, keystroke)) is some(known) {
-      proof alike_sets_off_the_same(platform, known.keystroke, keystroke, bindings)
-      continue
-    }
-
-    rivals = bindings.filter(other => sets_off(platform, keystroke, other.shortcut))
-    if rivals.size >= 2 {
-      clashes.push(Clash {
-        keystroke,
-        label: shortcut_label(platform, [keystroke]),
-        bindings: rivals,
+  var clashes = List<Clash>(), reported = Set<List<Keystroke>>()
+  for binding in bindings {
+    keystrokes = keystrokes_for(layout, platform, binding.shortcut) else continue
+    var rivals = reachable
+    for at, keystroke in keystrokes {
+      rivals.retain(rival => {
+        rival.shortcut.steps.get(at) is some(step) and sets_off(platform, keystroke, step)
       })
+
+      pressed = keystrokes[..at + 1]
+      if rivals.size >= 2
+          and rivals.any(rival => rival.shortcut.steps.size == pressed.size)
+          and reported.add(as_sensed(platform, pressed)) {
+        label = shortcut_label(platform, pressed)
+        clashes.push(Clash { keystrokes: pressed, label, bindings: rivals })
+      }
     }
   }
 
   clashes
 }
 
-pub spec fn set_off_by(platform: Platform, keystroke: Keystroke, bindings: [Binding]) -> [Binding] {
-  bindings.filter(binding => produces(platform, keystroke.held, keystroke.key, binding.shortcut))
+// AltGr+Q and Ctrl+Alt+Q are one press on Windows, so they make one clash.
+fn as_sensed(platform: Platform, keystrokes: [Keystroke]) -> List<Keystroke> {
+  keystrokes.map(keystroke => Keystroke { ..keystroke, held: platform.sensed(keystroke.held) })
 }
 
-// If the keystroke sets off more than one binding, a clash on those keys names them all.
-pub spec fn is_accounted_for(
+// The reachable bindings that the keystrokes complete or begin.
+pub spec fn set_off_by(
+  layout: Layout,
   platform: Platform,
-  keystroke: Keystroke,
+  keystrokes: [Keystroke],
+  bindings: [Binding],
+) -> [Binding] {
+  bindings.filter(binding => {
+    is_reachable(layout, platform, binding.shortcut.steps)
+      and leads_to(platform, keystrokes, binding.shortcut)
+  })
+}
+
+// So many presses complete one of the bindings that they lead to, and it isn't the only one.
+spec fn is_clash(press_count: Int, rivals: [Binding]) -> Bool {
+  rivals.size >= 2 and any rival in rivals { rival.shortcut.steps.size == press_count }
+}
+
+pub spec fn is_real_clash(
+  layout: Layout,
+  platform: Platform,
+  clash: Clash,
+  bindings: [Binding],
+) -> Bool {
+  clash.bindings == set_off_by(layout, platform, clash.keystrokes, bindings)
+    and is_clash(clash.keystrokes.size, clash.bindings)
+    and is_shortcut_label(platform, clash.label, clash.keystrokes)
+}
+
+// If the keystrokes clash, a clash on those presses names all that they complete or begin.
+pub spec fn is_accounted_for(
+  layout: Layout,
+  platform: Platform,
+  keystrokes: [Keystroke],
   bindings: [Binding],
   clashes: [Clash],
 ) -> Bool {
-  rivals = set_off_by(platform, keystroke, bindings)
-  rivals.size <= 1
-    or clashes.any(
-      clash => is_same_press(platform, clash.keystroke, keystroke) and clash.bindings == rivals
-    )
+  rivals = set_off_by(layout, platform, keystrokes, bindings)
+  not is_clash(keystrokes.size, rivals) or any clash in clashes {
+    are_same_presses(platform, clash.keystrokes, keystrokes) and clash.bindings == rivals
+  }
 }
 
 pub spec fn has_no_repeats(platform: Platform, clashes: [Clash]) -> Bool {
   every i, clash in clashes {
     every other in clashes[..i] {
-      not is_same_press(platform, other.keystroke, clash.keystroke)
+      not are_same_presses(platform, other.keystrokes, clash.keystrokes)
     }
-  }
-}
-
-// AltGr+Q and Ctrl+Alt+Q are one keystroke on Windows, so they make one clash.
-fn is_alike(platform: Platform, a: Keystroke, b: Keystroke) -> Bool {
-  claim result == is_same_press(platform, a, b)
-
-  a.key == b.key and platform.sensed(a.held) == platform.sensed(b.held)
-}
-
-proof fn alike_sets_off_the_same(
-  platform: Platform,
-  a: Keystroke,
-  b: Keystroke,
-  bindings: [Binding],
-) {
-  require is_alike(platform, a, b), can_hold(platform, a.held), can_hold(platform, b.held)
-  claim set_off_by(platform, a, bindings) == set_off_by(platform, b, bindings)
-
-  prove every binding in bindings {
-    produces(platform, a.held, a.key, binding.shortcut)
-      == produces(platform, b.held, b.key, binding.shortcut)
   }
 }

@@ -52,3 +52,43 @@ test "a Shift that counts twice makes a clash, where otherwise one is unreachabl
 test "unreachable shortcuts don't clash" {
   expect clashes(us, windows(), ["Ctrl+ö", "Ctrl+ö"]) == []
 }
+
+test "a shortcut clashes with every sequence that it begins" {
+  expect clashes(us, windows(), ["Ctrl+K Ctrl+S", "Ctrl+K", "Ctrl+K Ctrl+C", "Ctrl+S"])
+    == ["Ctrl+K: 0 1 2"]
+}
+
+test "sequences may share their first steps, and a later step may be a shortcut of its own" {
+  expect clashes(us, windows(), ["Ctrl+K Ctrl+S", "Ctrl+K Ctrl+C", "Ctrl+S"]) == []
+}
+
+test "a layout can make one sequence the start of another" {
+  shortcuts = ["Ctrl+K Ctrl+/", "Ctrl+K Ctrl+Shift+7 x"]
+  expect clashes(german, windows(), shortcuts) == ["Ctrl+K then Ctrl+Shift+7: 0 1"]
+  expect clashes(us, windows(), shortcuts) == []
+}
+
+test "a sequence's first keys can set off a shortcut whose label has other keys" {
+  expect clashes(us + keypad, windows(), ["Ctrl+/", "Ctrl+NumpadDivide x"])
+    == ["Ctrl+Num Divide: 0 1"]
+  expect clashes(us + keypad, windows(), ["Ctrl+/ x", "Ctrl+NumpadDivide"])
+    == ["Ctrl+Num Divide: 0 1"]
+}
+
+test "presses that no binding's label starts with don't clash" {
+  expect clashes(us + keypad, windows(), ["/ NumpadDivide", "NumpadDivide /"]) == []
+}
+
+test "one sequence can be in a clash at each of its steps" {
+  expect clashes(us, linux(), ["a b c", "x", "a b", "x", "a", "a b c"])
+    == ["A: 0 2 4 5", "A then B: 0 2 5", "A then B then C: 0 5", "X: 1 3"]
+}
+
+test "the same presses are one clash, whichever keys are held for them" {
+  expect clashes(german, windows(), ["@ x", "Ctrl+Alt+Q x y", "Ctrl+Alt+Q x"])
+    == ["AltGr+Q then X: 0 1 2"]
+}
+
+test "a clash leaves out a sequence that's unreachable at a later step" {
+  expect clashes(us, windows(), ["g", "g ö", "g i"]) == ["G: 0 2"]
+}

@@ -14,8 +14,6 @@ pub data Keystroke { held: Modifiers, key: Key }
 // What to press for a shortcut: one keystroke for each of its steps.
 pub type Keystrokes = List<Keystroke> where it.size > 0
 
-pub fn alone(keystroke: Keystroke) -> Keystrokes { [keystroke] }
-
 pub type Obstacle =
   | no_such_position
   | no_such_character

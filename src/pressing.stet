@@ -17,6 +17,13 @@ pub spec fn produces(platform: Platform, held: Modifiers, key: Key, step: Step) 
   }
 }
 
+// Pressed in order, the keystrokes complete the shortcut or begin it: each sets off its step.
+pub spec fn leads_to(platform: Platform, keystrokes: [Keystroke], shortcut: Shortcut) -> Bool {
+  keystrokes.size <= shortcut.steps.size and every i, keystroke in keystrokes {
+    produces(platform, keystroke.held, keystroke.key, shortcut.steps[i])
+  }
+}
+
 pub spec fn can_hold(platform: Platform, held: Modifiers) -> Bool {
   Modifier.all.all(modifier => {
     platform.modifiers.has(modifier) or not (held.has(modifier) or senses(platform, held, modifier))
@@ -65,6 +72,10 @@ pub spec fn is_same_press(platform: Platform, a: Keystroke, b: Keystroke) -> Boo
     and Modifier.all.all(
       modifier => senses(platform, a.held, modifier) == senses(platform, b.held, modifier)
     )
+}
+
+pub spec fn are_same_presses(platform: Platform, a: [Keystroke], b: [Keystroke]) -> Bool {
+  a.size == b.size and every i in 0..a.size { is_same_press(platform, a[i], b[i]) }
 }
 
 // How many modifiers the system senses.

@@ -1,11 +1,11 @@
 // Labels a whole set of bindings, and says what's wrong with it on this keyboard.
 
-import ./clashes { Clash, find_clashes, is_accounted_for }
-import ./keystrokes { Keystroke, Obstacle, alone, obstacle, simplest }
+import ./clashes { Clash, find_clashes }
+import ./keystrokes { Keystrokes, Obstacle, Unreachable, keystrokes_for, why_unreachable }
 import ./labels { family_label }
 import ./layout { Layout }
 import ./platform { Label, Platform }
-import ./pressing { is_real, is_simplest }
+import ./pressing { are_simplest, is_blocked }
 import ./reading { is_family_label }
 import ./shortcut { Binding }
 
@@ -16,30 +16,21 @@ pub data Sheet {
   clashes: List<Clash>,
 }
 
-// The label covers the command's reachable shortcuts, and is none if there aren't any.
-pub data Row { command: Text, keystrokes: List<Keystroke>, label: Label? }
+// The keystrokes for each of the command's reachable shortcuts, and a label that covers them, which
+// is none if there aren't any.
+pub data Row { command: Text, keystrokes: List<Keystrokes>, label: Label? }
 
-pub data UnreachableBinding { binding: Binding, obstacle: Obstacle }
+// The binding's first step that can't be pressed, counting from 1, and why.
+pub data UnreachableBinding { binding: Binding, step: Int, obstacle: Obstacle }
 
-// The rest of its claims are on Keyboard.sheet.
+pub UnreachableBinding is Shown {
+  fn text(self) -> Text {
+    "{Unreachable { shortcut: @binding.shortcut, step: @step, obstacle: @obstacle }}"
+  }
+}
+
+// Its claims are on Keyboard.sheet.
 pub fn make_sheet(layout: Layout, platform: Platform, bindings: [Binding]) -> Sheet {
-  claim every row in result.rows {
-    every keystroke in row.keystrokes {
-      is_accounted_for(platform, keystroke, bindings, result.clashes)
-    }
-  }
-
-  claim every later in 0..bindings.size {
-    every earlier in 0..later {
-      if simplest(layout, platform, bindings[earlier].shortcut) is some(keystroke)
-          and simplest(layout, platform, bindings[later].shortcut) == keystroke {
-        any clash in result.clashes {
-          clash.bindings.has(bindings[earlier]) and clash.bindings.has(bindings[later])
-        }
-      }
-    }
-  }
-
   Sheet {
     rows: make_rows(layout, platform, bindings),
     unreachable: find_unreachable(layout, platform, bindings),
@@ -49,15 +40,16 @@ pub fn make_sheet(layout: Layout, platform: Platform, bindings: [Binding]) -> Sh
 
 fn make_rows(layout: Layout, platform: Platform, bindings: [Binding]) -> List<Row> {
   claim every binding in bindings {
-    if simplest(layout, platform, binding.shortcut) is some(keystroke) {
-      result.any(row => row.command == binding.command and row.keystrokes.has(keystroke))
+    if keystrokes_for(layout, platform, binding.shortcut) is some(pressed) {
+      result.any(row => row.command == binding.command and row.keystrokes.has(pressed))
     }
   }
 
   claim every row in result {
-    every keystroke in row.keystrokes {
+    every pressed in row.keystrokes {
       any binding in bindings {
-        binding.command == row.command and simplest(layout, platform, binding.shortcut) == keystroke
+        binding.command == row.command
+          and keystrokes_for(layout, platform, binding.shortcut) == pressed
       }
     }
   }
@@ -72,16 +64,12 @@ fn make_rows(layout: Layout, platform: Platform, bindings: [Binding]) -> List<Ro
 
 fn make_row(layout: Layout, platform: Platform, command: Text, members: [Binding]) -> Row {
   claim result.command == command and is_labeled(platform, result)
-  claim every keystroke in result.keystrokes {
-    any member in members { simplest(layout, platform, member.shortcut) == keystroke }
+  claim every pressed in result.keystrokes {
+    any member in members { keystrokes_for(layout, platform, member.shortcut) == pressed }
   }
 
-  keystrokes = members.filter_map(member => simplest(layout, platform, member.shortcut))
-  label: Label? = if keystrokes.is_empty() {
-    none
-  } else {
-    family_label(platform, keystrokes.map(alone))
-  }
+  keystrokes = members.filter_map(member => keystrokes_for(layout, platform, member.shortcut))
+  label: Label? = if keystrokes.is_empty() { none } else { family_label(platform, keystrokes) }
 
   Row { command, keystrokes, label }
 }
@@ -92,29 +80,29 @@ fn find_unreachable(
   bindings: [Binding],
 ) -> List<UnreachableBinding> {
   claim result.map(entry => entry.binding)
-    == bindings.filter(binding => simplest(layout, platform, binding.shortcut) is none)
+    == bindings.filter(binding => keystrokes_for(layout, platform, binding.shortcut) is none)
   claim every entry in result {
-    is_real(layout, platform, entry.obstacle, entry.binding.shortcut)
+    is_blocked(layout, platform, entry.binding.shortcut, entry.step, entry.obstacle)
   }
 
   bindings
-    .filter(binding => simplest(layout, platform, binding.shortcut) is none)
-    .map(binding => UnreachableBinding {
-      binding,
-      obstacle: obstacle(layout, platform, binding.shortcut),
+    .filter(binding => keystrokes_for(layout, platform, binding.shortcut) is none)
+    .map(binding => {
+      why = why_unreachable(layout, platform, binding.shortcut)
+      UnreachableBinding { binding, step: why.step, obstacle: why.obstacle }
     })
 }
 
-// Each of the row's keystrokes is the simplest for one of its command's shortcuts.
+// Each list of the row's keystrokes is the simplest for one of its command's shortcuts.
 pub spec fn runs_its_command(
   layout: Layout,
   platform: Platform,
   row: Row,
   bindings: [Binding],
 ) -> Bool {
-  every keystroke in row.keystrokes {
+  every pressed in row.keystrokes {
     any binding in bindings {
-      binding.command == row.command and is_simplest(layout, platform, keystroke, binding.shortcut)
+      binding.command == row.command and are_simplest(layout, platform, pressed, binding.shortcut)
     }
   }
 }
@@ -122,7 +110,7 @@ pub spec fn runs_its_command(
 pub spec fn is_labeled(platform: Platform, row: Row) -> Bool {
   match row.label {
     some(label) =>
-      not row.keystrokes.is_empty() and is_family_label(platform, label, row.keystrokes.map(alone))
+      not row.keystrokes.is_empty() and is_family_label(platform, label, row.keystrokes)
     none => row.keystrokes.is_empty()
   }
 }

@@ -24,10 +24,10 @@ pub data Step {
 pub data Shortcut { steps: List<Step> } where steps.size > 0
 
 // A shortcut for a command. A command that has several, such as "Go to tab", is a family.
-pub data Binding { command: Text, shortcut: Step }
+pub data Binding { command: Text, shortcut: Shortcut }
 
 pub fn Binding.parse(command: Str, shortcut: Str) -> Binding fails ShortcutError {
-  Binding { command, shortcut: Step.parse(shortcut) }
+  Binding { command, shortcut: Shortcut.parse(shortcut) }
 }
 
 pub type ShortcutError = missing_key(Text) | unknown_modifier(Text) | not_one_key(Text)

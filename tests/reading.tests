@@ -100,7 +100,7 @@ fn DrawnBindings.build(self) -> List<Binding> {
     }
 
     command = if @is_second_command { "second" } else { "first" }
-    Binding { command, shortcut: Step { ..@modifiers, trigger } }
+    Binding { command, shortcut: Shortcut { steps: [Step { ..@modifiers, trigger }] } }
   })
 }
 
@@ -118,18 +118,18 @@ test "a sheet says just what a person would find by trying every key" (
   var clashes = Map<(Text, List<Bool>), List<Binding>>()
   for binding in bindings {
     edit presses = labeled.get_or_insert(binding.command, Set())
-    ways = easiest(keyboard, binding.shortcut)
+    ways = easiest(keyboard, binding.shortcut.steps[0])
     if ways.is_empty() {
       unreachable.push(binding)
       continue
     }
 
-    [press] = read_label(keyboard, keyboard.label(Shortcut { steps: [binding.shortcut] }), style)
-      else panic("not one key")
+    [press] =
+      read_label(keyboard, keyboard.label(binding.shortcut), style) else panic("not one key")
     expect ways.has(press)
     presses.add(press)
 
-    rivals = bindings.filter(other => fires(platform, press, other.shortcut))
+    rivals = bindings.filter(other => fires(platform, press, other.shortcut.steps[0]))
     if rivals.size > 1 { clashes[as_sensed(platform, press)] = rivals }
   }
 
