@@ -23,34 +23,64 @@ pub fn handfuls(platform: Platform) -> List<List<Modifier>> {
   all
 }
 
-// Returns what the label says to press. Each part has to have exactly one reading, and none has
-// its modifiers out of order.
-pub fn read_label(keyboard: Keyboard, label: Label, style: Style) -> List<Press> {
-  if in_style(label, style).is_empty() { return [] }
+// Returns each list of presses that the label gives. It has to have exactly one reading, with no
+// modifiers out of order, and with the separator of sequences just if it has one.
+pub fn read_label(keyboard: Keyboard, label: Label, style: Style) -> List<List<Press>> {
+  text = in_style(label, style)
+  if text.is_empty() { return [] }
 
   platform = keyboard.platform
-  var presses = List<Press>()
-  for part in in_style(label, style).split_text(in_style(platform.separator, style)) {
-    var readings = List<List<Press>>()
-    for held in handfuls(platform) {
-      prefix = held
-        .map(
-          modifier => in_style(platform.modifiers[modifier], style)
-            + in_style(platform.joiner, style)
-        )
-        .join("")
+  var readings = List<List<List<Press>>>()
+  for has_sequence in [false, true] {
+    separator = if has_sequence { platform.sequence_separator } else { platform.separator }
+    parts =
+      text.split_text(in_style(separator, style)).map(part => read_part(keyboard, part, style))
+    if parts.any(part => part.is_empty()) { continue }
+    if parts.any(part => part.size > 1) { panic("a part of \"{text}\" has several readings") }
 
-      rest = part.strip_prefix(prefix) else continue
-      for keys in read_keys(keyboard, rest, style) {
-        readings.push(keys.map(key => Press { held, key }))
-      }
-    }
-
-    if readings.size != 1 { panic("\"{part}\" has {readings.size} readings") }
-    presses += readings[0]
+    members = parts.flat_map(part => part[0])
+    if members.any(member => member.size > 1) == has_sequence { readings.push(members) }
   }
 
-  presses
+  if readings.size != 1 { panic("\"{text}\" has {readings.size} readings") }
+  readings[0]
+}
+
+// Returns each family that the text could mean. Only its last step can stand for several keys.
+fn read_part(keyboard: Keyboard, text: Str, style: Style) -> List<List<List<Press>>> {
+  var readings = read_step(keyboard, text, style).map(choice => choice.map(press => [press].list()))
+  joiner = in_style(keyboard.platform.step_joiner, style)
+  cuts = text.split_text(joiner).list()
+  for at in 1..cuts.size {
+    for choice in read_step(keyboard, cuts[..at].join(joiner), style) {
+      if choice.size > 1 { continue }
+      for family in read_part(keyboard, cuts[at..].join(joiner), style) {
+        readings.push(family.map(rest => choice + rest))
+      }
+    }
+  }
+
+  readings
+}
+
+// Returns each choice of presses that the text could mean.
+fn read_step(keyboard: Keyboard, text: Str, style: Style) -> List<List<Press>> {
+  platform = keyboard.platform
+  var readings = List<List<Press>>()
+  for held in handfuls(platform) {
+    prefix = held
+      .map(
+        modifier => in_style(platform.modifiers[modifier], style) + in_style(platform.joiner, style)
+      )
+      .join("")
+
+    rest = text.strip_prefix(prefix) else continue
+    for keys in read_keys(keyboard, rest, style) {
+      readings.push(keys.map(key => Press { held, key }))
+    }
+  }
+
+  readings
 }
 
 // Returns each group of keys that the text could mean.

@@ -91,16 +91,45 @@ fn DrawnKeyboard.build(self) -> Keyboard {
   Keyboard(Layout(keys), platform)
 }
 
-fn DrawnBindings.build(self) -> List<Binding> {
-  @triggers.map(drawn => {
-    trigger: Trigger = match drawn {
-      :character(symbol) => :character(symbol.character)
-      :position(i) => :position(positions[i])
-      :absent => :position("F13")
-    }
+fn DrawnTrigger.build(self) -> Trigger {
+  match self {
+    :character(symbol) => :character(symbol.character)
+    :position(i) => :position(positions[i])
+    :absent => :position("F13")
+  }
+}
 
-    command = if @is_second_command { "second" } else { "first" }
-    Binding { command, shortcut: Shortcut { steps: [Step { ..@modifiers, trigger }] } }
+fn command(is_second: Bool) -> Text {
+  if is_second { "second" } else { "first" }
+}
+
+fn DrawnBindings.build(self) -> List<Binding> {
+  @triggers.map(drawn => Binding {
+    command: command(@is_second_command),
+    shortcut: Shortcut { steps: [Step { ..@modifiers, trigger: drawn.build() }] },
+  })
+}
+
+// These are the modifiers that can also type a character.
+data DrawnStep { trigger: DrawnTrigger, shift: Bool, control_alt: Bool }
+
+// Its steps come from a small pool, so that sequences often start alike. It ends either there or
+// with each of some keys, so that ranges are common.
+data DrawnSequences { is_second_command: Bool, picks: [u8?; 3], last_keys: [KeyIndex?; 6]? }
+
+fn DrawnSequences.build(self, pool: [DrawnStep]) -> List<Binding> {
+  start = @picks.filter_map(pick => {
+    DrawnStep { trigger, shift, control_alt } = pool[Int(try pick) % pool.size]
+    Step { trigger: trigger.build(), shift, control: control_alt, alt: control_alt }
+  })
+
+  sequences: List<List<Step>> = match @last_keys {
+    some(keys) => keys.filter_map(i => start + [Step { trigger: :position(positions[try i]) }])
+    none => if start.is_empty() { [] } else { [start] }
+  }
+
+  sequences.map(steps => {
+    Binding { command: command(@is_second_command), shortcut: Shortcut { steps } }
   })
 }
 
@@ -109,42 +138,76 @@ test "a sheet says just what a person would find by trying every key" (
   groups: [DrawnBindings; 3],
   style: Style,
 ) {
-  keyboard = drawn.build()
+  check_sheet(drawn.build(), groups.flat_map(group => group.build()), style)
+}
+
+test "a sheet of sequences says just what a person would find by pressing them" (
+  drawn: DrawnKeyboard,
+  pool: [DrawnStep; 3],
+  groups: [DrawnSequences; 8],
+  style: Style,
+) {
+  check_sheet(drawn.build(), groups.flat_map(group => group.build(pool)), style)
+}
+
+fn check_sheet(keyboard: Keyboard, bindings: [Binding], style: Style) {
   platform = keyboard.platform
-  bindings = groups.flat_map(group => group.build())
   sheet = keyboard.sheet(bindings)
 
-  var unreachable = List<Binding>(), labeled = Map<Text, Set<Press>>()
-  var clashes = Map<(Text, List<Bool>), List<Binding>>()
+  var unreachable = List<(Binding, Int)>(), reachable = List<Binding>()
+  var labeled = Map<Text, Set<List<Press>>>(), told = List<List<Press>>()
   for binding in bindings {
-    edit presses = labeled.get_or_insert(binding.command, Set())
-    ways = easiest(keyboard, binding.shortcut.steps[0])
-    if ways.is_empty() {
-      unreachable.push(binding)
+    edit members = labeled.get_or_insert(binding.command, Set())
+    ways = binding.shortcut.steps.map(step => easiest(keyboard, step))
+    if ways.find_where(presses => presses.is_empty()) is some(at) {
+      unreachable.push((binding, at + 1))
       continue
     }
 
-    [press] =
-      read_label(keyboard, keyboard.label(binding.shortcut), style) else panic("not one key")
-    expect ways.has(press)
-    presses.add(press)
-
-    rivals = bindings.filter(other => fires(platform, press, other.shortcut.steps[0]))
-    if rivals.size > 1 { clashes[as_sensed(platform, press)] = rivals }
+    [presses] =
+      read_label(keyboard, keyboard.label(binding.shortcut), style) else panic("not one shortcut")
+    expect presses.size == ways.size
+    for at, press in presses { expect ways[at].has(press) }
+    members.add(presses)
+    reachable.push(binding)
+    told.push(presses)
   }
 
-  expect sheet.unreachable.map(entry => entry.binding) == unreachable
+  expect sheet.unreachable.map(entry => (entry.binding, entry.step)) == unreachable
   expect sheet.rows.map(row => row.command) == labeled.keys()
   for row in sheet.rows {
-    presses = if row.label is some(label) { read_label(keyboard, label, style) } else { [] }
-    expect Set.of(presses) == labeled[row.command] and presses.size == labeled[row.command].size
+    members = if row.label is some(label) { read_label(keyboard, label, style) } else { [] }
+    expect Set.of(members) == labeled[row.command] and members.size == labeled[row.command].size
+  }
+
+  var clashes = Map<List<(Text, List<Bool>)>, List<Binding>>()
+  for presses in told {
+    for count in 1..=presses.size {
+      pressed = presses[..count]
+      met = reachable.filter(other => follows(platform, pressed, other.shortcut))
+      completed = met.count(other => other.shortcut.steps.size == count)
+      begun = met.count(other => other.shortcut.steps.size > count)
+      if completed > 1 or (completed == 1 and begun > 0) {
+        clashes[pressed.map(press => as_sensed(platform, press))] = met
+      }
+    }
   }
 
   expect sheet.clashes.map(clash => clash.bindings) == clashes.values()
   for i, clash in sheet.clashes {
-    expect read_label(keyboard, clash.label, style).map(press => as_sensed(platform, press))
-      == [clashes.key_at(i)]
+    [pressed] = read_label(keyboard, clash.label, style) else panic("not one shortcut")
+    expect pressed.map(press => as_sensed(platform, press)) == clashes.key_at(i)
   }
+}
+
+// Whether each press sets off the shortcut's next step.
+fn follows(platform: Platform, presses: [Press], shortcut: Shortcut) -> Bool {
+  for at, press in presses {
+    step = shortcut.steps.get(at) else return false
+    if not fires(platform, press, step) { return false }
+  }
+
+  true
 }
 
 fn as_sensed(platform: Platform, press: Press) -> (Text, List<Bool>) {
@@ -166,7 +229,7 @@ test "every character of the samples can be pressed from its label" {
       }
 
       for style in Style.all {
-        [press] = read_label(keyboard, label, style) else panic("not one key")
+        [[press]] = read_label(keyboard, label, style) else panic("not one key")
         expect fires(keyboard.platform, press, step)
       }
     }
@@ -176,18 +239,22 @@ test "every character of the samples can be pressed from its label" {
 test "any keys of a sample read back from their family's label" (
   left_out: List<u8>,
   shifted: List<u8>,
+  first_key: u8?,
   style: Style,
 ) {
   tables = [us, german, french]
   platforms = [mac(), windows(), linux()]
   keyboard = Keyboard(Layout.parse(tables[Sim.below(3)] + keypad), platforms[Sim.below(3)])
   keys = keyboard.layout.keys
-  var members = List<Shortcut>(), expected = Set<Press>()
+  earlier = [first_key].filter_map(pick => keys[Int(try pick) % keys.size])
+  var members = List<Shortcut>(), expected = Set<List<Press>>()
   for i, key in keys {
     if left_out.any(pick => Int(pick) % keys.size == i) { continue }
     shift = shifted.any(pick => Int(pick) % keys.size == i)
-    members.push(Shortcut { steps: [Step { shift, trigger: :position(key.position) }] })
-    expected.add(Press { held: if shift { [:shift] } else { [] }, key })
+    steps = earlier.map(first => Step { trigger: :position(first.position) })
+    members.push(Shortcut { steps: steps + [Step { shift, trigger: :position(key.position) }] })
+    press = Press { held: if shift { [:shift] } else { [] }, key }
+    expected.add(earlier.map(first => Press { held: [], key: first }) + [press])
   }
 
   presses = read_label(keyboard, keyboard.family_label(members), style)
