@@ -497,3 +497,31 @@ test "a keymap that binds every keystroke twice has a clash on each" {
   expect sheet.unreachable == [] and sheet.rows[0].label == sheet.rows[1].label
   expect sheet.clashes.map(clash => clash.bindings) == bindings.chunks(2).map(pair => pair.list())
 }
+
+test "ten thousand sequences that share a few first steps have just the clashes that are put in" {
+  full = keyboard(german + keypad, linux())
+  positions = full.layout.keys.map(key => key.position)
+  var bindings = List<Binding>()
+  for i in 0..10_000 {
+    first = ["Ctrl+K", "Ctrl+W", "Ctrl+X", "Ctrl+C"][i % 4]
+    second = positions[i / 4 % positions.size]
+    third = positions[i / 4 / positions.size]
+    bindings.push(Binding.parse("Command {i % 5_000}", "{first} Alt+{second} {third}"))
+  }
+
+  expect full.sheet(bindings).clashes == []
+
+  sheet = full.sheet(bindings + [Binding.parse("Kill", "Ctrl+KeyK"), bindings[9_999]])
+  expect sheet.rows.size == 5_001 and sheet.unreachable == []
+  expect sheet.clashes.map(clash => (clash.keystrokes.size, clash.bindings.size))
+    == [(1, 2_501), (3, 2)]
+}
+
+test "a sequence can have any number of steps" {
+  bindings = [
+    Binding.parse("Long", "g ".repeat(20_001)),
+    Binding.parse("Short", "g ".repeat(20_000)),
+  ]
+  [clash] = keyboard(us, mac()).sheet(bindings).clashes else panic("not one clash")
+  expect clash.label.symbols == "G ".repeat(20_000).trim() and clash.bindings == bindings
+}

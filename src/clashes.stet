@@ -1,6 +1,7 @@
 // Finds the keys that complete one binding, and complete or begin another.
 
-import ./keystrokes { Keystroke, Keystrokes, keystrokes_for, sets_off }
+import ./branches { Branches }
+import ./keystrokes { Keystroke, Keystrokes, keystrokes_for }
 import ./labels { shortcut_label }
 import ./layout { Layout }
 import ./platform { Label, Platform }
@@ -32,24 +33,25 @@ pub fn find_clashes(layout: Layout, platform: Platform, bindings: [Binding]) -> 
 
   claim has_no_repeats(platform, result)
 
-  reachable =
-    bindings.filter(binding => keystrokes_for(layout, platform, binding.shortcut) is not none)
-
+  found = bindings.map(binding => keystrokes_for(layout, platform, binding.shortcut))
+  reachable = List.filled_by(bindings.size, i => Size(i)).filter(i => found[i] is not none)
+  var branches = Branches(platform, bindings, reachable)
   var clashes = List<Clash>(), reported = Set<List<Keystroke>>()
-  for binding in bindings {
-    keystrokes = keystrokes_for(layout, platform, binding.shortcut) else continue
-    var rivals = reachable
+  for entry in found {
+    keystrokes = entry else continue
+    var place: Size = 0
     for at, keystroke in keystrokes {
-      rivals.retain(rival => {
-        rival.shortcut.steps.get(at) is some(step) and sets_off(platform, keystroke, step)
-      })
-
+      place = branches.follow(place, keystroke)
+      branch = branches.all[place]
       pressed = keystrokes[..at + 1]
-      if rivals.size >= 2
-          and rivals.any(rival => rival.shortcut.steps.size == pressed.size)
+      if branch.completes_one
+          and branch.rivals.size >= 2
           and reported.add(as_sensed(platform, pressed)) {
-        label = shortcut_label(platform, pressed)
-        clashes.push(Clash { keystrokes: pressed, label, bindings: rivals })
+        clashes.push(Clash {
+          keystrokes: pressed,
+          label: shortcut_label(platform, pressed),
+          bindings: branch.rivals.map(i => bindings[i]),
+        })
       }
     }
   }
