@@ -50,7 +50,10 @@ fn keys_label(platform: Platform, keys: Keys) -> Label {
     :arrows => platform.arrows
     :range(range) => {
       caps = range.series.caps()
-      ends = [cap_label(platform, caps[range.first]), cap_label(platform, caps[range.last])]
+      ends: List<Label> = [
+        cap_label(platform, caps[range.first]),
+        cap_label(platform, caps[range.last]),
+      ]
       join(ends, platform.through)
     }
   }
@@ -82,16 +85,19 @@ fn with_modifiers(platform: Platform, held: Modifiers, keys: Label) -> Label {
   join(names + [keys], platform.joiner)
 }
 
-fn join(parts: [Label], between: Label) -> Label {
+fn join(take parts: List<Label>, between: Label) -> Label {
   claim every style: Style {
     result.in_style(style)
-      == parts.map(part => part.in_style(style).bytes).join(between.in_style(style))
+      == (old parts).map(part => part.in_style(style).bytes).join(between.in_style(style))
   }
 
+  // Most labels have one part and one step, which needn't be copied.
+  if parts.size == 1 { return parts.remove(0) }
+
   Label {
-    symbols: parts.map(part => part.symbols).join(between.symbols),
-    words: parts.map(part => part.words).join(between.words),
-    spoken: parts.map(part => part.spoken).join(between.spoken),
+    symbols: parts.map(part => part.symbols[..]).join(between.symbols),
+    words: parts.map(part => part.words[..]).join(between.words),
+    spoken: parts.map(part => part.spoken[..]).join(between.spoken),
   }
 }
 
