@@ -13,18 +13,22 @@ pub fn find_ambiguous(pieces: [Text]) -> Text? {
 
   if pieces.any(piece => piece.is_empty()) { return "" }
 
+  // A piece can only start with those that have its first byte.
+  by_initial = List.filled_by(pieces.size, i => i).group_by(i => pieces[i][0])
+
   // Each lead, with the whole text of the reading that's ahead.
   var leads = Map<Text, Text>()
   for i, piece in pieces {
     invariant every done in 0..i { has_first_leads(pieces, done, pieces.size, leads) }
     invariant are_ends(pieces, leads)
 
-    for j, other in pieces {
+    alike = by_initial[piece[0]]
+    for at, j in alike {
       invariant every done in 0..i { has_first_leads(pieces, done, pieces.size, leads) }
-      invariant has_first_leads(pieces, i, j, leads)
+      invariant every done in alike[..at] { i == done or has_lead(piece, pieces[done], leads) }
       invariant are_ends(pieces, leads)
 
-      if i != j and piece.strip_prefix(other) is some(lead) { leads[lead] = piece }
+      if i != j and piece.strip_prefix(pieces[j]) is some(lead) { leads[lead] = piece }
     }
   }
 
