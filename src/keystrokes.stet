@@ -54,6 +54,7 @@ pub fn keystrokes_for(layout: Layout, platform: Platform, shortcut: Shortcut) ->
   }
 
   var found = List<Keystroke>()
+  found.reserve_exact(shortcut.steps.size)
   for step in shortcut.steps { found.push(try simplest(layout, platform, step)) }
   found
 }
