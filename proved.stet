@@ -4,7 +4,10 @@ import ./shortcuts { Keyboard, Keystrokes, Label, Shortcut, Style }
 import ./src/families { Part, Span }
 import ./src/names { are_on }
 import ./src/pressing { can_hold }
-import ./src/reading { covers_exactly, is_family_label, is_shortcut_label, parts_text }
+import ./src/reading {
+  covers_exactly, is_family_label, is_shortcut_label, join_ends_each, keystroke_text, part_text,
+  parts_text,
+}
 
 // If two shortcuts' labels read the same in any style, they have the same keystrokes.
 pub proof fn shortcuts_read_apart(keyboard: Keyboard, a: Shortcut, b: Shortcut, style: Style) {
@@ -118,4 +121,22 @@ proof fn is_a_family_of_one(keyboard: Keyboard, label: Label, keystrokes: Keystr
   span = Span { held: last.held, keys: :one(last.key.cap) }
   parts: List<Part> = [Part { earlier: keystrokes[..keystrokes.size - 1], last: span }]
   prove covers_exactly(parts, [keystrokes])
+  prove every style: Style {
+    label.in_style(style) == parts_text(keyboard.platform, parts, style)
+  } by {
+    platform = keyboard.platform
+    joiner = platform.step_joiner.in_style(style).bytes
+    texts = parts[0].earlier.map(keystroke => keystroke_text(platform, keystroke, style))
+    prove keystrokes.map(keystroke => keystroke_text(platform, keystroke, style))
+      == texts + [keystroke_text(platform, last, style)]
+    join_ends_each(texts, keystroke_text(platform, last, style), joiner)
+    flat_map_same(
+      texts,
+      text => text + joiner,
+      parts[0].earlier,
+      keystroke => keystroke_text(platform, keystroke, style)
+        + platform.step_joiner.in_style(style),
+    )
+    prove label.in_style(style) == part_text(platform, parts[0], style)
+  }
 }

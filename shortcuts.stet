@@ -5,7 +5,7 @@ pub module
 
 must only panic explicitly
 
-import ./src/clashes { has_no_repeats, is_accounted_for, is_real_clash }
+import ./src/clashes { has_no_repeats, is_accounted_for, is_real_clash, reachable_among }
 import ./src/keystrokes
 import ./src/labels
 import ./src/layout
@@ -114,6 +114,8 @@ pub fn Keyboard.family_label(self, members: [Shortcut]) -> Label fails Unreachab
 // Labels each command, and lists the bindings that are unreachable or that clash. Pass the bindings
 // that are active together, since any two of them can clash.
 pub fn Keyboard.sheet(self, bindings: [Binding]) -> Sheet {
+  spec reachable = reachable_among(@layout, @platform, bindings)
+
   claim never panics
   claim terminates
 
@@ -138,7 +140,7 @@ pub fn Keyboard.sheet(self, bindings: [Binding]) -> Sheet {
 
   // Each clash is real, and its label says keys that some row gives or starts with.
   claim every clash in result.clashes {
-    is_real_clash(@layout, @platform, clash, bindings) and any row in result.rows {
+    is_real_clash(@platform, clash, reachable) and any row in result.rows {
       any pressed in row.keystrokes { clash.keystrokes.is_prefix_of(pressed) }
     }
   }
@@ -147,7 +149,7 @@ pub fn Keyboard.sheet(self, bindings: [Binding]) -> Sheet {
   claim every row in result.rows {
     every pressed in row.keystrokes {
       every count in 1..pressed.size + 1 {
-        is_accounted_for(@layout, @platform, pressed[..count], bindings, result.clashes)
+        is_accounted_for(@platform, pressed[..count], reachable, result.clashes)
       }
     }
   }

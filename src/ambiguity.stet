@@ -14,7 +14,7 @@ pub fn find_ambiguous(pieces: [Text]) -> Text? {
   if pieces.any(piece => piece.is_empty()) { return "" }
 
   // A piece can only start with those that have its first byte.
-  by_initial = List.filled_by(pieces.size, i => i).group_by(i => pieces[i][0])
+  by_initial = index_by_initial(pieces)
 
   // Each lead, with the whole text of the reading that's ahead.
   var leads = Map<Text, Text>()
@@ -69,6 +69,29 @@ pub fn find_ambiguous(pieces: [Text]) -> Text? {
 
   proof closed_is_unambiguous(pieces, leads)
   none
+}
+
+// Lists the pieces' indexes under their first bytes.
+fn index_by_initial(pieces: [Text]) -> List<List<Size>> {
+  proved require every piece in pieces { piece.size > 0 }
+  claim result.size == 256
+  claim every i, piece in pieces { result[piece[0]].has(i) }
+  claim every indexes in result {
+    every i in indexes { i < pieces.size }
+  }
+
+  var by_initial = List.filled(256, List<Size>())
+  for i, piece in pieces {
+    invariant by_initial.size == 256
+    invariant every done in 0..i { by_initial[pieces[done][0]].has(done) }
+    invariant every indexes in by_initial {
+      every done in indexes { done < i }
+    }
+
+    by_initial[piece[0]].push(i)
+  }
+
+  by_initial
 }
 
 // Some pieces, one after another.

@@ -1,11 +1,15 @@
 // Finds the keys that complete one binding, and complete or begin another.
 
-import ./branches { Branches }
+part proofs/clashes
+
+import ./branches { Branch, Branches, follows, goes_on, picked }
 import ./keystrokes { Keystroke, Keystrokes, keystrokes_for }
 import ./labels { shortcut_label }
 import ./layout { Layout }
 import ./platform { Label, Platform }
-import ./pressing { are_same_presses, is_reachable, leads_to }
+import ./pressing {
+  are_same_presses, are_simplest, can_hold, is_reachable, is_same_press, leads_to, produces,
+}
 import ./reading { is_shortcut_label }
 import ./shortcut { Binding }
 
@@ -14,9 +18,11 @@ pub data Clash { keystrokes: Keystrokes, label: Label, bindings: List<Binding> }
 
 // The clashes come in the order of the first bindings that have their keystrokes.
 pub fn find_clashes(layout: Layout, platform: Platform, bindings: [Binding]) -> List<Clash> {
+  spec candidates = reachable_among(layout, platform, bindings)
+
   // Each clash is real, and is on keys that some label gives or starts with.
   claim every clash in result {
-    is_real_clash(layout, platform, clash, bindings) and any binding in bindings {
+    is_real_clash(platform, clash, candidates) and any binding in bindings {
       keystrokes_for(layout, platform, binding.shortcut) is some(keystrokes)
         and clash.keystrokes.is_prefix_of(keystrokes)
     }
@@ -26,55 +32,154 @@ pub fn find_clashes(layout: Layout, platform: Platform, bindings: [Binding]) -> 
   claim every binding in bindings {
     if keystrokes_for(layout, platform, binding.shortcut) is some(keystrokes) {
       every count in 1..keystrokes.size + 1 {
-        is_accounted_for(layout, platform, keystrokes[..count], bindings, result)
+        is_accounted_for(platform, keystrokes[..count], candidates, result)
       }
     }
   }
 
   claim has_no_repeats(platform, result)
 
-  found = bindings.map(binding => keystrokes_for(layout, platform, binding.shortcut))
-  reachable = List.filled_by(bindings.size, i => Size(i)).filter(i => found[i] is not none)
-  var branches = Branches(platform, bindings, reachable)
-  var clashes = List<Clash>(), reported = Set<List<Keystroke>>()
-  for entry in found {
-    keystrokes = entry else continue
-    var place: Size = 0
-    for at, keystroke in keystrokes {
-      place = branches.follow(place, keystroke)
-      branch = branches.all[place]
-      pressed = keystrokes[..at + 1]
-      if branch.completes_one
-          and branch.rivals.size >= 2
-          and reported.add(as_sensed(platform, pressed)) {
-        clashes.push(Clash {
-          keystrokes: pressed,
-          label: shortcut_label(platform, pressed),
-          bindings: branch.rivals.map(i => bindings[i]),
-        })
+  var reachable = List<read Binding>(), labeled = List<Keystrokes>()
+  for at, binding in bindings {
+    invariant reachable == reachable_among(layout, platform, bindings[..at])
+    invariant every done in bindings[..at] {
+      if keystrokes_for(layout, platform, done.shortcut) is some(keystrokes) {
+        labeled.has(keystrokes)
       }
+    }
+
+    invariant every keystrokes in labeled {
+      any done in bindings {
+        keystrokes_for(layout, platform, done.shortcut) == keystrokes
+      }
+    }
+
+    labeled.push(keystrokes_for(layout, platform, binding.shortcut) else continue)
+    reachable.push(binding)
+  }
+
+  clashes_on(platform, labeled, reachable)
+}
+
+// Each clash so far, by its presses as the system senses them.
+type Found = Map<List<Keystroke>, Clash>
+
+// Finds the clashes on each list of keystrokes, and on its first few.
+fn clashes_on(platform: Platform, labeled: [Keystrokes], bindings: [read Binding]) -> List<Clash> {
+  claim every clash in result {
+    is_real_clash(platform, clash, bindings) and starts_one(clash.keystrokes, labeled)
+  }
+
+  claim every keystrokes in labeled {
+    every count in 1..keystrokes.size + 1 {
+      is_accounted_for(platform, keystrokes[..count], bindings, result)
     }
   }
 
+  claim has_no_repeats(platform, result)
+
+  var branches = Branches(platform, bindings), found = Found()
+  for at, keystrokes in labeled {
+    invariant identical(branches.platform, platform) and branches.bindings == bindings
+    invariant is_sound(platform, found, bindings)
+    invariant every _, clash in found { starts_one(clash.keystrokes, labeled) }
+    invariant every done in labeled[..at] {
+      has_clashes_on(platform, found, done, done.size, bindings)
+    }
+
+    add_clashes(platform, edit found, edit branches, keystrokes)
+  }
+
+  prove every keystrokes in labeled {
+    every count in 1..keystrokes.size + 1 {
+      is_accounted_for(platform, keystrokes[..count], bindings, found.values())
+    }
+  } by {
+    found_is_accounted_for(platform, found, keystrokes[..count], bindings)
+  }
+
+  proof found_has_no_repeats(platform, found, bindings)
+  into_clashes(found)
+}
+
+// Like `values`, but with no copies, since a clash may list many bindings.
+fn into_clashes(take found: Found) -> List<Clash> {
+  claim result == (old found).values()
+
+  var clashes = List<Clash>()
+  for (_, clash) in take found.into_list() { clashes.push(clash) }
   clashes
+}
+
+fn add_clashes(
+  platform: Platform,
+  edit found: Found,
+  edit branches: Branches,
+  keystrokes: [Keystroke],
+) {
+  spec bindings = old branches.bindings
+
+  proved require identical(branches.platform, platform),
+    is_sound(platform, found, branches.bindings)
+  claim identical(branches.platform, platform) and branches.bindings == bindings
+  claim is_sound(platform, found, bindings)
+  claim has_clashes_on(platform, found, keystrokes, keystrokes.size, bindings)
+  claim every presses, _ in old found { found.has(presses) }
+  claim every presses, clash in found {
+    (old found).get(presses) == clash or clash.keystrokes.is_prefix_of(keystrokes)
+  }
+
+  var place: Size = 0
+  proof filter_all(bindings, binding => leads_to(platform, keystrokes[..0], binding.shortcut))
+  for at, keystroke in keystrokes {
+    invariant identical(branches.platform, platform) and branches.bindings == bindings
+    invariant place < branches.all.size and branches.all[place].press_count == at
+    invariant picked(bindings, branches.all[place].rivals)
+      == set_off_by(platform, keystrokes[..at], bindings)
+    invariant is_sound(platform, found, bindings)
+    invariant has_clashes_on(platform, found, keystrokes, at, bindings)
+    invariant every presses, _ in old found { found.has(presses) }
+    invariant every presses, clash in found {
+      (old found).get(presses) == clash or clash.keystrokes.is_prefix_of(keystrokes)
+    }
+
+    spec before = branches.all[place]
+    place = branches.follow(place, keystroke)
+    branch = branches.all[place]
+    pressed = keystrokes[..at + 1]
+    proof one_more_press(platform, keystrokes, at, bindings, before, branch)
+    if not branch.completes_one or branch.rivals.size < 2 { continue }
+
+    presses = as_sensed(platform, pressed)
+    if not found.has(presses) {
+      label = shortcut_label(platform, pressed)
+      found[presses] = Clash {
+        keystrokes: pressed,
+        label,
+        bindings: branch.rivals.map(i => copy branches.bindings[i]),
+      }
+    }
+  }
 }
 
 // AltGr+Q and Ctrl+Alt+Q are one press on Windows, so they make one clash.
 fn as_sensed(platform: Platform, keystrokes: [Keystroke]) -> List<Keystroke> {
+  claim result == sensed_presses(platform, keystrokes)
+
   keystrokes.map(keystroke => Keystroke { ..keystroke, held: platform.sensed(keystroke.held) })
 }
 
-// The reachable bindings that the keystrokes complete or begin.
+pub spec fn reachable_among(layout: Layout, platform: Platform, bindings: [Binding]) -> [Binding] {
+  bindings.filter(binding => is_reachable(layout, platform, binding.shortcut.steps))
+}
+
+// The bindings that the keystrokes complete or begin.
 pub spec fn set_off_by(
-  layout: Layout,
   platform: Platform,
   keystrokes: [Keystroke],
   bindings: [Binding],
 ) -> [Binding] {
-  bindings.filter(binding => {
-    is_reachable(layout, platform, binding.shortcut.steps)
-      and leads_to(platform, keystrokes, binding.shortcut)
-  })
+  bindings.filter(binding => leads_to(platform, keystrokes, binding.shortcut))
 }
 
 // So many presses complete one of the bindings that they lead to, and it isn't the only one.
@@ -82,26 +187,20 @@ spec fn is_clash(press_count: Int, rivals: [Binding]) -> Bool {
   rivals.size >= 2 and any rival in rivals { rival.shortcut.steps.size == press_count }
 }
 
-pub spec fn is_real_clash(
-  layout: Layout,
-  platform: Platform,
-  clash: Clash,
-  bindings: [Binding],
-) -> Bool {
-  clash.bindings == set_off_by(layout, platform, clash.keystrokes, bindings)
+pub spec fn is_real_clash(platform: Platform, clash: Clash, bindings: [Binding]) -> Bool {
+  clash.bindings == set_off_by(platform, clash.keystrokes, bindings)
     and is_clash(clash.keystrokes.size, clash.bindings)
     and is_shortcut_label(platform, clash.label, clash.keystrokes)
 }
 
 // If the keystrokes clash, a clash on those presses names all that they complete or begin.
 pub spec fn is_accounted_for(
-  layout: Layout,
   platform: Platform,
   keystrokes: [Keystroke],
   bindings: [Binding],
   clashes: [Clash],
 ) -> Bool {
-  rivals = set_off_by(layout, platform, keystrokes, bindings)
+  rivals = set_off_by(platform, keystrokes, bindings)
   not is_clash(keystrokes.size, rivals) or any clash in clashes {
     are_same_presses(platform, clash.keystrokes, keystrokes) and clash.bindings == rivals
   }

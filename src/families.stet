@@ -77,13 +77,20 @@ pub fn condense(members: [Keystrokes]) -> List<Part> {
 
   endings = last_steps(members)
   var parts = List<Part>(), spans_after = Map<List<Keystroke>, List<Span>>()
-  for member in members {
+  for at, member in members {
+    invariant every done in members[..at] { parts.any(part => part.covers(done)) }
+    invariant every part in parts { covers_only(part, members) }
+    invariant every start, spans in spans_after {
+      every span in spans { parts.has(Part { earlier: start, last: span }) }
+    }
+
     earlier = member[..member.size - 1]
     last = member[member.size - 1]
     edit spans = spans_after.get_or_insert(earlier, [])
     if spans.any(span => span.has(last)) { continue }
 
     span = widest_span(last, endings[earlier])
+    prove covers_only(Part { earlier, last: span }, members)
     spans.push(span)
     parts.push(Part { earlier, last: span })
   }
@@ -93,12 +100,35 @@ pub fn condense(members: [Keystrokes]) -> List<Part> {
 
 // Groups the members' last keystrokes by those that come before them.
 fn last_steps(members: [Keystrokes]) -> Map<List<Keystroke>, List<Keystroke>> {
+  claim every member in members { is_filed(member, result) }
+  claim are_all_among(result, members)
+
   var endings = Map<List<Keystroke>, List<Keystroke>>()
-  for member in members {
+  for at, member in members {
+    invariant every done in members[..at] { is_filed(done, endings) }
+    invariant are_all_among(endings, members)
+
     endings.get_or_insert(member[..member.size - 1], []).push(member[member.size - 1])
   }
 
   endings
+}
+
+spec fn is_filed(member: Keystrokes, endings: Map<List<Keystroke>, List<Keystroke>>) -> Bool {
+  endings.get(member[..member.size - 1]) is some(lasts) and lasts.has(member[member.size - 1])
+}
+
+spec fn are_all_among(
+  endings: Map<List<Keystroke>, List<Keystroke>>,
+  members: [Keystrokes],
+) -> Bool {
+  every earlier, lasts in endings {
+    every last in lasts {
+      any member in members {
+        member[..member.size - 1] == earlier and member[member.size - 1] == last
+      }
+    }
+  }
 }
 
 pub spec fn covers_only(part: Part, members: [Keystrokes]) -> Bool {
@@ -123,7 +153,7 @@ spec fn spans_only(span: Span, members: [Keystroke]) -> Bool {
 }
 
 fn widest_span(member: Keystroke, members: [Keystroke]) -> Span {
-  require members.has(member)
+  proved require members.has(member)
   claim result.covers(member.held, member.key.cap) and spans_only(result, members)
 
   held = member.held

@@ -59,6 +59,12 @@ pub fn keystrokes_for(layout: Layout, platform: Platform, shortcut: Shortcut) ->
   found
 }
 
+pub fn can_press(layout: Layout, platform: Platform, shortcut: Shortcut) -> Bool {
+  claim result == is_reachable(layout, platform, shortcut.steps)
+
+  shortcut.steps.all(step => simplest(layout, platform, step) is not none)
+}
+
 pub fn why_unreachable(layout: Layout, platform: Platform, shortcut: Shortcut) -> Unreachable {
   proved require not is_reachable(layout, platform, shortcut.steps)
   claim never panics

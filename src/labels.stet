@@ -31,6 +31,26 @@ fn part_label(platform: Platform, part: Part) -> Label {
 
   earlier = part.earlier.map(keystroke => keystroke_label(platform, keystroke))
   last = with_modifiers(platform, part.last.held, keys_label(platform, part.last.keys))
+  prove every style: Style {
+    (earlier + [last])
+        .map(step => step.in_style(style).bytes)
+        .join(platform.step_joiner.in_style(style))
+      == part_text(platform, part, style)
+  } by {
+    spec joiner = platform.step_joiner.in_style(style).bytes
+    spec texts = earlier.map(step => step.in_style(style).bytes)
+    prove (earlier + [last]).map(step => step.in_style(style).bytes)
+      == texts + [last.in_style(style).bytes]
+    join_ends_each(texts, last.in_style(style), joiner)
+    flat_map_same(
+      texts,
+      text => text + joiner,
+      part.earlier,
+      keystroke => keystroke_text(platform, keystroke, style)
+        + platform.step_joiner.in_style(style),
+    )
+  }
+
   join(earlier + [last], platform.step_joiner)
 }
 

@@ -5,12 +5,14 @@ part proofs/names
 import ./ambiguity { Run, find_ambiguous, is_made_of, is_unambiguous, spelled }
 import ./characters { perceived }
 import ./families { Keys, Part, Range, Series, Span }
+import ./keystrokes { Keystroke }
 import ./labels { cap_label }
 import ./layout { Layout }
 import ./modifiers { Modifier, Modifiers }
 import ./platform { Label, Platform, Style }
 import ./reading {
-  key_name, keys_text, listed, modifier_name, modifiers_text, part_text, parts_text, span_text,
+  earlier_text, key_name, keys_text, keystroke_text, listed, modifier_name, modifiers_text,
+  part_text, parts_text, separator_text, span_text,
 }
 
 pub type NameError =
@@ -50,28 +52,44 @@ pub fn check_names(layout: Layout, platform: Platform) fails NameError {
 
   key_labels = layout.keys.map(key => cap_label(platform, key.cap))
   check_each_name(platform.modifiers.values() + key_labels + [platform.arrows])
-  check_labels(platform, key_labels, Ending.all) catch error {
+  check_labels(layout, platform, Ending.all) catch error {
     // If there's a fault that takes no sequence, that's the plainer one to report.
-    check_labels(platform, key_labels, [:separator, :through])
+    check_labels(layout, platform, [:separator, :through])
     fail error
   }
 }
 
-fn check_labels(platform: Platform, key_labels: [Label], endings: [Ending]) fails NameError {
+// Looks at the labels that have only these endings in them.
+fn check_labels(layout: Layout, platform: Platform, endings: [Ending]) fails NameError {
+  proved require every style: Style { has_names(layout, platform, style) }
+  claim never panics
+  claim if succeeds and endings == Ending.all { has_clear_labels(layout, platform) }
+
+  key_labels = layout.keys.map(key => cap_label(platform, key.cap))
   perceived_labels = key_labels.map(perceived_name)
-  for style in Style.all {
+  for at, style in Style.all {
+    invariant if endings == Ending.all {
+      every done in Style.all[..at] { is_clear(layout, platform, done) }
+    }
+
     // A program may compare labels exactly, while a person goes by how they look or sound.
     separator = platform.separator.in_style(style)
     other = platform.sequence_separator.in_style(style)
-    exact = distinct(endings, separators_agree: separator == other)
-    check_pieces(label_pieces(platform, key_labels, exact, style), separator)
+    exact_endings = distinct(endings, separator == other)
+    pieces = label_pieces(platform, key_labels, exact_endings, style)
+    check_pieces(pieces, separator)
 
-    heard =
-      distinct(endings, separators_agree: perceived(separator, style) == perceived(other, style))
+    perceived_endings = distinct(endings, perceived(separator, style) == perceived(other, style))
     check_pieces(
-      label_pieces(platform, perceived_labels, heard, style).map(piece => perceived(piece, style)),
+      label_pieces(platform, perceived_labels, perceived_endings, style)
+        .map(piece => perceived(piece, style)),
       perceived(separator, style),
     )
+
+    prove if endings == Ending.all { is_clear(layout, platform, style) } by {
+      pieces_are_terms(layout, platform, key_labels, exact_endings, style)
+      labels_are_clear(layout, platform, exact_endings, pieces, style)
+    }
   }
 }
 
@@ -121,8 +139,13 @@ fn label_pieces(
   endings: [Ending],
   style: Style,
 ) -> List<Text> {
+  claim result.map(text => text.bytes) == piece_texts(platform, key_labels, endings, style)
+
   var pieces = platform.modifiers.values().map(name => piece(name, platform.joiner, style))
-  for ending in endings {
+  for at, ending in endings {
+    invariant pieces.map(text => text.bytes)
+      == piece_texts(platform, key_labels, endings[..at], style)
+
     pieces += key_labels.map(name => piece(name, ending.label(platform), style))
     if ending != :through {
       pieces.push(piece(platform.arrows, ending.label(platform), style))
@@ -157,9 +180,13 @@ spec fn is_clear(layout: Layout, platform: Platform, style: Style) -> Bool {
 // The keyboard has each modifier and each key that the parts name.
 pub spec fn are_on(layout: Layout, platform: Platform, parts: [Part]) -> Bool {
   every part in parts {
-    is_on(layout, platform, part.last) and every keystroke in part.earlier {
-      has_modifiers(platform, keystroke.held) and layout.keys.has(keystroke.key)
-    }
+    can_name(layout, platform, part.earlier) and is_on(layout, platform, part.last)
+  }
+}
+
+spec fn can_name(layout: Layout, platform: Platform, keystrokes: [Keystroke]) -> Bool {
+  every keystroke in keystrokes {
+    has_modifiers(platform, keystroke.held) and layout.keys.has(keystroke.key)
   }
 }
 

@@ -87,6 +87,7 @@ pub spec fn keys_text(platform: Platform, keys: Keys, style: Style) -> [u8] {
 }
 
 pub spec fn key_name(platform: Platform, cap: Text, style: Style) -> [u8] {
+  opaque
   cap_label(platform, cap).in_style(style)
 }
 

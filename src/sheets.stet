@@ -1,11 +1,13 @@
 // Labels a whole set of bindings, and says what's wrong with it on this keyboard.
 
-import ./clashes { Clash, find_clashes }
-import ./keystrokes { Keystrokes, Obstacle, Unreachable, keystrokes_for, why_unreachable }
+import ./clashes { Clash, both_are_named, find_clashes }
+import ./keystrokes {
+  Keystrokes, Obstacle, Unreachable, can_press, keystrokes_for, why_unreachable,
+}
 import ./labels { family_label }
 import ./layout { Layout }
 import ./platform { Label, Platform }
-import ./pressing { are_simplest, is_blocked }
+import ./pressing { are_simplest, is_blocked, is_reachable }
 import ./reading { is_family_label }
 import ./shortcut { Binding }
 
@@ -29,8 +31,27 @@ pub UnreachableBinding is Shown {
   }
 }
 
-// Its claims are on Keyboard.sheet.
+// The rest of its claims are on Keyboard.sheet.
 pub fn make_sheet(layout: Layout, platform: Platform, bindings: [Binding]) -> Sheet {
+  claim every i in 0..bindings.size {
+    every j in 0..bindings.size {
+      if i != j
+          and keystrokes_for(layout, platform, bindings[i].shortcut) is some(shorter)
+          and keystrokes_for(layout, platform, bindings[j].shortcut) is some(longer)
+          and shorter.is_prefix_of(longer) {
+        any clash in result.clashes {
+          clash.bindings.has(bindings[i]) and clash.bindings.has(bindings[j])
+        }
+      }
+    }
+  } by {
+    if keystrokes_for(layout, platform, bindings[i].shortcut) is some(shorter)
+        and keystrokes_for(layout, platform, bindings[j].shortcut) is some(longer) {
+      prove shorter[..shorter.size] == shorter
+      both_are_named(layout, platform, bindings, i, j, shorter, longer, result.clashes)
+    }
+  }
+
   Sheet {
     rows: make_rows(layout, platform, bindings),
     unreachable: find_unreachable(layout, platform, bindings),
@@ -80,17 +101,15 @@ fn find_unreachable(
   bindings: [Binding],
 ) -> List<UnreachableBinding> {
   claim result.map(entry => entry.binding)
-    == bindings.filter(binding => keystrokes_for(layout, platform, binding.shortcut) is none)
+    == bindings.filter(binding => not is_reachable(layout, platform, binding.shortcut.steps))
   claim every entry in result {
     is_blocked(layout, platform, entry.binding.shortcut, entry.step, entry.obstacle)
   }
 
-  bindings
-    .filter(binding => keystrokes_for(layout, platform, binding.shortcut) is none)
-    .map(binding => {
-      why = why_unreachable(layout, platform, binding.shortcut)
-      UnreachableBinding { binding, step: why.step, obstacle: why.obstacle }
-    })
+  bindings.filter(binding => not can_press(layout, platform, binding.shortcut)).map(binding => {
+    why = why_unreachable(layout, platform, binding.shortcut)
+    UnreachableBinding { binding, step: why.step, obstacle: why.obstacle }
+  })
 }
 
 // Each list of the row's keystrokes is the simplest for one of its command's shortcuts.

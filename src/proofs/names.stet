@@ -3,31 +3,78 @@
 
 part of names
 
-// What one piece of a label stands for. A range is its first key, and then its last as a `key`.
-type Term = modifier(Modifier) | key(Text) | arrows | first_key(Text)
+// What one piece of a label stands for. A range is its first key, which ends in `through`, and then
+// its last.
+type Term = modifier(Modifier) | key(Text, Ending) | arrows(Ending)
+
+// What `label_pieces` returns.
+spec fn piece_texts(
+  platform: Platform,
+  key_labels: [Label],
+  endings: [Ending],
+  style: Style,
+) -> [[u8]] {
+  ending = endings.last() else return platform.modifiers.values()
+    .map(name => { name.in_style(style).bytes + platform.joiner.in_style(style) })
+
+  names = if ending == :through { key_labels } else { key_labels + [platform.arrows] }
+  piece_texts(platform, key_labels, endings[..endings.size - 1], style)
+    + names.map(name => name.in_style(style).bytes + ending_text(platform, ending, style))
+}
 
 // In the order of `label_pieces`.
-spec fn all_terms(layout: Layout, platform: Platform) -> [Term] {
-  platform.modifiers.keys().map(modifier => Term.modifier(modifier))
-    + layout.keys.map(key => Term.key(key.cap))
-    + [Term.arrows]
-    + layout.keys.map(key => Term.first_key(key.cap))
+spec fn all_terms(layout: Layout, platform: Platform, endings: [Ending]) -> [Term] {
+  ending = endings.last() else return modifier_terms(platform.modifiers.keys())
+  keys = layout.keys.map(key => Term.key(key.cap, ending))
+  all_terms(layout, platform, endings[..endings.size - 1])
+    + if ending == :through { keys } else { keys + [Term.arrows(ending)] }
+}
+
+spec fn is_known(layout: Layout, platform: Platform, endings: [Ending], term: Term) -> Bool {
+  match term {
+    :modifier(modifier) => platform.modifiers.has(modifier)
+    :key(cap, ending) => has_cap(layout, cap) and endings.has(ending)
+    :arrows(ending) => ending != :through and endings.has(ending)
+  }
+}
+
+spec fn ending_text(platform: Platform, ending: Ending, style: Style) -> [u8] {
+  ending.label(platform).in_style(style)
 }
 
 spec fn term_text(platform: Platform, term: Term, style: Style) -> [u8] {
   match term {
     :modifier(modifier) =>
       modifier_name(platform, modifier, style) + platform.joiner.in_style(style)
-    :key(cap) => key_name(platform, cap, style) + platform.separator.in_style(style)
-    :arrows => platform.arrows.in_style(style).bytes + platform.separator.in_style(style)
-    :first_key(cap) => key_name(platform, cap, style) + platform.through.in_style(style)
+    :key(cap, ending) => key_name(platform, cap, style) + ending_text(platform, ending, style)
+    :arrows(ending) => platform.arrows.in_style(style).bytes + ending_text(platform, ending, style)
   }
 }
 
-spec fn are_pieces(layout: Layout, platform: Platform, pieces: [Text], style: Style) -> Bool {
-  terms = all_terms(layout, platform)
+spec fn texts_of(platform: Platform, terms: [Term], style: Style) -> [[u8]] {
+  terms.map(term => term_text(platform, term, style))
+}
+
+spec fn said(platform: Platform, terms: [Term], style: Style) -> [u8] {
+  spelled(texts_of(platform, terms, style))
+}
+
+// There's a piece for each term that a label can have in this style.
+spec fn are_pieces(
+  layout: Layout,
+  platform: Platform,
+  endings: [Ending],
+  pieces: [Text],
+  style: Style,
+) -> Bool {
+  terms = all_terms(layout, platform, endings)
   pieces.size == terms.size
     and every i in 0..terms.size { pieces[i] == term_text(platform, terms[i], style) }
+    and endings.has(:separator)
+    and endings.has(:through)
+    and endings.has(:step_joiner)
+    and (endings.has(:sequence_separator)
+      or platform.sequence_separator.in_style(style) == platform.separator.in_style(style))
 }
 
 // Otherwise a label could be as blank as that of an empty family.
@@ -40,30 +87,77 @@ spec fn modifier_terms(modifiers: [Modifier]) -> [Term] {
   modifiers.map(modifier => Term.modifier(modifier))
 }
 
-spec fn key_terms(keys: Keys) -> [Term] {
+spec fn key_terms(keys: Keys, ending: Ending) -> [Term] {
   match keys {
-    :one(cap) => [Term.key(cap)]
-    :arrows => [Term.arrows]
+    :one(cap) => [Term.key(cap, ending)]
+    :arrows => [Term.arrows(ending)]
     :range(range) => [
-      Term.first_key(range.series.caps()[range.first]),
-      Term.key(range.series.caps()[range.last]),
+      Term.key(range.series.caps()[range.first], :through),
+      Term.key(range.series.caps()[range.last], ending),
     ]
   }
 }
 
-spec fn terms_of(platform: Platform, parts: [Part]) -> [Term] {
+spec fn span_terms(platform: Platform, span: Span, ending: Ending) -> [Term] {
+  modifier_terms(listed(platform, span.held)) + key_terms(span.keys, ending)
+}
+
+spec fn span_of(keystroke: Keystroke) -> Span {
+  Span { held: keystroke.held, keys: :one(keystroke.key.cap) }
+}
+
+spec fn part_terms(platform: Platform, earlier: [Keystroke], last: Span, ending: Ending) -> [Term] {
+  if earlier.size == 0 { return span_terms(platform, last, ending) }
+  span_terms(platform, span_of(earlier[0]), :step_joiner)
+    + part_terms(platform, earlier[1..], last, ending)
+}
+
+// Whatever stands between the parts, the last one ends in the plain separator.
+spec fn terms_of(platform: Platform, parts: [Part], between: Ending) -> [Term] {
   if parts.size == 0 { return [] }
-  modifier_terms(listed(platform, parts[0].last.held))
-    + key_terms(parts[0].last.keys)
-    + terms_of(platform, parts[1..])
+  ending: Ending = if parts.size == 1 { :separator } else { between }
+  part_terms(platform, parts[0].earlier, parts[0].last, ending)
+    + terms_of(platform, parts[1..], between)
 }
 
-spec fn texts_of(platform: Platform, terms: [Term], style: Style) -> [[u8]] {
-  terms.map(term => term_text(platform, term, style))
+spec fn separates(ending: Ending) -> Bool { ending == :separator or ending == :sequence_separator }
+
+spec fn separator_of(platform: Platform, parts: [Part], style: Style) -> Ending {
+  claim ending_text(platform, result, style) == separator_text(platform, parts, style)
+
+  if separator_text(platform, parts, style) == platform.separator.in_style(style) {
+    :separator
+  } else {
+    :sequence_separator
+  }
 }
 
-proof fn labels_are_clear(layout: Layout, platform: Platform, pieces: [Text], style: Style) {
-  require are_pieces(layout, platform, pieces, style), is_unambiguous(pieces)
+proof fn pieces_are_terms(
+  layout: Layout,
+  platform: Platform,
+  key_labels: [Label],
+  endings: [Ending],
+  style: Style,
+) {
+  require key_labels.size == layout.keys.size
+  require every i, key in layout.keys { key_labels[i] == cap_label(platform, key.cap) }
+  claim piece_texts(platform, key_labels, endings, style)
+    == texts_of(platform, all_terms(layout, platform, endings), style)
+  decreases endings.size
+
+  if endings.size > 0 {
+    pieces_are_terms(layout, platform, key_labels, endings[..endings.size - 1], style)
+  }
+}
+
+proof fn labels_are_clear(
+  layout: Layout,
+  platform: Platform,
+  endings: [Ending],
+  pieces: [Text],
+  style: Style,
+) {
+  require are_pieces(layout, platform, endings, pieces, style), is_unambiguous(pieces)
   require has_names(layout, platform, style)
   claim is_clear(layout, platform, style)
 
@@ -76,79 +170,196 @@ proof fn labels_are_clear(layout: Layout, platform: Platform, pieces: [Text], st
       }
     }
   } by {
-    text_gives_parts(layout, platform, pieces, style, a, b)
+    text_gives_parts(layout, platform, endings, pieces, style, a, b)
   }
 }
 
 proof fn text_gives_parts(
   layout: Layout,
   platform: Platform,
+  endings: [Ending],
   pieces: [Text],
   style: Style,
   a: [Part],
   b: [Part],
 ) {
-  require are_pieces(layout, platform, pieces, style), is_unambiguous(pieces)
+  require are_pieces(layout, platform, endings, pieces, style), is_unambiguous(pieces)
   require has_names(layout, platform, style)
   require are_on(layout, platform, a), are_on(layout, platform, b)
   require parts_text(platform, a, style) == parts_text(platform, b, style)
   claim a == b
 
-  terms_are_known(layout, platform, a)
-  terms_are_known(layout, platform, b)  // So both texts are runs of the pieces.
-  terms_spell_text(platform, a, style)
-  terms_spell_text(platform, b, style)  // So both runs spell the same text.
+  between_a = separator_of(platform, a, style)
+  between_b = separator_of(platform, b, style)
+  terms_are_known(layout, platform, endings, a, between_a)
+  terms_are_known(layout, platform, endings, b, between_b)  // So both texts are runs of the pieces.
+  terms_spell_text(platform, a, between_a, style)
+  terms_spell_text(platform, b, between_b, style)  // So both runs spell the same text.
   text_is_not_empty(layout, platform, a, style)
   text_is_not_empty(layout, platform, b, style)
   if a.size > 0 and b.size > 0 {
-    text_gives_terms(layout, platform, pieces, style, terms_of(platform, a), terms_of(platform, b))
-    terms_give_parts(layout, platform, a, b)
+    text_gives_terms(
+      layout,
+      platform,
+      endings,
+      pieces,
+      style,
+      terms_of(platform, a, between_a),
+      terms_of(platform, b, between_b),
+    )
+    terms_give_parts(layout, platform, a, between_a, b, between_b)
   }
 }
 
-proof fn terms_are_known(layout: Layout, platform: Platform, parts: [Part]) {
-  require are_on(layout, platform, parts)
-  claim every term in terms_of(platform, parts) { all_terms(layout, platform).has(term) }
-  decreases parts.size
-
-  if parts.size > 0 { terms_are_known(layout, platform, parts[1..]) }
-}
-
-proof fn text_is_not_empty(layout: Layout, platform: Platform, parts: [Part], style: Style) {
-  require has_names(layout, platform, style), are_on(layout, platform, parts)
-  claim (parts_text(platform, parts, style).size > 0) == (parts.size > 0)
-}
-
-proof fn terms_spell_text(platform: Platform, parts: [Part], style: Style) {
-  claim if parts.size > 0 {
-    spelled(texts_of(platform, terms_of(platform, parts), style))
-      == parts_text(platform, parts, style) + platform.separator.in_style(style)
+proof fn terms_are_known(
+  layout: Layout,
+  platform: Platform,
+  endings: [Ending],
+  parts: [Part],
+  between: Ending,
+) {
+  require are_on(layout, platform, parts), separates(between), endings.has(between)
+  require endings.has(:separator), endings.has(:through), endings.has(:step_joiner)
+  claim every term in terms_of(platform, parts, between) {
+    is_known(layout, platform, endings, term)
   }
 
   decreases parts.size
 
   if parts.size > 0 {
-    modifiers = texts_of(platform, modifier_terms(listed(platform, parts[0].last.held)), style)
-    keys = texts_of(platform, key_terms(parts[0].last.keys), style)
-    rest = texts_of(platform, terms_of(platform, parts[1..]), style)
-    separator = platform.separator.in_style(style).bytes
-    prove texts_of(platform, terms_of(platform, parts), style) == modifiers + keys + rest
-    spelled_adds(modifiers, keys)
-    spelled_adds(modifiers + keys, rest)
-    terms_spell_modifiers(platform, listed(platform, parts[0].last.held), style)
-    prove spelled(modifiers) == modifiers_text(platform, parts[0].last.held, style)
-    prove spelled(keys) == keys_text(platform, parts[0].last.keys, style) + separator
-    terms_spell_text(platform, parts[1..], style)
+    ending: Ending = if parts.size == 1 { :separator } else { between }
+    part_is_known(layout, platform, endings, parts[0].earlier, parts[0].last, ending)
+    terms_are_known(layout, platform, endings, parts[1..], between)
+  }
+}
+
+proof fn part_is_known(
+  layout: Layout,
+  platform: Platform,
+  endings: [Ending],
+  earlier: [Keystroke],
+  last: Span,
+  ending: Ending,
+) {
+  require can_name(layout, platform, earlier), is_on(layout, platform, last), separates(ending)
+  require endings.has(ending), endings.has(:through), endings.has(:step_joiner)
+  claim every term in part_terms(platform, earlier, last, ending) {
+    is_known(layout, platform, endings, term)
+  }
+
+  decreases earlier.size
+
+  if earlier.size > 0 {
+    part_is_known(layout, platform, endings, earlier[1..], last, ending)
+  }
+}
+
+proof fn known_is_listed(layout: Layout, platform: Platform, endings: [Ending], term: Term) {
+  require is_known(layout, platform, endings, term)
+  claim all_terms(layout, platform, endings).has(term)
+  decreases endings.size
+
+  if endings.size > 0 and is_known(layout, platform, endings[..endings.size - 1], term) {
+    known_is_listed(layout, platform, endings[..endings.size - 1], term)
+  }
+}
+
+proof fn text_is_not_empty(layout: Layout, platform: Platform, parts: [Part], style: Style) {
+  require has_names(layout, platform, style), are_on(layout, platform, parts)
+  claim (parts_text(platform, parts, style).size > 0) == (parts.size > 0)
+
+  if parts.size > 0 {
+    prove part_text(platform, parts[0], style).size > 0
+    join_from_front(
+      parts.map(part => part_text(platform, part, style)),
+      separator_text(platform, parts, style),
+    )
+  }
+}
+
+proof fn terms_spell_text(platform: Platform, parts: [Part], between: Ending, style: Style) {
+  claim if parts.size > 0 {
+    said(platform, terms_of(platform, parts, between), style)
+      == parts
+          .map(part => part_text(platform, part, style))
+          .join(ending_text(platform, between, style))
+        + platform.separator.in_style(style)
+  }
+
+  decreases parts.size
+
+  if parts.size > 0 {
+    ending: Ending = if parts.size == 1 { :separator } else { between }
+    first = part_terms(platform, parts[0].earlier, parts[0].last, ending)
+    said_adds(platform, first, terms_of(platform, parts[1..], between), style)
+    terms_spell_part(platform, parts[0].earlier, parts[0].last, ending, style)
+    terms_spell_text(platform, parts[1..], between, style)
     texts = parts.map(part => part_text(platform, part, style))
     prove texts[1..] == parts[1..].map(part => part_text(platform, part, style))
-    join_from_front(texts, separator)
+    prove said(platform, first, style) == texts[0] + ending_text(platform, ending, style)
+    join_from_front(texts, ending_text(platform, between, style))
   }
+}
+
+proof fn terms_spell_part(
+  platform: Platform,
+  earlier: [Keystroke],
+  last: Span,
+  ending: Ending,
+  style: Style,
+) {
+  claim said(platform, part_terms(platform, earlier, last, ending), style)
+    == earlier_text(platform, earlier, style)
+      + span_text(platform, last, style)
+      + ending_text(platform, ending, style)
+  decreases earlier.size
+
+  if earlier.size == 0 {
+    terms_spell_span(platform, last, ending, style)
+  } else {
+    first = span_terms(platform, span_of(earlier[0]), :step_joiner)
+    said_adds(platform, first, part_terms(platform, earlier[1..], last, ending), style)
+    terms_spell_span(platform, span_of(earlier[0]), :step_joiner, style)
+    terms_spell_part(platform, earlier[1..], last, ending, style)
+    earlier_from_front(platform, earlier, style)
+    prove said(platform, first, style)
+      == keystroke_text(platform, earlier[0], style) + platform.step_joiner.in_style(style)
+  }
+}
+
+proof fn earlier_from_front(platform: Platform, earlier: [Keystroke], style: Style) {
+  require earlier.size > 0
+  claim earlier_text(platform, earlier, style)
+    == keystroke_text(platform, earlier[0], style)
+      + platform.step_joiner.in_style(style)
+      + earlier_text(platform, earlier[1..], style)
+}
+
+proof fn terms_spell_span(platform: Platform, span: Span, ending: Ending, style: Style) {
+  claim said(platform, span_terms(platform, span, ending), style)
+    == span_text(platform, span, style) + ending_text(platform, ending, style)
+
+  modifiers = modifier_terms(listed(platform, span.held))
+  said_adds(platform, modifiers, key_terms(span.keys, ending), style)
+  terms_spell_modifiers(platform, listed(platform, span.held), style)
+  prove said(platform, modifiers, style) == modifiers_text(platform, span.held, style)
+  prove said(platform, key_terms(span.keys, ending), style)
+    == keys_text(platform, span.keys, style) + ending_text(platform, ending, style)
 }
 
 proof fn terms_spell_modifiers(platform: Platform, modifiers: [Modifier], style: Style) {
   claim spelled(texts_of(platform, modifier_terms(modifiers), style)) == modifiers.flat_map(
     modifier => modifier_name(platform, modifier, style) + platform.joiner.in_style(style)
   )
+}
+
+proof fn said_adds(platform: Platform, a: [Term], b: [Term], style: Style) {
+  claim said(platform, a + b, style) == said(platform, a, style) + said(platform, b, style)
+
+  prove texts_of(platform, a + b, style)
+    == texts_of(platform, a, style) + texts_of(platform, b, style)
+
+  spelled_adds(texts_of(platform, a, style), texts_of(platform, b, style))
 }
 
 proof fn spelled_adds(a: [[u8]], b: [[u8]]) { claim spelled(a + b) == spelled(a) + spelled(b) }
@@ -162,16 +373,25 @@ proof fn join_from_front(texts: [[u8]], between: [u8]) {
 proof fn text_gives_terms(
   layout: Layout,
   platform: Platform,
+  endings: [Ending],
   pieces: [Text],
   style: Style,
   a: [Term],
   b: [Term],
 ) {
-  require are_pieces(layout, platform, pieces, style), is_unambiguous(pieces)
-  require every term in a { all_terms(layout, platform).has(term) }
-  require every term in b { all_terms(layout, platform).has(term) }
-  require spelled(texts_of(platform, a, style)) == spelled(texts_of(platform, b, style))
+  require are_pieces(layout, platform, endings, pieces, style), is_unambiguous(pieces)
+  require every term in a { is_known(layout, platform, endings, term) }
+  require every term in b { is_known(layout, platform, endings, term) }
+  require said(platform, a, style) == said(platform, b, style)
   claim a == b
+
+  prove every term in a { all_terms(layout, platform, endings).has(term) } by {
+    known_is_listed(layout, platform, endings, term)
+  }
+
+  prove every term in b { all_terms(layout, platform, endings).has(term) } by {
+    known_is_listed(layout, platform, endings, term)
+  }
 
   first = Run { pieces: texts_of(platform, a, style) }
   second = Run { pieces: texts_of(platform, b, style) }
@@ -180,30 +400,95 @@ proof fn text_gives_terms(
   prove every i in 0..a.size { a[i] == b[i] }
 }
 
-proof fn terms_give_parts(layout: Layout, platform: Platform, a: [Part], b: [Part]) {
+proof fn terms_give_parts(
+  layout: Layout,
+  platform: Platform,
+  a: [Part],
+  between_a: Ending,
+  b: [Part],
+  between_b: Ending,
+) {
   require are_on(layout, platform, a), are_on(layout, platform, b)
-  require terms_of(platform, a) == terms_of(platform, b)
+  require separates(between_a), separates(between_b)
+  require terms_of(platform, a, between_a) == terms_of(platform, b, between_b)
   claim a == b
   decreases a.size
 
   if a.size > 0 and b.size > 0 {
-    after_a = key_terms(a[0].last.keys) + terms_of(platform, a[1..])
-    after_b = key_terms(b[0].last.keys) + terms_of(platform, b[1..])
-    modifiers_agree(
-      listed(platform, a[0].last.held),
-      after_a,
-      listed(platform, b[0].last.held),
-      after_b,
+    parts_agree(
+      layout,
+      platform,
+      Rest {
+        earlier: a[0].earlier,
+        last: a[0].last,
+        ending: if a.size == 1 { :separator } else { between_a },
+        after: terms_of(platform, a[1..], between_a),
+      },
+      Rest {
+        earlier: b[0].earlier,
+        last: b[0].last,
+        ending: if b.size == 1 { :separator } else { between_b },
+        after: terms_of(platform, b[1..], between_b),
+      },
     )
-    prove a[0].last.held == b[0].last.held
-    keys_agree(
-      a[0].last.keys,
-      terms_of(platform, a[1..]),
-      b[0].last.keys,
-      terms_of(platform, b[1..]),
-    )
-    terms_give_parts(layout, platform, a[1..], b[1..])
+    terms_give_parts(layout, platform, a[1..], between_a, b[1..], between_b)
   }
+}
+
+// What's left to read of a label, from some step of one of its parts.
+spec data Rest { earlier: List<Keystroke>, last: Span, ending: Ending, after: List<Term> }
+
+proof fn parts_agree(layout: Layout, platform: Platform, a: Rest, b: Rest) {
+  require can_name(layout, platform, a.earlier),
+    is_on(layout, platform, a.last),
+    separates(a.ending)
+  require can_name(layout, platform, b.earlier),
+    is_on(layout, platform, b.last),
+    separates(b.ending)
+  require part_terms(platform, a.earlier, a.last, a.ending) + a.after
+    == part_terms(platform, b.earlier, b.last, b.ending) + b.after
+  claim a.earlier == b.earlier and a.last == b.last and a.after == b.after
+  decreases a.earlier.size
+
+  (span_a, ending_a, after_a) = next_step(platform, a)
+  (span_b, ending_b, after_b) = next_step(platform, b)
+  spans_agree(platform, span_a, ending_a, after_a, span_b, ending_b, after_b)
+  if a.earlier.size > 0 and b.earlier.size > 0 {
+    prove a.earlier[0] == b.earlier[0]
+    parts_agree(
+      layout,
+      platform,
+      Rest { ..a, earlier: a.earlier[1..] },
+      Rest { ..b, earlier: b.earlier[1..] },
+    )
+  }
+}
+
+spec fn next_step(platform: Platform, rest: Rest) -> (Span, Ending, [Term]) {
+  if rest.earlier.size == 0 { return (rest.last, rest.ending, rest.after) }
+  after = part_terms(platform, rest.earlier[1..], rest.last, rest.ending) + rest.after
+  (span_of(rest.earlier[0]), :step_joiner, after)
+}
+
+proof fn spans_agree(
+  platform: Platform,
+  a: Span,
+  ending_a: Ending,
+  after_a: [Term],
+  b: Span,
+  ending_b: Ending,
+  after_b: [Term],
+) {
+  require has_modifiers(platform, a.held), has_modifiers(platform, b.held)
+  require ending_a != :through, ending_b != :through
+  require span_terms(platform, a, ending_a) + after_a == span_terms(platform, b, ending_b) + after_b
+  claim a == b and ending_a == ending_b and after_a == after_b
+
+  rest_a = key_terms(a.keys, ending_a) + after_a
+  rest_b = key_terms(b.keys, ending_b) + after_b
+  modifiers_agree(listed(platform, a.held), rest_a, listed(platform, b.held), rest_b)
+  prove a.held == b.held
+  keys_agree(a.keys, ending_a, after_a, b.keys, ending_b, after_b)
 }
 
 proof fn modifiers_agree(a: [Modifier], after_a: [Term], b: [Modifier], after_b: [Term]) {
@@ -215,9 +500,17 @@ proof fn modifiers_agree(a: [Modifier], after_a: [Term], b: [Modifier], after_b:
   claim a == b and after_a == after_b
 }
 
-proof fn keys_agree(a: Keys, after_a: [Term], b: Keys, after_b: [Term]) {
-  require key_terms(a) + after_a == key_terms(b) + after_b
-  claim a == b and after_a == after_b
+proof fn keys_agree(
+  a: Keys,
+  ending_a: Ending,
+  after_a: [Term],
+  b: Keys,
+  ending_b: Ending,
+  after_b: [Term],
+) {
+  require ending_a != :through, ending_b != :through
+  require key_terms(a, ending_a) + after_a == key_terms(b, ending_b) + after_b
+  claim a == b and ending_a == ending_b and after_a == after_b
 
   if a is :range(x) and b is :range(y) { cap_is_in_one_place(x.series, x.first, y.series, y.first) }
 }
