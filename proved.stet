@@ -120,15 +120,12 @@ proof fn is_a_family_of_one(keyboard: Keyboard, label: Label, keystrokes: Keystr
   last = keystrokes[keystrokes.size - 1]
   span = Span { held: last.held, keys: :one(last.key.cap) }
   parts: List<Part> = [Part { earlier: keystrokes[..keystrokes.size - 1], last: span }]
-  prove covers_exactly(parts, [keystrokes])
   prove every style: Style {
     label.in_style(style) == parts_text(keyboard.platform, parts, style)
   } by {
     platform = keyboard.platform
     joiner = platform.step_joiner.in_style(style).bytes
     texts = parts[0].earlier.map(keystroke => keystroke_text(platform, keystroke, style))
-    prove keystrokes.map(keystroke => keystroke_text(platform, keystroke, style))
-      == texts + [keystroke_text(platform, last, style)]
     join_ends_each(texts, keystroke_text(platform, last, style), joiner)
     flat_map_same(
       texts,
@@ -137,6 +134,5 @@ proof fn is_a_family_of_one(keyboard: Keyboard, label: Label, keystrokes: Keystr
       keystroke => keystroke_text(platform, keystroke, style)
         + platform.step_joiner.in_style(style),
     )
-    prove label.in_style(style) == part_text(platform, parts[0], style)
   }
 }

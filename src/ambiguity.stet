@@ -81,15 +81,7 @@ fn index_by_initial(pieces: [Text]) -> List<List<Size>> {
   }
 
   var by_initial = List.filled(256, List<Size>())
-  for i, piece in pieces {
-    invariant by_initial.size == 256
-    invariant every done in 0..i { by_initial[pieces[done][0]].has(done) }
-    invariant every indexes in by_initial {
-      every done in indexes { done < i }
-    }
-
-    by_initial[piece[0]].push(i)
-  }
+  for i, piece in pieces { by_initial[piece[0]].push(i) }
 
   by_initial
 }

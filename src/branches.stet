@@ -37,7 +37,6 @@ pub fn Branches.new(platform: Platform, bindings: [read Binding]) -> Branches {
   claim identical(result.platform, platform) and result.bindings == bindings
 
   rivals = List.filled_by(bindings.size, i => Int(i))
-  prove picked(bindings, rivals) == bindings
   root = Branch { press_count: 0, rivals, completes_one: false }
   Branches { platform, bindings, all: [root], next: Map() }
 }

@@ -80,8 +80,6 @@ fn clashes_on(platform: Platform, labeled: [Keystrokes], bindings: [read Binding
 
   var branches = Branches(platform, bindings), found = Found()
   for at, keystrokes in labeled {
-    invariant identical(branches.platform, platform) and branches.bindings == bindings
-    invariant is_sound(platform, found, bindings)
     invariant every _, clash in found { starts_one(clash.keystrokes, labeled) }
     invariant every done in labeled[..at] {
       has_clashes_on(platform, found, done, done.size, bindings)

@@ -47,7 +47,6 @@ pub fn make_sheet(layout: Layout, platform: Platform, bindings: [Binding]) -> Sh
   } by {
     if keystrokes_for(layout, platform, bindings[i].shortcut) is some(shorter)
         and keystrokes_for(layout, platform, bindings[j].shortcut) is some(longer) {
-      prove shorter[..shorter.size] == shorter
       both_are_named(layout, platform, bindings, i, j, shorter, longer, result.clashes)
     }
   }

@@ -74,11 +74,7 @@ proof fn found_is_accounted_for(
 
   if is_clash(pressed.size, set_off_by(platform, pressed, bindings))
       and found.get(sensed_presses(platform, pressed)) is some(clash) {
-    sensed_alike(platform, clash.keystrokes, pressed)
-    prove leads_to(platform, pressed, set_off_by(platform, pressed, bindings)[0].shortcut)
-    prove leads_to(platform, clash.keystrokes, clash.bindings[0].shortcut)
     alike_set_off_the_same(platform, clash.keystrokes, pressed, bindings)
-    prove found.values().has(clash)
   }
 }
 
@@ -93,20 +89,12 @@ proof fn found_has_no_repeats(platform: Platform, found: Found, bindings: [Bindi
     }
   } by {
     sensed_alike(platform, clashes[j].keystrokes, clashes[i].keystrokes)
-    prove found.key_at(j) != found.key_at(i)
   }
 }
 
 proof fn sensed_alike(platform: Platform, a: [Keystroke], b: [Keystroke]) {
   claim (sensed_presses(platform, a) == sensed_presses(platform, b))
     == are_same_presses(platform, a, b)
-
-  prove if a.size == b.size {
-    every i in 0..a.size {
-      (sensed_presses(platform, a)[i] == sensed_presses(platform, b)[i])
-        == is_same_press(platform, a[i], b[i])
-    }
-  }
 }
 
 proof fn alike_set_off_the_same(
@@ -154,8 +142,4 @@ pub proof fn both_are_named(
     and leads_to(platform, shorter, bindings[i].shortcut)
   prove is_reachable(layout, platform, bindings[j].shortcut.steps)
     and leads_to(platform, shorter, bindings[j].shortcut)
-
-  rivals = set_off_by(platform, shorter, reachable_among(layout, platform, bindings))
-  prove rivals.has(bindings[i]) and rivals.has(bindings[j])
-  prove rivals.size >= 2
 }

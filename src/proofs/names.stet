@@ -269,7 +269,6 @@ proof fn text_is_not_empty(layout: Layout, platform: Platform, parts: [Part], st
   claim (parts_text(platform, parts, style).size > 0) == (parts.size > 0)
 
   if parts.size > 0 {
-    prove part_text(platform, parts[0], style).size > 0
     join_from_front(
       parts.map(part => part_text(platform, part, style)),
       separator_text(platform, parts, style),
@@ -296,8 +295,6 @@ proof fn terms_spell_text(platform: Platform, parts: [Part], between: Ending, st
     terms_spell_text(platform, parts[1..], between, style)
     texts = parts.map(part => part_text(platform, part, style))
     prove texts[1..] == parts[1..].map(part => part_text(platform, part, style))
-    prove said(platform, first, style) == texts[0] + ending_text(platform, ending, style)
-    join_from_front(texts, ending_text(platform, between, style))
   }
 }
 
@@ -322,8 +319,6 @@ proof fn terms_spell_part(
     terms_spell_span(platform, span_of(earlier[0]), :step_joiner, style)
     terms_spell_part(platform, earlier[1..], last, ending, style)
     earlier_from_front(platform, earlier, style)
-    prove said(platform, first, style)
-      == keystroke_text(platform, earlier[0], style) + platform.step_joiner.in_style(style)
   }
 }
 
@@ -356,9 +351,6 @@ proof fn terms_spell_modifiers(platform: Platform, modifiers: [Modifier], style:
 proof fn said_adds(platform: Platform, a: [Term], b: [Term], style: Style) {
   claim said(platform, a + b, style) == said(platform, a, style) + said(platform, b, style)
 
-  prove texts_of(platform, a + b, style)
-    == texts_of(platform, a, style) + texts_of(platform, b, style)
-
   spelled_adds(texts_of(platform, a, style), texts_of(platform, b, style))
 }
 
@@ -390,7 +382,7 @@ proof fn text_gives_terms(
   }
 
   prove every term in b { all_terms(layout, platform, endings).has(term) } by {
-    known_is_listed(layout, platform, endings, term)
+    known_is_listed(layout, platform, endings, term)  // The same goes for the second run.
   }
 
   first = Run { pieces: texts_of(platform, a, style) }
@@ -454,7 +446,6 @@ proof fn parts_agree(layout: Layout, platform: Platform, a: Rest, b: Rest) {
   (span_b, ending_b, after_b) = next_step(platform, b)
   spans_agree(platform, span_a, ending_a, after_a, span_b, ending_b, after_b)
   if a.earlier.size > 0 and b.earlier.size > 0 {
-    prove a.earlier[0] == b.earlier[0]
     parts_agree(
       layout,
       platform,
@@ -487,7 +478,6 @@ proof fn spans_agree(
   rest_a = key_terms(a.keys, ending_a) + after_a
   rest_b = key_terms(b.keys, ending_b) + after_b
   modifiers_agree(listed(platform, a.held), rest_a, listed(platform, b.held), rest_b)
-  prove a.held == b.held
   keys_agree(a.keys, ending_a, after_a, b.keys, ending_b, after_b)
 }
 
