@@ -138,9 +138,12 @@ test "a key can't have a name that a sequence spells" {
 }
 
 test "a name can't pass for what stands between steps or parts" {
-  // In symbols, "A or B" would also be three steps. In words, "A, or B then C" might start with
-  // "A,".
-  expect ambiguous_label(us + "Extra cap={each("or", "A,", "or B")}", windows()) is not none
+  // In symbols, "A or B" would also be three steps.
+  expect ambiguous_label("KeyA a A\nExtra cap=or", windows()) == "↑↓←→ or"
+  expect ambiguous_label(us + "Extra cap={each("or", "or B")}", windows()) is not none
+
+  // In words, "A, or B then C" might start with this key.
+  expect ambiguous_label(us + "Extra cap=A,", windows()) == "A,"
 }
 
 test "a joiner of steps or a separator of sequences can't make two labels alike" {

@@ -127,7 +127,13 @@ fn perceived_name(name: Label) -> Label {
 }
 
 fn check_pieces(pieces: [Text], separator: Str) fails NameError {
-  if find_ambiguous(pieces) is some(text) { fail :ambiguous_label(text.trim_suffix(separator)) }
+  text = find_ambiguous(pieces) else return
+
+  // A separator at the end is left off, unless it may be the fault, as it is if a key is called
+  // "or".
+  ends_in_a_name =
+    pieces.any(piece => 0 < piece.size < separator.size and separator.ends_with(piece))
+  fail :ambiguous_label(if ends_in_a_name { text.trim_end() } else { text.trim_suffix(separator) })
 }
 
 // Each name, with what may follow it. Any label is a run of these, once a separator is put at its
