@@ -32,6 +32,7 @@
 - A Latin letter that the layout doesn't type, as on a Russian one, is unreachable. Nothing falls back to a US position.
 - A cap is the letter's capital, or the digit if Shift gives one (as on a French keyboard), or else what the key types alone. Keypad keys, and keys that type nothing alone, go by their position.
 - A keyboard is also refused if a second reading is one that's never written but that a reader could take for a label, such as 9–1, Shift+Ctrl+A, "1–3 then X" or "A, or B". The same goes for a joiner of steps, a separator or a range's dash that makes two labels alike, even if the caller never labels a sequence or a family.
+- Steps are joined by a space in symbols, so a key called "or" is refused, and so is a separator of one space unless the steps get another joiner. A platform that gives no joiner of steps or separator for sequences gets the English ones.
 - A key's name may look like a label that the keyboard can't have, so `cap=Ctrl+Break` is accepted if no key is called Break.
 - Different letters or words that look or sound alike, such as a Latin and a Cyrillic A, or 2 and Two, are different names.
 - A step's character, or a table's cell, is one Unicode character, or a letter and accents that compose into one. So the Arabic لا key is written as `none` with a cap of its own, and is reached only by position. A byte order mark at the start of any line is ignored. Caps Lock and Num Lock are taken to change nothing.

@@ -1,5 +1,5 @@
 # shortcuts
-Writes abstract shortcuts as the keys that a person must really press on their platform and keyboard layout, in symbols, words or speakable text. It also condenses families such as Ctrl+1–9, and lists the shortcuts that are unreachable or that clash.
+Writes abstract shortcuts as the keys that a person must really press on their platform and keyboard layout, in symbols, words or speakable text. A shortcut may be a sequence, such as Ctrl+K and then Ctrl+S. The package also condenses families such as Ctrl+1–9, and lists the shortcuts that are unreachable or that clash.
 
 Add it to a Stet program with `stet add DIR local/shortcuts`, where DIR is this folder. It needs no permissions.
 
@@ -45,14 +45,23 @@ demo/main.stet is a longer program, which prints an editor's shortcuts for three
 | Call | What it returns |
 |-|-|
 | `keyboard.label(shortcut)` | A label with `symbols` for a menu, `words` for a help page and `spoken` for a screen reader |
-| `keyboard.keystroke(shortcut)` | The key and the modifiers to hold, as data |
+| `keyboard.keystrokes(shortcut)` | The key and the modifiers to hold for each step, as data |
 | `keyboard.family_label(shortcuts)` | One condensed label for several shortcuts |
 | `keyboard.sheet(bindings)` | A condensed label for each command, the unreachable bindings and the clashes |
 
-The first three fail with `Unreachable` if a shortcut can't be pressed. `sheet` never fails. Give it the bindings that are active together, since any two of them can clash.
+The first three fail with `Unreachable` if a shortcut can't be pressed. That, like a sheet's unreachable binding, has the first `step` at fault, counting from 1, and its `obstacle`, and prints as a message. `sheet` never fails. Give it the bindings that are active together, since any two of them can clash.
 
 ## What you supply
-**Shortcuts** are modifiers and then one key, joined by `+`. The modifiers are `Ctrl`, `Alt`, `Shift`, `Meta` and `Primary`, which is Command on a Mac and Ctrl elsewhere. A single character, as in `Ctrl+Z`, means whichever key types it. Anything longer, as in `Ctrl+KeyZ` or `F5`, is a physical position, named by its W3C code. You can also build a `Shortcut` as a record.
+**Shortcuts** are modifiers and then one key, joined by `+`. The modifiers are `Ctrl`, `Alt`, `Shift`, `Meta` and `Primary`, which is Command on a Mac and Ctrl elsewhere. A single character, as in `Ctrl+Z`, means whichever key types it. Anything longer, as in `Ctrl+KeyZ` or `F5`, is a physical position, named by its W3C code.
+
+**A sequence** is a shortcut of several such steps, with plain spaces between them and none inside them, as in `Primary+K Primary+S` or `g i`. Text that reads as one step, such as `Ctrl + S`, is one step. You can also build any shortcut from records, as in `Shortcut { steps: [Step { trigger: :character('g') }, Step { trigger: :position("F1") }] }`. Its type needs at least one step, so building it from an empty list panics.
+
+| Shortcuts | In symbols | In words |
+|-|-|-|
+| `Ctrl+K Ctrl+S` | Ctrl+K Ctrl+S | Ctrl+K then Ctrl+S |
+| The family `g 1`, `g 2`, `g 3` and `h` | G 1–3 or H | G then 1–3, or H |
+
+Sequences may share their first steps, and a later step may be a shortcut of its own. But keys that complete one binding clash with any other that they complete or begin, so a plain `Ctrl+K` clashes with every sequence that starts with it.
 
 **A layout** is a table with a line for each key: its position, and then what it types alone, with Shift, with AltGr (Option on a Mac) and with both.
 ```text
@@ -70,40 +79,43 @@ An invisible character, such as a no-break space, has to be given by its code. A
 ```stet
 var platform = platforms.windows()
 platform.modifiers[:control] = shortcuts.Label { symbols: "Strg", words: "Strg", spoken: "Steuerung" }
+platform.step_joiner.words = " dann "
+platform.sequence_separator.words = ", oder "
 ```
 
-**A keyboard** is a layout and a platform together. Making one fails with `NameError` if a name is blank or repeated, or if names could run together into a label with two readings. On Windows, a key with `cap=Ctrl+A` is refused beside an A key, and `cap=1–3` beside the digits, but `cap=Shift Lock` is fine. Names are compared as a person would get them, so invisible characters, the kind of space and the encoding of an accent make no difference, and nor does case in speech. `cap=Backslash` is refused beside a `\` key, which is spoken as "backslash".
+**A keyboard** is a layout and a platform together. Making one fails with `NameError` if a name is blank or repeated, or if names could run together into a label with two readings. On Windows, a key with `cap=Ctrl+A` is refused beside an A key, `cap=1–3` beside the digits, and `cap=A B` or `cap=A then B` beside the letters, but `cap=Shift Lock` is fine. Names are compared as a person would get them, so invisible characters, the kind of space and the encoding of an accent make no difference, and nor does case in speech. `cap=Backslash` is refused beside a `\` key, which is spoken as "backslash".
 
 ## What's proved
-These hold of what `keystroke`, `label`, `family_label` and `sheet` return, for every keyboard and shortcut. The claims are in shortcuts.stet and proved.stet.
+These hold of what `keystrokes`, `label`, `family_label` and `sheet` return, for every keyboard and shortcut. The claims are in shortcuts.stet and proved.stet.
 
 **Keys**
-- The keystroke that's found is on the layout, and produces the shortcut.
-- No keystroke for it has fewer modifiers, counting AltGr as those that it stands for. The exception is the keypad, which is used only if nothing else works.
+- There's one keystroke for each step, in order. It's on the layout, and produces its step.
+- No keystroke for that step has fewer modifiers, counting AltGr as those that it stands for. The exception is the keypad, which is used only if nothing else works.
 - None of its modifiers could be let go, and it has AltGr only on a key that types the character with AltGr.
-- A shortcut is called unreachable only if no key, with any modifiers, produces it. The reason that's given is true of the layout and the platform, and a modifier is blamed only if the shortcut asks for it or its character is typed with it.
+- A shortcut is called unreachable only if no key, with any modifiers, produces one of its steps, and the step that's given is the first such. The reason that's given is true of the layout and the platform, and a modifier is blamed only if that step asks for it or its character is typed with it.
 
 **Labels,** in all three styles
-- A shortcut's label is the names of its keystroke's modifiers, in the platform's order, and then the name of its key.
-- A family's label is written in the same way from keys, ranges and the group of arrows, which cover all of its members' keystrokes and no others.
-- If two labels from one keyboard have the same text in any style, they stand for the same keystrokes. That's proved of every keyboard that's accepted.
+- A shortcut's label is its keystrokes, with the joiner of steps between them. Each is the names of its modifiers, in the platform's order, and then the name of its key.
+- Each part of a family's label is written in the same way, except that its last step may be a range or the group of arrows. The parts cover all of the members' keystrokes and no others. They have the separator for sequences between them if any has several steps, and otherwise the plain one.
+- If two labels from one keyboard have the same text in any style, they stand for the same keystrokes, in the same steps. That's proved of every keyboard that's accepted.
 
 **Sheets**
-- Each command has one row. Each binding either has its keystroke in that row or is listed as unreachable, and each keystroke in a row is the simplest for one of that command's shortcuts.
+- Each command has one row. Each binding either has its keystrokes in that row or is listed as unreachable, and each list of keystrokes in a row is the simplest for one of that command's shortcuts.
 - A row's label is a family's label for just that row's keystrokes, and is none only if it has no keystrokes.
-- If a row's keystroke sets off two or more bindings, one clash on those keys names them all. Each clash is on a row's keystroke, has that keystroke's label, and lists exactly the bindings that it sets off, which are at least two.
+- If a binding's keystrokes, or its first few, complete one reachable binding and complete or begin another, just one clash on those presses names them all. In particular, if one binding's keys are another's, or the start of another's, a clash names both.
+- Each clash is on a binding's keystrokes or its first few, and has their label. It lists exactly the reachable bindings that they complete or begin, in the caller's order. Those are at least two, and at least one is completed.
 
 None of the four calls can panic or run for ever, and nor can making a keyboard. `Layout.new` accepts a list of keys just when no two share a position or a cap.
 
 ## Where the proofs stop
 - They take src/pressing.stet as the definition of what a key press does, and src/reading.stet as that of a label's text. They don't know about shortcuts that the system keeps for itself, or whether a table matches the real keyboard.
 - They compare texts byte for byte.
-- They assume that memory doesn't run out, and don't say how long a call takes. Making a keyboard takes time that grows with the square of the number of keys, and a name of many thousand characters that repeats other names can take much time and memory.
+- They assume that memory doesn't run out, and don't say how long a call takes. Making a keyboard takes time that grows with the square of the number of keys, and a name of many thousand characters that repeats other names can take much time and memory. A sheet's time grows with the number of bindings that start alike, times the number of different keystrokes that come next. By hand, 10,000 sequences with four first steps took about 0.06 s.
 
 ## What's only tested or checked
 - **A key's own name.** It's proved to be the platform's, if that has one for its cap, and otherwise to be the cap itself or its character's code. Choosing the cap, when a code or a dotted circle is used, and how the code is written are only tested.
 - **That a keyboard is refused only for a good reason.** The search for a text with two readings is compared with trying every reading, on small cases. The samples, and some unusual names and joiners, are tested to be accepted.
 - Which keys make up each series, such as F1–F24, which keys are on the keypad, and the accessors `Modifiers.has`, `Key.output` and `Label.in_style`. The proofs take these as given.
-- Reading shortcuts and tables, the sample tables and names, breaking ties, which reason is given if several are true, the order of rows and of a family's parts, and condensing itself: that ranges are made, are as long as they can be and name no key twice.
-- A model of a person reads labels in all three styles, presses their keys, and compares whole sheets with what it finds by trying every key. That tests the two definitions as well.
+- Reading shortcuts and tables, the sample tables and names, breaking ties, which reason is given if several are true, the text of messages, the order of rows, of clashes and of a family's parts, and condensing itself: that ranges are made, are as long as they can be and name no key twice.
+- A model of a person reads labels in all three styles, presses their keys in order, and compares whole sheets of shortcuts and sequences with what it finds by trying every key. That tests the two definitions as well.
 - That no key, modifier or group of arrows has a blank name, or another's, is checked whenever a keyboard is made. So is the rule that two labels can't differ only in invisible characters, the kind or width of a space between words, the encoding of accents or spoken case. Different letters or words that look or sound alike, such as a Latin and a Cyrillic A, aren't caught.
