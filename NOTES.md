@@ -1,7 +1,7 @@
 # Notes
 ## Open questions about the spec
-- **May a sequence's step be an invisible character?** A shortcut of one step may, as a layout can type one. So a step may too, unless it's a space of any kind, such as a tab or a no-break space, which is refused. A stray zero-width character between spaces is thus a step of its own, and is listed as unreachable.
-- **Are AltGr+Q and Ctrl+Alt+Q the same earlier step of a family on Windows?** Taken as no, since they're different keystrokes with different labels, so what follows them isn't condensed together. They're the same press in a clash.
+- **What is a letter that falls back called, if its capital would have a second reading?** Say that no key types v, and a key other than KeyV has the cap V. "Ctrl+V" would then name two keys, and rule 7 outranks the ticket. So Ctrl+V still falls back to KeyV, but is labeled with that key's own cap. The keyboard is still accepted, and its other letters keep their capitals. If it takes several capitals to make the second reading, as with `cap=A B`, the last in the alphabet gives way.
+- **Are Ctrl+V and Ctrl+м one member of a family on a Russian layout?** Taken as no, since each has to keep its label. So the family is "Ctrl+V or Ctrl+М", and as earlier steps, what follows them isn't condensed together. They're the same press in a clash.
 
 ## Rules that must always hold
 1. If I press the keys in a label, in order, on my platform and layout, I get the shortcut that it stands for.
@@ -11,13 +11,17 @@
 5. A condensed label, such as Ctrl+1–9, covers all of its members and nothing more.
 6. Modifiers always come in my platform's order.
 7. A name in a label means just one key, and a whole label can be read in just one way.
+8. A letter that my layout types is never taken from its US position instead.
+9. Falling back to a US position changes no answer on a layout that types all of a to z.
 
 ## Other rules that a user would notice
 - A shortcut is one or more steps, and a sequence is one with several. In text, steps are parted by plain spaces and have no space inside them, and one malformed step refuses the whole. Text that reads as one step, such as "Ctrl + S", is one step. Whitespace around the whole text is ignored.
+- A step may be an invisible character, as a layout can type one, but in a sequence's text it can't be a space of any kind, such as a tab or a no-break space. A stray zero-width character between spaces is thus a step of its own, and is listed as unreachable.
 - Each step gets its own simplest keystroke, and gives all of its own modifiers.
 - A sequence is unreachable if any step is, and is then in no label and no clash. The report gives the first such step, counting from 1, and its reason. Its message names the step only if there are several.
 - A character that's only on a dead key is unreachable, though a dead key and then Space would type it.
 - A family is condensed only in its last step, among members whose earlier steps have the same keystrokes. Each part is written out from its first step. If any part has several steps, all are separated by the platform's separator for sequences.
+- AltGr+Q and Ctrl+Alt+Q are different earlier steps of a family on Windows, so what follows them isn't condensed together. They're the same press in a clash.
 - A reachable binding's keystrokes, or its first few, clash if they complete one binding, and complete or begin another. The clash lists all that they complete or begin, in the caller's order. Sequences may share their first steps, and a later step may be a shortcut of its own.
 - The same presses make one clash. Clashes come in the order of the first bindings that have their presses, and then the shorter comes first.
 - In text, a capital letter means its small letter, so Ctrl+S has no Shift, and "Ω" is unreachable on a layout that types only the capital. A `Step` record's character is exact, so `:character('S')` takes Shift, though it's printed as text that would be read back as the small letter.
@@ -29,7 +33,9 @@
 - Two shortcuts clash even if only one of them needs the keys, as Ctrl+/ does with a shortcut on the keypad's slash.
 - A shortcut isn't reported because its keys also type a character, as Ctrl+Alt+Q types @ on German Windows.
 - Windows takes AltGr for Ctrl and Alt. So Ctrl with an AltGr character is unreachable there, and Ctrl+Alt+Q clashes with a shortcut for the character on AltGr+Q.
-- A Latin letter that the layout doesn't type, as on a Russian one, is unreachable. Nothing falls back to a US position.
+- A step for a small letter from a to z falls back to its US position if no key types that letter at any level, the step has Ctrl, Alt, Meta or Primary, and the layout has a key there. It's pressed with just its own modifiers, and is labeled and condensed by its Latin capital. Nothing else falls back.
+- A letter that falls back is unreachable only if the platform lacks one of its modifiers, and that's the reason given.
+- A letter that falls back clashes with whatever else its keys set off, as Ctrl+V does with Ctrl+м and Ctrl+KeyV. That's one clash, with the label of the first binding that has those presses.
 - A cap is the letter's capital, or the digit if Shift gives one (as on a French keyboard), or else what the key types alone. Keypad keys, and keys that type nothing alone, go by their position.
 - A keyboard is also refused if a second reading is one that's never written but that a reader could take for a label, such as 9–1, Shift+Ctrl+A, "1–3 then X" or "A, or B". The same goes for a joiner of steps, a separator or a range's dash that makes two labels alike, even if the caller never labels a sequence or a family.
 - Steps are joined by a space in symbols, so a key called "or" is refused, and so is a separator of one space unless the steps get another joiner. A platform that gives no joiner of steps or separator for sequences gets the English ones.
