@@ -140,7 +140,7 @@ pub fn Keyboard.sheet(self, bindings: [Binding]) -> Sheet {
 
   // Each clash is real, and its label says keys that some row gives or starts with.
   claim every clash in result.clashes {
-    is_real_clash(@platform, clash, reachable) and any row in result.rows {
+    is_real_clash(@layout, @platform, clash, reachable) and any row in result.rows {
       any pressed in row.keystrokes { clash.keystrokes.is_prefix_of(pressed) }
     }
   }
@@ -149,7 +149,7 @@ pub fn Keyboard.sheet(self, bindings: [Binding]) -> Sheet {
   claim every row in result.rows {
     every pressed in row.keystrokes {
       every count in 1..pressed.size + 1 {
-        is_accounted_for(@platform, pressed[..count], reachable, result.clashes)
+        is_accounted_for(@layout, @platform, pressed[..count], reachable, result.clashes)
       }
     }
   }

@@ -2,6 +2,7 @@
 // sequences that start alike are only sifted once for each step that they share.
 
 import ./keystrokes { Keystroke, sets_off }
+import ./layout { Layout }
 import ./platform { Platform }
 import ./pressing { produces }
 import ./shortcut { Binding, Shortcut, Step }
@@ -15,6 +16,7 @@ pub data Branch {
 }
 
 pub type Branches {
+  pub readonly layout: read Layout,
   pub readonly platform: read Platform,
   pub readonly bindings: [read Binding],
   // The first is the root, where nothing has been pressed.
@@ -30,34 +32,39 @@ pub type Branches {
   claim every way, to in @next {
     way.0 < @all.size
       and to < @all.size
-      and follows(@platform, @bindings, @all[way.0], way.1, @all[to])
+      and follows(@layout, @platform, @bindings, @all[way.0], way.1, @all[to])
   }
 
-pub fn Branches.new(platform: Platform, bindings: [read Binding]) -> Branches {
-  claim identical(result.platform, platform) and result.bindings == bindings
+pub fn Branches.new(layout: Layout, platform: Platform, bindings: [read Binding]) -> Branches {
+  claim result.layout == layout
+    and identical(result.platform, platform)
+    and result.bindings == bindings
 
   rivals = List.filled_by(bindings.size, i => Int(i))
   root = Branch { press_count: 0, rivals, completes_one: false }
-  Branches { platform, bindings, all: [root], next: Map() }
+  Branches { layout, platform, bindings, all: [root], next: Map() }
 }
 
 // Returns the index of the branch that one more keystroke leads to.
 pub fn Branches.follow(edit self, start: Size, keystroke: Keystroke) -> Size {
   require start < @all.size, 0 <= @all[start].press_count < Int.max_value()
-  claim identical(@platform, old @platform) and @bindings == old @bindings
+  claim @layout == old @layout
+    and identical(@platform, old @platform)
+    and @bindings == old @bindings
   claim result < @all.size
-    and follows(@platform, @bindings, old @all[start], keystroke, @all[result])
+    and follows(@layout, @platform, @bindings, old @all[start], keystroke, @all[result])
 
   way = (start, keystroke)
   if @next.get(way) is some(known) { return known }
 
-  branch = sifted(@platform, @bindings, @all[start], keystroke)
+  branch = sifted(@layout, @platform, @bindings, @all[start], keystroke)
   @all.push(branch)
   @next[way] = @all.size - 1
   @all.size - 1
 }
 
 fn sifted(
+  layout: Layout,
   platform: Platform,
   bindings: [read Binding],
   start: Branch,
@@ -65,16 +72,16 @@ fn sifted(
 ) -> Branch {
   proved require are_indexes(bindings, start.rivals), 0 <= start.press_count < Int.max_value()
   claim are_indexes(bindings, result.rivals)
-    and follows(platform, bindings, start, keystroke, result)
+    and follows(layout, platform, bindings, start, keystroke, result)
 
   rivals = start.rivals.filter(i => {
     bindings[i].shortcut.steps.get(start.press_count) is some(step)
-      and sets_off(platform, keystroke, step)
+      and sets_off(layout, platform, keystroke, step)
   })
 
-  proof filter_picked(platform, bindings, start.rivals, start.press_count, keystroke)
+  proof filter_picked(layout, platform, bindings, start.rivals, start.press_count, keystroke)
   prove rivals == start.rivals.filter(
-    i => goes_on(platform, binding_at(bindings, i), start.press_count, keystroke)
+    i => goes_on(layout, platform, binding_at(bindings, i), start.press_count, keystroke)
   )
   press_count = start.press_count + 1
   completes_one = rivals.any(i => bindings[i].shortcut.steps.size == press_count)
@@ -83,6 +90,7 @@ fn sifted(
 
 // One more keystroke leads from one branch to the other.
 pub spec fn follows(
+  layout: Layout,
   platform: Platform,
   bindings: [Binding],
   start: Branch,
@@ -92,13 +100,19 @@ pub spec fn follows(
   rivals = picked(bindings, to.rivals)
   to.press_count == start.press_count + 1
     and rivals == picked(bindings, start.rivals)
-      .filter(rival => goes_on(platform, rival, start.press_count, keystroke))
+      .filter(rival => goes_on(layout, platform, rival, start.press_count, keystroke))
     and to.completes_one == any rival in rivals { rival.shortcut.steps.size == to.press_count }
 }
 
-pub spec fn goes_on(platform: Platform, binding: Binding, at: Int, keystroke: Keystroke) -> Bool {
+pub spec fn goes_on(
+  layout: Layout,
+  platform: Platform,
+  binding: Binding,
+  at: Int,
+  keystroke: Keystroke,
+) -> Bool {
   binding.shortcut.steps.get(at) is some(step)
-    and produces(platform, keystroke.held, keystroke.key, step)
+    and produces(layout, platform, keystroke.held, keystroke.key, step)
 }
 
 pub spec fn picked(bindings: [Binding], indexes: [Int]) -> [Binding] {
@@ -116,6 +130,7 @@ spec fn are_indexes(bindings: [Binding], indexes: [Int]) -> Bool {
 }
 
 proof fn filter_picked(
+  layout: Layout,
   platform: Platform,
   bindings: [Binding],
   indexes: [Int],
@@ -124,6 +139,6 @@ proof fn filter_picked(
 ) {
   claim picked(
     bindings,
-    indexes.filter(i => goes_on(platform, binding_at(bindings, i), at, keystroke)),
-  ) == picked(bindings, indexes).filter(rival => goes_on(platform, rival, at, keystroke))
+    indexes.filter(i => goes_on(layout, platform, binding_at(bindings, i), at, keystroke)),
+  ) == picked(bindings, indexes).filter(rival => goes_on(layout, platform, rival, at, keystroke))
 }

@@ -22,7 +22,7 @@ pub fn find_clashes(layout: Layout, platform: Platform, bindings: [Binding]) -> 
 
   // Each clash is real, and is on keys that some label gives or starts with.
   claim every clash in result {
-    is_real_clash(platform, clash, candidates) and any binding in bindings {
+    is_real_clash(layout, platform, clash, candidates) and any binding in bindings {
       keystrokes_for(layout, platform, binding.shortcut) is some(keystrokes)
         and clash.keystrokes.is_prefix_of(keystrokes)
     }
@@ -32,7 +32,7 @@ pub fn find_clashes(layout: Layout, platform: Platform, bindings: [Binding]) -> 
   claim every binding in bindings {
     if keystrokes_for(layout, platform, binding.shortcut) is some(keystrokes) {
       every count in 1..keystrokes.size + 1 {
-        is_accounted_for(platform, keystrokes[..count], candidates, result)
+        is_accounted_for(layout, platform, keystrokes[..count], candidates, result)
       }
     }
   }
@@ -58,45 +58,50 @@ pub fn find_clashes(layout: Layout, platform: Platform, bindings: [Binding]) -> 
     reachable.push(binding)
   }
 
-  clashes_on(platform, labeled, reachable)
+  clashes_on(layout, platform, labeled, reachable)
 }
 
 // Each clash so far, by its presses as the system senses them.
 type Found = Map<List<Keystroke>, Clash>
 
 // Finds the clashes on each list of keystrokes, and on its first few.
-fn clashes_on(platform: Platform, labeled: [Keystrokes], bindings: [read Binding]) -> List<Clash> {
+fn clashes_on(
+  layout: Layout,
+  platform: Platform,
+  labeled: [Keystrokes],
+  bindings: [read Binding],
+) -> List<Clash> {
   claim every clash in result {
-    is_real_clash(platform, clash, bindings) and starts_one(clash.keystrokes, labeled)
+    is_real_clash(layout, platform, clash, bindings) and starts_one(clash.keystrokes, labeled)
   }
 
   claim every keystrokes in labeled {
     every count in 1..keystrokes.size + 1 {
-      is_accounted_for(platform, keystrokes[..count], bindings, result)
+      is_accounted_for(layout, platform, keystrokes[..count], bindings, result)
     }
   }
 
   claim has_no_repeats(platform, result)
 
-  var branches = Branches(platform, bindings), found = Found()
+  var branches = Branches(layout, platform, bindings), found = Found()
   for at, keystrokes in labeled {
     invariant every _, clash in found { starts_one(clash.keystrokes, labeled) }
     invariant every done in labeled[..at] {
-      has_clashes_on(platform, found, done, done.size, bindings)
+      has_clashes_on(layout, platform, found, done, done.size, bindings)
     }
 
-    add_clashes(platform, edit found, edit branches, keystrokes)
+    add_clashes(layout, platform, edit found, edit branches, keystrokes)
   }
 
   prove every keystrokes in labeled {
     every count in 1..keystrokes.size + 1 {
-      is_accounted_for(platform, keystrokes[..count], bindings, found.values())
+      is_accounted_for(layout, platform, keystrokes[..count], bindings, found.values())
     }
   } by {
-    found_is_accounted_for(platform, found, keystrokes[..count], bindings)
+    found_is_accounted_for(layout, platform, found, keystrokes[..count], bindings)
   }
 
-  proof found_has_no_repeats(platform, found, bindings)
+  proof found_has_no_repeats(layout, platform, found, bindings)
   into_clashes(found)
 }
 
@@ -110,6 +115,7 @@ fn into_clashes(take found: Found) -> List<Clash> {
 }
 
 fn add_clashes(
+  layout: Layout,
   platform: Platform,
   edit found: Found,
   edit branches: Branches,
@@ -117,25 +123,32 @@ fn add_clashes(
 ) {
   spec bindings = old branches.bindings
 
-  proved require identical(branches.platform, platform),
-    is_sound(platform, found, branches.bindings)
-  claim identical(branches.platform, platform) and branches.bindings == bindings
-  claim is_sound(platform, found, bindings)
-  claim has_clashes_on(platform, found, keystrokes, keystrokes.size, bindings)
+  proved require branches.layout == layout and identical(branches.platform, platform),
+    is_sound(layout, platform, found, branches.bindings)
+  claim branches.layout == layout
+    and identical(branches.platform, platform)
+    and branches.bindings == bindings
+  claim is_sound(layout, platform, found, bindings)
+  claim has_clashes_on(layout, platform, found, keystrokes, keystrokes.size, bindings)
   claim every presses, _ in old found { found.has(presses) }
   claim every presses, clash in found {
     (old found).get(presses) == clash or clash.keystrokes.is_prefix_of(keystrokes)
   }
 
   var place: Size = 0
-  proof filter_all(bindings, binding => leads_to(platform, keystrokes[..0], binding.shortcut))
+  proof filter_all(
+    bindings,
+    binding => leads_to(layout, platform, keystrokes[..0], binding.shortcut),
+  )
   for at, keystroke in keystrokes {
-    invariant identical(branches.platform, platform) and branches.bindings == bindings
+    invariant branches.layout == layout
+      and identical(branches.platform, platform)
+      and branches.bindings == bindings
     invariant place < branches.all.size and branches.all[place].press_count == at
     invariant picked(bindings, branches.all[place].rivals)
-      == set_off_by(platform, keystrokes[..at], bindings)
-    invariant is_sound(platform, found, bindings)
-    invariant has_clashes_on(platform, found, keystrokes, at, bindings)
+      == set_off_by(layout, platform, keystrokes[..at], bindings)
+    invariant is_sound(layout, platform, found, bindings)
+    invariant has_clashes_on(layout, platform, found, keystrokes, at, bindings)
     invariant every presses, _ in old found { found.has(presses) }
     invariant every presses, clash in found {
       (old found).get(presses) == clash or clash.keystrokes.is_prefix_of(keystrokes)
@@ -145,7 +158,7 @@ fn add_clashes(
     place = branches.follow(place, keystroke)
     branch = branches.all[place]
     pressed = keystrokes[..at + 1]
-    proof one_more_press(platform, keystrokes, at, bindings, before, branch)
+    proof one_more_press(layout, platform, keystrokes, at, bindings, before, branch)
     if not branch.completes_one or branch.rivals.size < 2 { continue }
 
     presses = as_sensed(platform, pressed)
@@ -173,11 +186,12 @@ pub spec fn reachable_among(layout: Layout, platform: Platform, bindings: [Bindi
 
 // The bindings that the keystrokes complete or begin.
 pub spec fn set_off_by(
+  layout: Layout,
   platform: Platform,
   keystrokes: [Keystroke],
   bindings: [Binding],
 ) -> [Binding] {
-  bindings.filter(binding => leads_to(platform, keystrokes, binding.shortcut))
+  bindings.filter(binding => leads_to(layout, platform, keystrokes, binding.shortcut))
 }
 
 // So many presses complete one of the bindings that they lead to, and it isn't the only one.
@@ -185,20 +199,26 @@ spec fn is_clash(press_count: Int, rivals: [Binding]) -> Bool {
   rivals.size >= 2 and any rival in rivals { rival.shortcut.steps.size == press_count }
 }
 
-pub spec fn is_real_clash(platform: Platform, clash: Clash, bindings: [Binding]) -> Bool {
-  clash.bindings == set_off_by(platform, clash.keystrokes, bindings)
+pub spec fn is_real_clash(
+  layout: Layout,
+  platform: Platform,
+  clash: Clash,
+  bindings: [Binding],
+) -> Bool {
+  clash.bindings == set_off_by(layout, platform, clash.keystrokes, bindings)
     and is_clash(clash.keystrokes.size, clash.bindings)
     and is_shortcut_label(platform, clash.label, clash.keystrokes)
 }
 
 // If the keystrokes clash, a clash on those presses names all that they complete or begin.
 pub spec fn is_accounted_for(
+  layout: Layout,
   platform: Platform,
   keystrokes: [Keystroke],
   bindings: [Binding],
   clashes: [Clash],
 ) -> Bool {
-  rivals = set_off_by(platform, keystrokes, bindings)
+  rivals = set_off_by(layout, platform, keystrokes, bindings)
   not is_clash(keystrokes.size, rivals) or any clash in clashes {
     are_same_presses(platform, clash.keystrokes, keystrokes) and clash.bindings == rivals
   }

@@ -1,5 +1,6 @@
 // Finds the simplest keystrokes for a shortcut, or says why there are none.
 
+import ./fallback { fallback_key, falls_back_to }
 import ./layout { Key, Layout, Level }
 import ./modifiers { Modifier, Modifiers }
 import ./platform { Platform }
@@ -96,7 +97,9 @@ pub fn simplest(layout: Layout, platform: Platform, step: Step) -> Keystroke? {
     }
   }
 
-  none
+  key = try fallback_key(layout, step)
+  if obstacle_at(platform, step, :plain) is not none { return none }
+  Keystroke { held: step_keys(platform, step), key }
 }
 
 // Says why a step has no keystroke. If the layout has its character more than once, that's
@@ -112,17 +115,22 @@ pub fn obstacle(layout: Layout, platform: Platform, step: Step) -> Obstacle {
     }
   }
 
+  if fallback_key(layout, step) is not none {
+    return obstacle_at(platform, step, :plain) else panic("the step can be pressed")
+  }
+
   :character(character) = step.trigger else return :no_such_position
   is_dead = layout.keys.any(key => Level.all.any(level => key.output(level) == :dead(character)))
   if is_dead { :dead_key } else { :no_such_character }
 }
 
 // Whether a keystroke sets off a step, even if it isn't that step's simplest.
-pub fn sets_off(platform: Platform, keystroke: Keystroke, step: Step) -> Bool {
-  claim result == produces(platform, keystroke.held, keystroke.key, step)
+pub fn sets_off(layout: Layout, platform: Platform, keystroke: Keystroke, step: Step) -> Bool {
+  claim result == produces(layout, platform, keystroke.held, keystroke.key, step)
 
+  is_fallback = falls_back_to(layout, step, keystroke.key)
   Level.all.any(level => {
-    has_trigger(keystroke.key, level, step)
+    (has_trigger(keystroke.key, level, step) or (is_fallback and level == :plain))
       and platform.sensed(keystroke.held) == platform.sensed(keys_to_hold(platform, step, level))
       and obstacle_at(platform, step, level) is none
       and platform.missing_modifier(keystroke.held) is none

@@ -8,19 +8,44 @@ import ./platform { Platform }
 import ./shortcut { Shortcut, Step }
 
 // Whether pressing the key, with these modifiers held, sets off the step.
-pub spec fn produces(platform: Platform, held: Modifiers, key: Key, step: Step) -> Bool {
+pub spec fn produces(
+  layout: Layout,
+  platform: Platform,
+  held: Modifiers,
+  key: Key,
+  step: Step,
+) -> Bool {
   can_hold(platform, held) and match step.trigger {
     :position(position) => key.position == position and adds_up(platform, held, :plain, step)
-    :character(character) => Level.all.any(level => {
-      key.output(level) == :character(character) and adds_up(platform, held, level, step)
-    })
+    :character(character) => if is_fallback(layout, key, step) {
+      adds_up(platform, held, :plain, step)
+    } else {
+      Level.all.any(level => {
+        key.output(level) == :character(character) and adds_up(platform, held, level, step)
+      })
+    }
   }
 }
 
+// The system takes this key for the step's letter, since the step is a command, no key types that
+// letter, and a US keyboard has it here.
+pub spec fn is_fallback(layout: Layout, key: Key, step: Step) -> Bool {
+  step.trigger is :character(character)
+    and 'a' <= character <= 'z'
+    and (step.control or step.alt or step.meta or step.primary)
+    and not gives(layout, :character(character))
+    and key.position == "Key{character.upper_ascii()}"
+}
+
 // Pressed in order, the keystrokes complete the shortcut or begin it: each sets off its step.
-pub spec fn leads_to(platform: Platform, keystrokes: [Keystroke], shortcut: Shortcut) -> Bool {
+pub spec fn leads_to(
+  layout: Layout,
+  platform: Platform,
+  keystrokes: [Keystroke],
+  shortcut: Shortcut,
+) -> Bool {
   keystrokes.size <= shortcut.steps.size and every i, keystroke in keystrokes {
-    produces(platform, keystroke.held, keystroke.key, shortcut.steps[i])
+    produces(layout, platform, keystroke.held, keystroke.key, shortcut.steps[i])
   }
 }
 
@@ -87,11 +112,11 @@ spec fn modifier_count(platform: Platform, held: Modifiers) -> Int {
 // works.
 pub spec fn is_simplest(layout: Layout, platform: Platform, found: Keystroke, step: Step) -> Bool {
   layout.keys.has(found.key)
-    and produces(platform, found.held, found.key, step)
-    and holds_nothing_spare(platform, found, step)
+    and produces(layout, platform, found.held, found.key, step)
+    and holds_nothing_spare(layout, platform, found, step)
     and every key in layout.keys {
       every held: Modifiers {
-        if produces(platform, held, key, step) {
+        if produces(layout, platform, held, key, step) {
           if found.key.is_on_keypad() == key.is_on_keypad() {
             modifier_count(platform, found.held) <= modifier_count(platform, held)
           } else {
@@ -105,7 +130,12 @@ pub spec fn is_simplest(layout: Layout, platform: Platform, found: Keystroke, st
 // Counting what's sensed isn't enough, since Windows senses the same for AltGr, Ctrl+Alt and
 // Ctrl+Alt+AltGr. No modifier could be let go, and AltGr is held only on a key that types the
 // character with it, as a US keyboard has no such key.
-spec fn holds_nothing_spare(platform: Platform, found: Keystroke, step: Step) -> Bool {
+spec fn holds_nothing_spare(
+  layout: Layout,
+  platform: Platform,
+  found: Keystroke,
+  step: Step,
+) -> Bool {
   types_with_alt_graph = step.trigger is :character(character) and Level.all.any(level => {
     level.takes_alt_graph and found.key.output(level) == :character(character)
   })
@@ -113,14 +143,14 @@ spec fn holds_nothing_spare(platform: Platform, found: Keystroke, step: Step) ->
   (types_with_alt_graph or not found.held.alt_graph) and every held: Modifiers {
     if held != found.held
         and Modifier.all.all(modifier => found.held.has(modifier) or not held.has(modifier)) {
-      not produces(platform, held, found.key, step)
+      not produces(layout, platform, held, found.key, step)
     }
   }
 }
 
 pub spec fn is_unreachable(layout: Layout, platform: Platform, step: Step) -> Bool {
   every key in layout.keys {
-    every held: Modifiers { not produces(platform, held, key, step) }
+    every held: Modifiers { not produces(layout, platform, held, key, step) }
   }
 }
 
@@ -155,12 +185,15 @@ pub spec fn is_blocked(
 
 // What the obstacle says about the layout or the platform is so, and it bears on this step.
 pub spec fn is_real(layout: Layout, platform: Platform, obstacle: Obstacle, step: Step) -> Bool {
+  falls_back = layout.keys.any(key => is_fallback(layout, key, step))
   match (obstacle, step.trigger) {
     (:no_such_position, :position(position)) => layout.keys.all(key => key.position != position)
-    (:no_such_character, :character(character)) =>
-      not gives(layout, :character(character)) and not gives(layout, :dead(character))
-    (:dead_key, :character(character)) =>
-      not gives(layout, :character(character)) and gives(layout, :dead(character))
+    (:no_such_character, :character(character)) => not gives(layout, :character(character))
+      and not gives(layout, :dead(character))
+      and not falls_back
+    (:dead_key, :character(character)) => not gives(layout, :character(character))
+      and gives(layout, :dead(character))
+      and not falls_back
     (:missing_modifier(modifier), :position(_)) =>
       not platform.modifiers.has(modifier) and asks_for(platform, step, modifier)
     (:missing_modifier(modifier), :character(character)) => not platform.modifiers.has(modifier)

@@ -1,0 +1,48 @@
+// Says when a Latin letter is taken from where a US keyboard has it, as the system does for Ctrl+V
+// on a Russian layout.
+
+import ./layout { Key, Layout, Level }
+import ./shortcut { Step }
+
+// Returns the key that the step falls back to, if it does.
+pub fn fallback_key(layout: Layout, step: Step) -> read Key? {
+  letter = try command_letter(step)
+  us_key(layout, letter)
+}
+
+// Whether that's this key. It only searches the layout if the key is at the right position.
+pub fn falls_back_to(layout: Layout, step: Step, key: Key) -> Bool {
+  command_letter(step) is some(letter)
+    and is_at_us_position(key, letter)
+    and not types(layout, letter)
+}
+
+// A letter from a to z.
+type Letter = Char where 'a' <= it <= 'z'
+
+// A letter that's alone, or has only Shift, is typing and not a command.
+fn command_letter(step: Step) -> Letter? {
+  :character(character) = step.trigger else return none
+  if step.control or step.alt or step.meta or step.primary { Letter.of(character) } else { none }
+}
+
+// Returns the key at the letter's US position, unless the layout types that letter.
+fn us_key(layout: Layout, letter: Letter) -> read Key? {
+  if types(layout, letter) { return none }
+  layout.keys.first_where(key => is_at_us_position(key, letter))
+}
+
+fn types(layout: Layout, letter: Letter) -> Bool {
+  layout.keys.any(key => Level.all.any(level => key.output(level) == :character(letter)))
+}
+
+fn is_at_us_position(key: Key, letter: Letter) -> Bool {
+  key.position.strip_prefix("Key") == capital(letter)
+}
+
+const capitals = "ABCDEFGHIJKLMNOPQRSTUVWXYZ"
+
+fn capital(letter: Letter) -> Str {
+  at = Int(letter) - Int('a')
+  capitals[at..at + 1]
+}
