@@ -100,7 +100,7 @@ spec fn can_press(keyboard: Keyboard, members: [Keystrokes]) -> Bool {
 
 proof fn parts_are_on(keyboard: Keyboard, parts: [Part], members: [Keystrokes]) {
   require covers_exactly(parts, members), can_press(keyboard, members)
-  claim are_on(keyboard.layout, keyboard.platform, parts)
+  claim are_on(keyboard.layout, keyboard.platform, keyboard.letters, parts)
 
   prove every part in parts {
     span = part.last

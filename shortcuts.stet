@@ -52,9 +52,14 @@ pub type UnreachableBinding = sheets.UnreachableBinding
 pub type Clash = clashes.Clash
 
 // One layout on one platform.
-pub type Keyboard { pub readonly layout: Layout, pub readonly platform: Platform }
+pub type Keyboard {
+  pub readonly layout: Layout,
+  pub readonly platform: Platform,
+  // The Latin capitals that labels have besides the layout's own caps, for letters that fall back.
+  pub readonly letters: List<Text>,
+}
   // A label can be read in just one way.
-  claim has_clear_labels(@layout, @platform)
+  claim has_clear_labels(@layout, @platform, @letters)
 
 // Fails if the platform's names would leave a person unsure which keys a label means.
 pub fn Keyboard.new(take layout: Layout, take platform: Platform) -> Keyboard fails NameError {
@@ -64,8 +69,8 @@ pub fn Keyboard.new(take layout: Layout, take platform: Platform) -> Keyboard fa
     identical(result.layout, old layout) and identical(result.platform, old platform)
   }
 
-  names.check_names(layout, platform)
-  Keyboard { layout, platform }
+  letters = names.choose_letters(layout, platform)
+  Keyboard { layout, platform, letters }
 }
 
 // Returns the simplest keys that set off each of the shortcut's steps.

@@ -17,6 +17,15 @@ pub fn falls_back_to(layout: Layout, step: Step, key: Key) -> Bool {
     and not types(layout, letter)
 }
 
+// The capital of each letter that can fall back, in the alphabet's order.
+pub fn fallback_capitals(layout: Layout) -> List<Text> {
+  capitals.char_list().filter_map(big => {
+    letter = try Letter.of(big.lower_ascii())
+    _ = try us_key(layout, letter)
+    "{big}"
+  })
+}
+
 // A letter from a to z.
 type Letter = Char where 'a' <= it <= 'z'
 

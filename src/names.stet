@@ -5,6 +5,7 @@ part proofs/names
 import ./ambiguity { Run, find_ambiguous, is_made_of, is_unambiguous, spelled }
 import ./characters { perceived }
 import ./families { Keys, Part, Range, Series, Span }
+import ./fallback { fallback_capitals }
 import ./keystrokes { Keystroke }
 import ./labels { cap_label }
 import ./layout { Layout }
@@ -44,32 +45,65 @@ fn Ending.label(self, platform: Platform) -> read Label {
   }
 }
 
-// Fails unless each modifier, each of the layout's keys and the group of arrows has a name of its
-// own in every style, and no label that's made of those names can be read in two ways.
-pub fn check_names(layout: Layout, platform: Platform) fails NameError {
+// Checks the keyboard's own names, and returns the capitals that its labels can have as well, for
+// letters that fall back. One that would give a label a second reading is left out, so such a
+// letter never gets a keyboard refused.
+pub fn choose_letters(layout: Layout, platform: Platform) -> List<Text> fails NameError {
   claim never panics
-  claim if succeeds { has_clear_labels(layout, platform) }
+  claim if succeeds { has_clear_labels(layout, platform, result) }
+
+  wanted = fallback_capitals(layout).filter(letter => layout.keys.all(key => key.cap != letter))
+  if not wanted.is_empty() and can_add(layout, platform, wanted) { return wanted }
+
+  var letters = List<Text>()
+  check_names(layout, platform, letters)
+  for letter in wanted {
+    if can_add(layout, platform, letters + [letter]) { letters.push(letter) }
+  }
+
+  letters
+}
+
+fn can_add(layout: Layout, platform: Platform, letters: [Text]) -> Bool {
+  claim if result { has_clear_labels(layout, platform, letters) }
+
+  check_names(layout, platform, letters) catch _ { return false }
+  true
+}
+
+// Fails unless each modifier, each of the layout's keys and the group of arrows has a name of its
+// own in every style, and no label that's made of those names and the letters' can be read in two
+// ways.
+fn check_names(layout: Layout, platform: Platform, letters: [Text]) fails NameError {
+  claim never panics
+  claim if succeeds { has_clear_labels(layout, platform, letters) }
 
   key_labels = layout.keys.map(key => cap_label(platform, key.cap))
   check_each_name(platform.modifiers.values() + key_labels + [platform.arrows])
-  check_labels(layout, platform, Ending.all) catch error {
+
+  // A letter may sound like its own key, so comparing it with the keys is left to `check_labels`.
+  letter_labels = letters.map(letter => cap_label(platform, letter))
+  check_each_name(platform.modifiers.values() + letter_labels + [platform.arrows])
+  check_labels(layout, platform, letters, Ending.all) catch error {
     // If there's a fault that takes no sequence, that's the plainer one to report.
-    check_labels(layout, platform, [:separator, :through])
+    check_labels(layout, platform, letters, [:separator, :through])
     fail error
   }
 }
 
 // Looks at the labels that have only these endings in them.
-fn check_labels(layout: Layout, platform: Platform, endings: [Ending]) fails NameError {
-  proved require every style: Style { has_names(layout, platform, style) }
+fn check_labels(layout: Layout, platform: Platform, letters: [Text], endings: [Ending])
+    fails NameError {
+  proved require every style: Style { has_names(layout, platform, letters, style) }
   claim never panics
-  claim if succeeds and endings == Ending.all { has_clear_labels(layout, platform) }
+  claim if succeeds and endings == Ending.all { has_clear_labels(layout, platform, letters) }
 
-  key_labels = layout.keys.map(key => cap_label(platform, key.cap))
-  perceived_labels = key_labels.map(perceived_name)
+  own_labels = layout.keys.map(key => cap_label(platform, key.cap))
+  key_labels = own_labels + letters.map(letter => cap_label(platform, letter))
+  perceived_own = own_labels.map(perceived_name)
   for at, style in Style.all {
     invariant if endings == Ending.all {
-      every done in Style.all[..at] { is_clear(layout, platform, done) }
+      every done in Style.all[..at] { is_clear(layout, platform, letters, done) }
     }
 
     // A program may compare labels exactly, while a person goes by how they look or sound.
@@ -79,6 +113,8 @@ fn check_labels(layout: Layout, platform: Platform, endings: [Ending]) fails Nam
     pieces = label_pieces(platform, key_labels, exact_endings, style)
     check_pieces(pieces, separator)
 
+    perceived_labels =
+      perceived_own + letters.filter_map(letter => second_name(layout, platform, letter, style))
     perceived_endings = distinct(endings, perceived(separator, style) == perceived(other, style))
     check_pieces(
       label_pieces(platform, perceived_labels, perceived_endings, style)
@@ -86,11 +122,24 @@ fn check_labels(layout: Layout, platform: Platform, endings: [Ending]) fails Nam
       perceived(separator, style),
     )
 
-    prove if endings == Ending.all { is_clear(layout, platform, style) } by {
-      pieces_are_terms(layout, platform, key_labels, exact_endings, style)
-      labels_are_clear(layout, platform, exact_endings, pieces, style)
+    prove if endings == Ending.all { is_clear(layout, platform, letters, style) } by {
+      pieces_are_terms(layout, platform, letters, key_labels, exact_endings, style)
+      labels_are_clear(layout, platform, letters, exact_endings, pieces, style)
     }
   }
+}
+
+// Returns the letter's name as it's perceived, unless that's its own key's name too. V and v sound
+// the same, but that's no second reading if both mean the key at KeyV.
+fn second_name(layout: Layout, platform: Platform, letter: Str, style: Style) -> Label? {
+  name = perceived_name(cap_label(platform, letter))
+  position = "Key{letter}"
+  is_same = layout.keys.any(key => {
+    key.position == position
+      and perceived_name(cap_label(platform, key.cap)).in_style(style) == name.in_style(style)
+  })
+
+  if is_same { none } else { name }
 }
 
 // The two separators mean the same, so it's no second reading if they're written the same.
@@ -166,16 +215,16 @@ fn piece(name: Label, ending: Label, style: Style) -> Text {
 }
 
 // In no style do two different lists of this keyboard's parts have the same text.
-pub spec fn has_clear_labels(layout: Layout, platform: Platform) -> Bool {
-  every style: Style { is_clear(layout, platform, style) }
+pub spec fn has_clear_labels(layout: Layout, platform: Platform, letters: [Text]) -> Bool {
+  every style: Style { is_clear(layout, platform, letters, style) }
 }
 
-spec fn is_clear(layout: Layout, platform: Platform, style: Style) -> Bool {
+spec fn is_clear(layout: Layout, platform: Platform, letters: [Text], style: Style) -> Bool {
   opaque
   every a: List<Part> {
     every b: List<Part> {
-      if are_on(layout, platform, a)
-          and are_on(layout, platform, b)
+      if are_on(layout, platform, letters, a)
+          and are_on(layout, platform, letters, b)
           and parts_text(platform, a, style) == parts_text(platform, b, style) {
         a == b
       }
@@ -184,23 +233,29 @@ spec fn is_clear(layout: Layout, platform: Platform, style: Style) -> Bool {
 }
 
 // The keyboard has each modifier and each key that the parts name.
-pub spec fn are_on(layout: Layout, platform: Platform, parts: [Part]) -> Bool {
+pub spec fn are_on(layout: Layout, platform: Platform, letters: [Text], parts: [Part]) -> Bool {
   every part in parts {
-    can_name(layout, platform, part.earlier) and is_on(layout, platform, part.last)
+    can_name(layout, platform, letters, part.earlier)
+      and is_on(layout, platform, letters, part.last)
   }
 }
 
-spec fn can_name(layout: Layout, platform: Platform, keystrokes: [Keystroke]) -> Bool {
+spec fn can_name(
+  layout: Layout,
+  platform: Platform,
+  letters: [Text],
+  keystrokes: [Keystroke],
+) -> Bool {
   every keystroke in keystrokes {
     has_modifiers(platform, keystroke.held) and layout.keys.has(keystroke.key)
   }
 }
 
-spec fn is_on(layout: Layout, platform: Platform, span: Span) -> Bool {
+spec fn is_on(layout: Layout, platform: Platform, letters: [Text], span: Span) -> Bool {
   has_modifiers(platform, span.held) and match span.keys {
-    :one(cap) => has_cap(layout, cap)
-    :range(range) => has_cap(layout, range.series.caps()[range.first])
-      and has_cap(layout, range.series.caps()[range.last])
+    :one(cap) => has_cap(layout, letters, cap)
+    :range(range) => has_cap(layout, letters, range.series.caps()[range.first])
+      and has_cap(layout, letters, range.series.caps()[range.last])
     :arrows => true
   }
 }
@@ -209,4 +264,10 @@ spec fn has_modifiers(platform: Platform, held: Modifiers) -> Bool {
   Modifier.all.all(modifier => platform.modifiers.has(modifier) or not held.has(modifier))
 }
 
-spec fn has_cap(layout: Layout, cap: Text) -> Bool { layout.keys.any(key => key.cap == cap) }
+spec fn has_cap(layout: Layout, letters: [Text], cap: Text) -> Bool {
+  all_caps(layout, letters).has(cap)
+}
+
+spec fn all_caps(layout: Layout, letters: [Text]) -> [Text] {
+  layout.keys.map(key => key.cap) + letters
+}

@@ -1,8 +1,10 @@
 // Latin letters on layouts that don't type them.
 
-import ../layouts { french }
+import ../layouts { french, german, us }
 import ../platforms { linux, mac, windows }
-import ../shortcuts { Binding, Keyboard, Layout, Modifiers, Platform, Shortcut, Step, Unreachable }
+import ../shortcuts {
+  Binding, Keyboard, Label, Layout, Modifiers, NameError, Platform, Shortcut, Step, Unreachable,
+}
 
 // The letters in its cells are Cyrillic.
 const russian = """
@@ -107,4 +109,42 @@ test "a letter that falls back clashes with whatever else its keys set off" {
   expect clashes(russian, ["Ctrl+м", "Ctrl+C", "Ctrl+V", "Ctrl+KeyV"]) == ["Ctrl+М: 0 2 3"]
   expect clashes(russian, ["Ctrl+л", "Ctrl+K Ctrl+S", "Ctrl+Shift+K"]) == ["Ctrl+Л: 0 1"]
   expect clashes("KeyV м М @", ["@", "Ctrl+Alt+V"]) == ["AltGr+М: 0 1"]
+}
+
+fn letters(table: Str, platform: Platform = windows()) -> Text {
+  keyboard(table, platform).letters.join("")
+}
+
+test "a keyboard has a capital for each letter that can fall back, unless it's a cap already" {
+  platform = each(mac(), windows(), linux())
+  expect letters(russian, platform) == "ABCKSV"
+  expect letters(russian + "KeyX ч Ч v\nKeyZ я Я cap=Z", platform) == "ABCKSX"
+  expect letters(each(us, german, french), platform) == ""
+}
+
+test "a capital is left out if it looks or sounds like another key, or like a modifier" {
+  expect letters(russian + each("Extra V", "Extra dead:v", "Extra cap=V\u{200b}")) == "ABCKS"
+  expect letters("KeyV м М\nKeyB и И cap=v") == "B"
+
+  var emacs = linux()
+  emacs.modifiers[:control].symbols = "C"
+  expect letters(russian, emacs) == "ABKSV"
+}
+
+test "a capital may sound like its own key" {
+  expect letters(each("KeyV dead:v", "KeyV м М cap=v")) == "V"
+}
+
+test "a capital is left out if it has no name, or would make a label read like a key's name" {
+  expect letters(russian + "Extra cap={each("Ctrl+V", "A–V", "K then V", "V or 1")}") == "ABCKS"
+
+  var platform = windows()
+  platform.keys["V"] = Label { symbols: "V", words: "V", spoken: "" }
+  expect letters(russian, platform) == "ABCKS"
+}
+
+test "a keyboard whose own names are at fault is still refused for those" {
+  expect keyboard(russian + "Extra cap=Ctrl+V\nOther cap=Ctrl+М") fails NameError.ambiguous_label(
+    text
+  ) and text == "Ctrl+М"
 }

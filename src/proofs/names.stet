@@ -23,17 +23,28 @@ spec fn piece_texts(
 }
 
 // In the order of `label_pieces`.
-spec fn all_terms(layout: Layout, platform: Platform, endings: [Ending]) -> [Term] {
+spec fn all_terms(
+  layout: Layout,
+  platform: Platform,
+  letters: [Text],
+  endings: [Ending],
+) -> [Term] {
   ending = endings.last() else return modifier_terms(platform.modifiers.keys())
-  keys = layout.keys.map(key => Term.key(key.cap, ending))
-  all_terms(layout, platform, endings[..endings.size - 1])
+  keys = all_caps(layout, letters).map(cap => Term.key(cap, ending))
+  all_terms(layout, platform, letters, endings[..endings.size - 1])
     + if ending == :through { keys } else { keys + [Term.arrows(ending)] }
 }
 
-spec fn is_known(layout: Layout, platform: Platform, endings: [Ending], term: Term) -> Bool {
+spec fn is_known(
+  layout: Layout,
+  platform: Platform,
+  letters: [Text],
+  endings: [Ending],
+  term: Term,
+) -> Bool {
   match term {
     :modifier(modifier) => platform.modifiers.has(modifier)
-    :key(cap, ending) => has_cap(layout, cap) and endings.has(ending)
+    :key(cap, ending) => has_cap(layout, letters, cap) and endings.has(ending)
     :arrows(ending) => ending != :through and endings.has(ending)
   }
 }
@@ -63,11 +74,12 @@ spec fn said(platform: Platform, terms: [Term], style: Style) -> [u8] {
 spec fn are_pieces(
   layout: Layout,
   platform: Platform,
+  letters: [Text],
   endings: [Ending],
   pieces: [Text],
   style: Style,
 ) -> Bool {
-  terms = all_terms(layout, platform, endings)
+  terms = all_terms(layout, platform, letters, endings)
   pieces.size == terms.size
     and every i in 0..terms.size { pieces[i] == term_text(platform, terms[i], style) }
     and endings.has(:separator)
@@ -78,9 +90,9 @@ spec fn are_pieces(
 }
 
 // Otherwise a label could be as blank as that of an empty family.
-spec fn has_names(layout: Layout, platform: Platform, style: Style) -> Bool {
+spec fn has_names(layout: Layout, platform: Platform, letters: [Text], style: Style) -> Bool {
   platform.arrows.in_style(style).size > 0
-    and layout.keys.all(key => key_name(platform, key.cap, style).size > 0)
+    and all_caps(layout, letters).all(cap => key_name(platform, cap, style).size > 0)
 }
 
 spec fn modifier_terms(modifiers: [Modifier]) -> [Term] {
@@ -135,137 +147,159 @@ spec fn separator_of(platform: Platform, parts: [Part], style: Style) -> Ending 
 proof fn pieces_are_terms(
   layout: Layout,
   platform: Platform,
+  letters: [Text],
   key_labels: [Label],
   endings: [Ending],
   style: Style,
 ) {
-  require key_labels.size == layout.keys.size
-  require every i, key in layout.keys { key_labels[i] == cap_label(platform, key.cap) }
+  require key_labels.size == all_caps(layout, letters).size
+  require every i, cap in all_caps(layout, letters) { key_labels[i] == cap_label(platform, cap) }
   claim piece_texts(platform, key_labels, endings, style)
-    == texts_of(platform, all_terms(layout, platform, endings), style)
+    == texts_of(platform, all_terms(layout, platform, letters, endings), style)
   decreases endings.size
 
   if endings.size > 0 {
-    pieces_are_terms(layout, platform, key_labels, endings[..endings.size - 1], style)
+    pieces_are_terms(layout, platform, letters, key_labels, endings[..endings.size - 1], style)
   }
 }
 
 proof fn labels_are_clear(
   layout: Layout,
   platform: Platform,
+  letters: [Text],
   endings: [Ending],
   pieces: [Text],
   style: Style,
 ) {
-  require are_pieces(layout, platform, endings, pieces, style), is_unambiguous(pieces)
-  require has_names(layout, platform, style)
-  claim is_clear(layout, platform, style)
+  require are_pieces(layout, platform, letters, endings, pieces, style), is_unambiguous(pieces)
+  require has_names(layout, platform, letters, style)
+  claim is_clear(layout, platform, letters, style)
 
   prove every a: List<Part> {
     every b: List<Part> {
-      if are_on(layout, platform, a)
-          and are_on(layout, platform, b)
+      if are_on(layout, platform, letters, a)
+          and are_on(layout, platform, letters, b)
           and parts_text(platform, a, style) == parts_text(platform, b, style) {
         a == b
       }
     }
   } by {
-    text_gives_parts(layout, platform, endings, pieces, style, a, b)
+    text_gives_parts(layout, platform, letters, endings, pieces, style, a, b)
   }
 }
 
 proof fn text_gives_parts(
   layout: Layout,
   platform: Platform,
+  letters: [Text],
   endings: [Ending],
   pieces: [Text],
   style: Style,
   a: [Part],
   b: [Part],
 ) {
-  require are_pieces(layout, platform, endings, pieces, style), is_unambiguous(pieces)
-  require has_names(layout, platform, style)
-  require are_on(layout, platform, a), are_on(layout, platform, b)
+  require are_pieces(layout, platform, letters, endings, pieces, style), is_unambiguous(pieces)
+  require has_names(layout, platform, letters, style)
+  require are_on(layout, platform, letters, a), are_on(layout, platform, letters, b)
   require parts_text(platform, a, style) == parts_text(platform, b, style)
   claim a == b
 
   between_a = separator_of(platform, a, style)
   between_b = separator_of(platform, b, style)
-  terms_are_known(layout, platform, endings, a, between_a)
-  terms_are_known(layout, platform, endings, b, between_b)  // So both texts are runs of the pieces.
+  terms_are_known(layout, platform, letters, endings, a, between_a)
+
+  // So both texts are runs of the pieces.
+  terms_are_known(layout, platform, letters, endings, b, between_b)
   terms_spell_text(platform, a, between_a, style)
   terms_spell_text(platform, b, between_b, style)  // So both runs spell the same text.
-  text_is_not_empty(layout, platform, a, style)
-  text_is_not_empty(layout, platform, b, style)
+  text_is_not_empty(layout, platform, letters, a, style)
+  text_is_not_empty(layout, platform, letters, b, style)
   if a.size > 0 and b.size > 0 {
     text_gives_terms(
       layout,
       platform,
+      letters,
       endings,
       pieces,
       style,
       terms_of(platform, a, between_a),
       terms_of(platform, b, between_b),
     )
-    terms_give_parts(layout, platform, a, between_a, b, between_b)
+    terms_give_parts(layout, platform, letters, a, between_a, b, between_b)
   }
 }
 
 proof fn terms_are_known(
   layout: Layout,
   platform: Platform,
+  letters: [Text],
   endings: [Ending],
   parts: [Part],
   between: Ending,
 ) {
-  require are_on(layout, platform, parts), separates(between), endings.has(between)
+  require are_on(layout, platform, letters, parts), separates(between), endings.has(between)
   require endings.has(:separator), endings.has(:through), endings.has(:step_joiner)
   claim every term in terms_of(platform, parts, between) {
-    is_known(layout, platform, endings, term)
+    is_known(layout, platform, letters, endings, term)
   }
 
   decreases parts.size
 
   if parts.size > 0 {
     ending: Ending = if parts.size == 1 { :separator } else { between }
-    part_is_known(layout, platform, endings, parts[0].earlier, parts[0].last, ending)
-    terms_are_known(layout, platform, endings, parts[1..], between)
+    part_is_known(layout, platform, letters, endings, parts[0].earlier, parts[0].last, ending)
+    terms_are_known(layout, platform, letters, endings, parts[1..], between)
   }
 }
 
 proof fn part_is_known(
   layout: Layout,
   platform: Platform,
+  letters: [Text],
   endings: [Ending],
   earlier: [Keystroke],
   last: Span,
   ending: Ending,
 ) {
-  require can_name(layout, platform, earlier), is_on(layout, platform, last), separates(ending)
+  require can_name(layout, platform, letters, earlier),
+    is_on(layout, platform, letters, last),
+    separates(ending)
   require endings.has(ending), endings.has(:through), endings.has(:step_joiner)
   claim every term in part_terms(platform, earlier, last, ending) {
-    is_known(layout, platform, endings, term)
+    is_known(layout, platform, letters, endings, term)
   }
 
   decreases earlier.size
 
   if earlier.size > 0 {
-    part_is_known(layout, platform, endings, earlier[1..], last, ending)
+    part_is_known(layout, platform, letters, endings, earlier[1..], last, ending)
   }
 }
 
-proof fn known_is_listed(layout: Layout, platform: Platform, endings: [Ending], term: Term) {
-  require is_known(layout, platform, endings, term)
-  claim all_terms(layout, platform, endings).has(term)
+proof fn known_is_listed(
+  layout: Layout,
+  platform: Platform,
+  letters: [Text],
+  endings: [Ending],
+  term: Term,
+) {
+  require is_known(layout, platform, letters, endings, term)
+  claim all_terms(layout, platform, letters, endings).has(term)
   decreases endings.size
 
-  if endings.size > 0 and is_known(layout, platform, endings[..endings.size - 1], term) {
-    known_is_listed(layout, platform, endings[..endings.size - 1], term)
+  if endings.size > 0 and is_known(layout, platform, letters, endings[..endings.size - 1], term) {
+    known_is_listed(layout, platform, letters, endings[..endings.size - 1], term)
   }
 }
 
-proof fn text_is_not_empty(layout: Layout, platform: Platform, parts: [Part], style: Style) {
-  require has_names(layout, platform, style), are_on(layout, platform, parts)
+proof fn text_is_not_empty(
+  layout: Layout,
+  platform: Platform,
+  letters: [Text],
+  parts: [Part],
+  style: Style,
+) {
+  require has_names(layout, platform, letters, style), are_on(layout, platform, letters, parts)
   claim (parts_text(platform, parts, style).size > 0) == (parts.size > 0)
 
   if parts.size > 0 {
@@ -365,24 +399,25 @@ proof fn join_from_front(texts: [[u8]], between: [u8]) {
 proof fn text_gives_terms(
   layout: Layout,
   platform: Platform,
+  letters: [Text],
   endings: [Ending],
   pieces: [Text],
   style: Style,
   a: [Term],
   b: [Term],
 ) {
-  require are_pieces(layout, platform, endings, pieces, style), is_unambiguous(pieces)
-  require every term in a { is_known(layout, platform, endings, term) }
-  require every term in b { is_known(layout, platform, endings, term) }
+  require are_pieces(layout, platform, letters, endings, pieces, style), is_unambiguous(pieces)
+  require every term in a { is_known(layout, platform, letters, endings, term) }
+  require every term in b { is_known(layout, platform, letters, endings, term) }
   require said(platform, a, style) == said(platform, b, style)
   claim a == b
 
-  prove every term in a { all_terms(layout, platform, endings).has(term) } by {
-    known_is_listed(layout, platform, endings, term)
+  prove every term in a { all_terms(layout, platform, letters, endings).has(term) } by {
+    known_is_listed(layout, platform, letters, endings, term)
   }
 
-  prove every term in b { all_terms(layout, platform, endings).has(term) } by {
-    known_is_listed(layout, platform, endings, term)  // The same goes for the second run.
+  prove every term in b { all_terms(layout, platform, letters, endings).has(term) } by {
+    known_is_listed(layout, platform, letters, endings, term)  // The same goes for the second run.
   }
 
   first = Run { pieces: texts_of(platform, a, style) }
@@ -395,12 +430,13 @@ proof fn text_gives_terms(
 proof fn terms_give_parts(
   layout: Layout,
   platform: Platform,
+  letters: [Text],
   a: [Part],
   between_a: Ending,
   b: [Part],
   between_b: Ending,
 ) {
-  require are_on(layout, platform, a), are_on(layout, platform, b)
+  require are_on(layout, platform, letters, a), are_on(layout, platform, letters, b)
   require separates(between_a), separates(between_b)
   require terms_of(platform, a, between_a) == terms_of(platform, b, between_b)
   claim a == b
@@ -410,6 +446,7 @@ proof fn terms_give_parts(
     parts_agree(
       layout,
       platform,
+      letters,
       Rest {
         earlier: a[0].earlier,
         last: a[0].last,
@@ -423,19 +460,19 @@ proof fn terms_give_parts(
         after: terms_of(platform, b[1..], between_b),
       },
     )
-    terms_give_parts(layout, platform, a[1..], between_a, b[1..], between_b)
+    terms_give_parts(layout, platform, letters, a[1..], between_a, b[1..], between_b)
   }
 }
 
 // What's left to read of a label, from some step of one of its parts.
 spec data Rest { earlier: List<Keystroke>, last: Span, ending: Ending, after: List<Term> }
 
-proof fn parts_agree(layout: Layout, platform: Platform, a: Rest, b: Rest) {
-  require can_name(layout, platform, a.earlier),
-    is_on(layout, platform, a.last),
+proof fn parts_agree(layout: Layout, platform: Platform, letters: [Text], a: Rest, b: Rest) {
+  require can_name(layout, platform, letters, a.earlier),
+    is_on(layout, platform, letters, a.last),
     separates(a.ending)
-  require can_name(layout, platform, b.earlier),
-    is_on(layout, platform, b.last),
+  require can_name(layout, platform, letters, b.earlier),
+    is_on(layout, platform, letters, b.last),
     separates(b.ending)
   require part_terms(platform, a.earlier, a.last, a.ending) + a.after
     == part_terms(platform, b.earlier, b.last, b.ending) + b.after
@@ -449,6 +486,7 @@ proof fn parts_agree(layout: Layout, platform: Platform, a: Rest, b: Rest) {
     parts_agree(
       layout,
       platform,
+      letters,
       Rest { ..a, earlier: a.earlier[1..] },
       Rest { ..b, earlier: b.earlier[1..] },
     )
