@@ -2,7 +2,7 @@
 
 import ./shortcuts { Keyboard, Keystrokes, Label, Shortcut, Style }
 import ./src/families { Part, Span }
-import ./src/names { are_on }
+import ./src/names { are_on, has_key }
 import ./src/pressing { can_hold }
 import ./src/reading {
   covers_exactly, is_family_label, is_shortcut_label, join_ends_each, keystroke_text, part_text,
@@ -93,7 +93,8 @@ pub proof fn labels_read_apart(
 spec fn can_press(keyboard: Keyboard, members: [Keystrokes]) -> Bool {
   every member in members {
     every keystroke in member {
-      keyboard.layout.keys.has(keystroke.key) and can_hold(keyboard.platform, keystroke.held)
+      has_key(keyboard.layout, keyboard.letters, keystroke)
+        and can_hold(keyboard.platform, keystroke.held)
     }
   }
 }
@@ -118,7 +119,7 @@ proof fn is_a_family_of_one(keyboard: Keyboard, label: Label, keystrokes: Keystr
   claim is_family_label(keyboard.platform, label, [keystrokes])
 
   last = keystrokes[keystrokes.size - 1]
-  span = Span { held: last.held, keys: :one(last.key.cap) }
+  span = Span { held: last.held, keys: :one(last.cap()) }
   parts: List<Part> = [Part { earlier: keystrokes[..keystrokes.size - 1], last: span }]
   prove every style: Style {
     label.in_style(style) == parts_text(keyboard.platform, parts, style)

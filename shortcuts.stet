@@ -83,7 +83,7 @@ pub fn Keyboard.keystrokes(self, shortcut: Shortcut) -> Keystrokes fails Unreach
       and is_blocked(@layout, @platform, error.shortcut, error.step, error.obstacle)
   }
 
-  keystrokes.keystrokes_for(@layout, @platform, shortcut)
+  keystrokes.keystrokes_for(@layout, @platform, @letters, shortcut)
     else fail keystrokes.why_unreachable(@layout, @platform, shortcut)
 }
 
@@ -176,5 +176,5 @@ pub fn Keyboard.sheet(self, bindings: [Binding]) -> Sheet {
     }
   }
 
-  sheets.make_sheet(@layout, @platform, bindings)
+  sheets.make_sheet(@layout, @platform, @letters, bindings)
 }

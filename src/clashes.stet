@@ -17,20 +17,25 @@ import ./shortcut { Binding }
 pub data Clash { keystrokes: Keystrokes, label: Label, bindings: List<Binding> }
 
 // The clashes come in the order of the first bindings that have their keystrokes.
-pub fn find_clashes(layout: Layout, platform: Platform, bindings: [Binding]) -> List<Clash> {
+pub fn find_clashes(
+  layout: Layout,
+  platform: Platform,
+  letters: [Text],
+  bindings: [Binding],
+) -> List<Clash> {
   spec candidates = reachable_among(layout, platform, bindings)
 
   // Each clash is real, and is on keys that some label gives or starts with.
   claim every clash in result {
     is_real_clash(layout, platform, clash, candidates) and any binding in bindings {
-      keystrokes_for(layout, platform, binding.shortcut) is some(keystrokes)
+      keystrokes_for(layout, platform, letters, binding.shortcut) is some(keystrokes)
         and clash.keystrokes.is_prefix_of(keystrokes)
     }
   }
 
   // None is missed.
   claim every binding in bindings {
-    if keystrokes_for(layout, platform, binding.shortcut) is some(keystrokes) {
+    if keystrokes_for(layout, platform, letters, binding.shortcut) is some(keystrokes) {
       every count in 1..keystrokes.size + 1 {
         is_accounted_for(layout, platform, keystrokes[..count], candidates, result)
       }
@@ -43,18 +48,18 @@ pub fn find_clashes(layout: Layout, platform: Platform, bindings: [Binding]) -> 
   for at, binding in bindings {
     invariant reachable == reachable_among(layout, platform, bindings[..at])
     invariant every done in bindings[..at] {
-      if keystrokes_for(layout, platform, done.shortcut) is some(keystrokes) {
+      if keystrokes_for(layout, platform, letters, done.shortcut) is some(keystrokes) {
         labeled.has(keystrokes)
       }
     }
 
     invariant every keystrokes in labeled {
       any done in bindings {
-        keystrokes_for(layout, platform, done.shortcut) == keystrokes
+        keystrokes_for(layout, platform, letters, done.shortcut) == keystrokes
       }
     }
 
-    labeled.push(keystrokes_for(layout, platform, binding.shortcut) else continue)
+    labeled.push(keystrokes_for(layout, platform, letters, binding.shortcut) else continue)
     reachable.push(binding)
   }
 
@@ -173,11 +178,15 @@ fn add_clashes(
   }
 }
 
-// AltGr+Q and Ctrl+Alt+Q are one press on Windows, so they make one clash.
+// AltGr+Q and Ctrl+Alt+Q are one press on Windows, so they make one clash. So do Ctrl+V and Ctrl+М
+// on a Russian layout.
 fn as_sensed(platform: Platform, keystrokes: [Keystroke]) -> List<Keystroke> {
   claim result == sensed_presses(platform, keystrokes)
 
-  keystrokes.map(keystroke => Keystroke { ..keystroke, held: platform.sensed(keystroke.held) })
+  keystrokes.map(keystroke => Keystroke {
+    held: platform.sensed(keystroke.held),
+    key: keystroke.key,
+  })
 }
 
 pub spec fn reachable_among(layout: Layout, platform: Platform, bindings: [Binding]) -> [Binding] {

@@ -4,7 +4,7 @@ import ../platforms { linux, mac, windows }
 // Names each shortcut's command by its index, and gives each clash as in "Ctrl+S: 0 2".
 fn clashes(table: Str, platform: Platform, shortcuts: [Str]) -> List<Text> {
   bindings = List.filled_by(shortcuts.size, i => Binding.parse("{i}", shortcuts[i]))
-  find_clashes(Layout.parse(table), platform, bindings).map(clash => {
+  find_clashes(Layout.parse(table), platform, [], bindings).map(clash => {
     "{clash.label.words}: {clash.bindings.map(binding => binding.command).join(" ")}"
   })
 }

@@ -4,13 +4,16 @@
 import ./layout { Key, Layout, Level }
 import ./shortcut { Step }
 
-// Returns the key that the step falls back to, if it does.
-pub fn fallback_key(layout: Layout, step: Step) -> read Key? {
+// The key at a letter's US position, and the capital that a US keyboard shows there.
+pub data Fallback { key: read Key, capital: Str }
+
+// Returns where the step falls back to, if it does.
+pub fn fall_back(layout: Layout, step: Step) -> Fallback? {
   letter = try command_letter(step)
-  us_key(layout, letter)
+  Fallback { key: try us_key(layout, letter), capital: capital(letter) }
 }
 
-// Whether that's this key. It only searches the layout if the key is at the right position.
+// Whether that's to this key. It only searches the layout if the key is at the right position.
 pub fn falls_back_to(layout: Layout, step: Step, key: Key) -> Bool {
   command_letter(step) is some(letter)
     and is_at_us_position(key, letter)

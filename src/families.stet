@@ -51,9 +51,9 @@ pub spec fn Span.covers(self, held: Modifiers, cap: Text) -> Bool {
 }
 
 fn Span.has(self, keystroke: Keystroke) -> Bool {
-  claim result == @covers(keystroke.held, keystroke.key.cap)
+  claim result == @covers(keystroke.held, keystroke.cap())
 
-  cap = keystroke.key.cap
+  cap = keystroke.cap()
   @held == keystroke.held and match @keys {
     :one(only) => cap == only
     :range(range) => range.series.caps()[range.first..range.last + 1].has(cap)
@@ -67,7 +67,7 @@ pub data Part { earlier: List<Keystroke>, last: Span }
 // Whether a reader of the part's label would take it to include these keystrokes.
 pub spec fn Part.covers(self, member: Keystrokes) -> Bool {
   last = member[member.size - 1]
-  member[..member.size - 1] == @earlier and @last.covers(last.held, last.key.cap)
+  member[..member.size - 1] == @earlier and @last.covers(last.held, last.cap())
 }
 
 // The parts come in the order of their earliest members.
@@ -138,7 +138,7 @@ pub spec fn covers_only(part: Part, members: [Keystrokes]) -> Bool {
         last = member[member.size - 1]
         member[..member.size - 1] == part.earlier
           and last.held == part.last.held
-          and last.key.cap == cap
+          and last.cap() == cap
       }
     }
   }
@@ -147,17 +147,17 @@ pub spec fn covers_only(part: Part, members: [Keystrokes]) -> Bool {
 spec fn spans_only(span: Span, members: [Keystroke]) -> Bool {
   every cap: Text {
     if span.covers(span.held, cap) {
-      any member in members { member.held == span.held and member.key.cap == cap }
+      any member in members { member.held == span.held and member.cap() == cap }
     }
   }
 }
 
 fn widest_span(member: Keystroke, members: [Keystroke]) -> Span {
   proved require members.has(member)
-  claim result.covers(member.held, member.key.cap) and spans_only(result, members)
+  claim result.covers(member.held, member.cap()) and spans_only(result, members)
 
   held = member.held
-  cap = member.key.cap
+  cap = member.cap()
   if arrow_caps.has(cap) and arrow_caps.all(arrow => is_member(members, held, arrow)) {
     return Span { held, keys: :arrows }
   }
@@ -177,5 +177,5 @@ fn widest_span(member: Keystroke, members: [Keystroke]) -> Span {
 }
 
 fn is_member(members: [Keystroke], held: Modifiers, cap: Text) -> Bool {
-  members.any(member => member.held == held and member.key.cap == cap)
+  members.any(member => member.held == held and member.cap() == cap)
 }

@@ -1,6 +1,6 @@
 // Finds the simplest keystrokes for a shortcut, or says why there are none.
 
-import ./fallback { fallback_key, falls_back_to }
+import ./fallback { Fallback, fall_back, falls_back_to }
 import ./layout { Key, Layout, Level }
 import ./modifiers { Modifier, Modifiers }
 import ./platform { Platform }
@@ -10,7 +10,17 @@ import ./pressing {
 import ./shortcut { Shortcut, Step }
 
 // One key, and the modifier keys to hold while it's pressed.
-pub data Keystroke { held: Modifiers, key: Key }
+pub data Keystroke {
+  held: Modifiers,
+  key: Key,
+  // The Latin capital that stands in for the key's cap, if the step fell back to this key.
+  letter: Text? = none,
+}
+
+// What a label calls the key.
+pub fn Keystroke.cap(self) -> read Text {
+  if @letter is some(letter) { letter } else { @key.cap }
+}
 
 // What to press for a shortcut: one keystroke for each of its steps.
 pub type Keystrokes = List<Keystroke> where it.size > 0
@@ -47,8 +57,14 @@ pub Unreachable is Shown {
   }
 }
 
-// Returns each step's simplest keystroke, or none if any step has none.
-pub fn keystrokes_for(layout: Layout, platform: Platform, shortcut: Shortcut) -> Keystrokes? {
+// Returns each step's simplest keystroke, or none if any step has none. A letter that falls back
+// goes by its key's own cap unless it's one of `letters`.
+pub fn keystrokes_for(
+  layout: Layout,
+  platform: Platform,
+  letters: [Text],
+  shortcut: Shortcut,
+) -> Keystrokes? {
   claim match result {
     some(found) => are_simplest(layout, platform, found, shortcut)
     none => not is_reachable(layout, platform, shortcut.steps)
@@ -56,7 +72,12 @@ pub fn keystrokes_for(layout: Layout, platform: Platform, shortcut: Shortcut) ->
 
   var found = List<Keystroke>()
   found.reserve_exact(shortcut.steps.size)
-  for step in shortcut.steps { found.push(try simplest(layout, platform, step)) }
+  for step in shortcut.steps {
+    var keystroke = try simplest(layout, platform, step)
+    if keystroke.letter is some(letter) and not letters.has(letter) { keystroke.letter = none }
+    found.push(keystroke)
+  }
+
   found
 }
 
@@ -97,9 +118,9 @@ pub fn simplest(layout: Layout, platform: Platform, step: Step) -> Keystroke? {
     }
   }
 
-  key = try fallback_key(layout, step)
+  Fallback { key, capital } = try fall_back(layout, step)
   if obstacle_at(platform, step, :plain) is not none { return none }
-  Keystroke { held: step_keys(platform, step), key }
+  Keystroke { held: step_keys(platform, step), key, letter: capital }
 }
 
 // Says why a step has no keystroke. If the layout has its character more than once, that's
@@ -115,7 +136,7 @@ pub fn obstacle(layout: Layout, platform: Platform, step: Step) -> Obstacle {
     }
   }
 
-  if fallback_key(layout, step) is not none {
+  if fall_back(layout, step) is not none {
     return obstacle_at(platform, step, :plain) else panic("the step can be pressed")
   }
 

@@ -59,7 +59,7 @@ fn keystroke_label(platform: Platform, keystroke: Keystroke) -> Label {
     result.in_style(style) == keystroke_text(platform, keystroke, style)
   }
 
-  with_modifiers(platform, keystroke.held, cap_label(platform, keystroke.key.cap))
+  with_modifiers(platform, keystroke.held, cap_label(platform, keystroke.cap()))
 }
 
 fn keys_label(platform: Platform, keys: Keys) -> Label {

@@ -247,8 +247,18 @@ spec fn can_name(
   keystrokes: [Keystroke],
 ) -> Bool {
   every keystroke in keystrokes {
-    has_modifiers(platform, keystroke.held) and layout.keys.has(keystroke.key)
+    has_modifiers(platform, keystroke.held) and has_key(layout, letters, keystroke)
   }
+}
+
+// The layout has the key, and a letter that stands in for its cap is that key's alone.
+pub spec fn has_key(layout: Layout, letters: [Text], keystroke: Keystroke) -> Bool {
+  layout.keys.has(keystroke.key)
+    and if keystroke.letter is some(letter) {
+      letters.has(letter)
+        and keystroke.key.position == "Key" + letter
+        and layout.keys.all(key => key.cap != letter)
+    }
 }
 
 spec fn is_on(layout: Layout, platform: Platform, letters: [Text], span: Span) -> Bool {

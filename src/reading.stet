@@ -19,7 +19,7 @@ pub spec fn is_shortcut_label(platform: Platform, label: Label, keystrokes: [Key
 
 // The held modifiers in the platform's order, and then the key.
 pub spec fn keystroke_text(platform: Platform, keystroke: Keystroke, style: Style) -> [u8] {
-  modifiers_text(platform, keystroke.held, style) + key_name(platform, keystroke.key.cap, style)
+  modifiers_text(platform, keystroke.held, style) + key_name(platform, keystroke.cap(), style)
 }
 
 // The label is some parts written out, and they cover all of the members and nothing else.

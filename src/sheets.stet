@@ -32,12 +32,17 @@ pub UnreachableBinding is Shown {
 }
 
 // The rest of its claims are on Keyboard.sheet.
-pub fn make_sheet(layout: Layout, platform: Platform, bindings: [Binding]) -> Sheet {
+pub fn make_sheet(
+  layout: Layout,
+  platform: Platform,
+  letters: [Text],
+  bindings: [Binding],
+) -> Sheet {
   claim every i in 0..bindings.size {
     every j in 0..bindings.size {
       if i != j
-          and keystrokes_for(layout, platform, bindings[i].shortcut) is some(shorter)
-          and keystrokes_for(layout, platform, bindings[j].shortcut) is some(longer)
+          and keystrokes_for(layout, platform, letters, bindings[i].shortcut) is some(shorter)
+          and keystrokes_for(layout, platform, letters, bindings[j].shortcut) is some(longer)
           and shorter.is_prefix_of(longer) {
         any clash in result.clashes {
           clash.bindings.has(bindings[i]) and clash.bindings.has(bindings[j])
@@ -45,22 +50,27 @@ pub fn make_sheet(layout: Layout, platform: Platform, bindings: [Binding]) -> Sh
       }
     }
   } by {
-    if keystrokes_for(layout, platform, bindings[i].shortcut) is some(shorter)
-        and keystrokes_for(layout, platform, bindings[j].shortcut) is some(longer) {
+    if keystrokes_for(layout, platform, letters, bindings[i].shortcut) is some(shorter)
+        and keystrokes_for(layout, platform, letters, bindings[j].shortcut) is some(longer) {
       both_are_named(layout, platform, bindings, i, j, shorter, longer, result.clashes)
     }
   }
 
   Sheet {
-    rows: make_rows(layout, platform, bindings),
+    rows: make_rows(layout, platform, letters, bindings),
     unreachable: find_unreachable(layout, platform, bindings),
-    clashes: find_clashes(layout, platform, bindings),
+    clashes: find_clashes(layout, platform, letters, bindings),
   }
 }
 
-fn make_rows(layout: Layout, platform: Platform, bindings: [Binding]) -> List<Row> {
+fn make_rows(
+  layout: Layout,
+  platform: Platform,
+  letters: [Text],
+  bindings: [Binding],
+) -> List<Row> {
   claim every binding in bindings {
-    if keystrokes_for(layout, platform, binding.shortcut) is some(pressed) {
+    if keystrokes_for(layout, platform, letters, binding.shortcut) is some(pressed) {
       result.any(row => row.command == binding.command and row.keystrokes.has(pressed))
     }
   }
@@ -69,7 +79,7 @@ fn make_rows(layout: Layout, platform: Platform, bindings: [Binding]) -> List<Ro
     every pressed in row.keystrokes {
       any binding in bindings {
         binding.command == row.command
-          and keystrokes_for(layout, platform, binding.shortcut) == pressed
+          and keystrokes_for(layout, platform, letters, binding.shortcut) == pressed
       }
     }
   }
@@ -79,16 +89,25 @@ fn make_rows(layout: Layout, platform: Platform, bindings: [Binding]) -> List<Ro
 
   bindings
     .group_by(binding => binding.command)
-    .map((command, members) => make_row(layout, platform, command, members))
+    .map((command, members) => make_row(layout, platform, letters, command, members))
 }
 
-fn make_row(layout: Layout, platform: Platform, command: Text, members: [Binding]) -> Row {
+fn make_row(
+  layout: Layout,
+  platform: Platform,
+  letters: [Text],
+  command: Text,
+  members: [Binding],
+) -> Row {
   claim result.command == command and is_labeled(platform, result)
   claim every pressed in result.keystrokes {
-    any member in members { keystrokes_for(layout, platform, member.shortcut) == pressed }
+    any member in members {
+      keystrokes_for(layout, platform, letters, member.shortcut) == pressed
+    }
   }
 
-  keystrokes = members.filter_map(member => keystrokes_for(layout, platform, member.shortcut))
+  keystrokes =
+    members.filter_map(member => keystrokes_for(layout, platform, letters, member.shortcut))
   label: Label? = if keystrokes.is_empty() { none } else { family_label(platform, keystrokes) }
 
   Row { command, keystrokes, label }

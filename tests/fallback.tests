@@ -48,6 +48,23 @@ test "a letter that no key types is pressed at its US position, with just its ow
   expect keys(russian, "Alt+A") == [(Modifiers { alt: true }, "KeyA")]
 }
 
+test "its label gives the Latin capital, in all three styles" {
+  paste = Shortcut.parse("Primary+V")
+  expect keyboard(russian).label(paste)
+    == Label { symbols: "Ctrl+V", words: "Ctrl+V", spoken: "Control V" }
+  expect keyboard(russian, mac()).label(paste)
+    == Label { symbols: "⌘V", words: "Command-V", spoken: "Command V" }
+  expect words(russian, "Ctrl+Shift+S") == "Ctrl+Shift+S"
+  expect words(russian, "Alt+A") == "Alt+A"
+}
+
+test "its keystroke has the layout's own key, and the capital beside it" {
+  sample = keyboard(russian)
+  [keystroke] = sample.keystrokes(Shortcut.parse("Ctrl+V")) else panic("not one step")
+  expect sample.layout.keys.has(keystroke.key) and keystroke.key.cap == "М"
+  expect keystroke.letter == "V" and keystroke.cap() == "V"
+}
+
 test "the layout's own characters and positions keep their labels" {
   expect words(russian, "Ctrl+л") == "Ctrl+Л"
   expect words(russian, "Ctrl+KeyB") == "Ctrl+И"
@@ -73,6 +90,8 @@ test "nothing else falls back" {
 
 test "each step of a sequence falls back by itself" {
   expect keys(russian, "Ctrl+K Ctrl+S") == [(control, "KeyK"), (control, "KeyS")]
+  expect words(russian, "Ctrl+K Ctrl+S") == "Ctrl+K then Ctrl+S"
+  expect words(russian, "Ctrl+K Ctrl+ы") == "Ctrl+K then Ctrl+Ы"
   expect words(russian, "Ctrl+K v") fails Unreachable { step: 2, obstacle: :no_such_character, .. }
 }
 
@@ -81,11 +100,12 @@ test "a letter that the layout types doesn't fall back, even if it can't be pres
   expect words(table, "Ctrl+V", linux()) == "Ctrl+AltGr+Ч"
   expect words(table, "Ctrl+V") fails Unreachable { obstacle: :modifier_in_use(:control), .. }
   expect keys(table, "Ctrl+X", each(windows(), linux())) == [(control, "KeyX")]
+  expect words(table, "Ctrl+X", each(windows(), linux())) == "Ctrl+X"
 }
 
 test "a capital or a dead key doesn't keep a letter from falling back" {
-  table = each("KeyV ה V", "KeyV м М dead:v")
-  expect keys(table, "Ctrl+V") == [(control, "KeyV")]
+  table = russian.replace("м  М", each("ה V", "м М dead:v", "dead:v", "V"))
+  expect keys(table, "Ctrl+V") == [(control, "KeyV")] and words(table, "Ctrl+V") == "Ctrl+V"
   expect keys("KeyV dead:v", "v") fails Unreachable { obstacle: :dead_key, .. }
   expect keys("KeyX dead:v", "Ctrl+V") fails Unreachable { obstacle: :dead_key, .. }
 }
@@ -107,8 +127,55 @@ test "a letter that falls back still needs the platform to have its modifiers" {
 
 test "a letter that falls back clashes with whatever else its keys set off" {
   expect clashes(russian, ["Ctrl+м", "Ctrl+C", "Ctrl+V", "Ctrl+KeyV"]) == ["Ctrl+М: 0 2 3"]
+  expect clashes(russian, ["Ctrl+V", "Ctrl+м"]) == ["Ctrl+V: 0 1"]
+  expect clashes(russian, ["Ctrl+K Ctrl+ы", "Ctrl+л Ctrl+S"]) == ["Ctrl+K then Ctrl+Ы: 0 1"]
   expect clashes(russian, ["Ctrl+л", "Ctrl+K Ctrl+S", "Ctrl+Shift+K"]) == ["Ctrl+Л: 0 1"]
   expect clashes("KeyV м М @", ["@", "Ctrl+Alt+V"]) == ["AltGr+М: 0 1"]
+}
+
+test "a sheet condenses letters that fall back" {
+  bindings = ["C", "V", "A", "B"].map(letter => Binding.parse("Pick", "Ctrl+{letter}"))
+  sheet = keyboard(russian).sheet(bindings + [Binding.parse("First", "Ctrl+1")])
+  expect sheet.rows.map(row => row.label?.words) == ["Ctrl+A–C or Ctrl+V", "Ctrl+1"]
+  expect sheet.unreachable == [] and sheet.clashes == []
+}
+
+fn family(table: Str, members: [Str]) -> Text {
+  keyboard(table).family_label(members.map(member => Shortcut.parse(member))).words
+}
+
+test "a range takes in letters that are typed, but no key that goes by its own cap" {
+  expect family("KeyA ф Ф\nKeyQ b B\nKeyC с С", ["Ctrl+A", "Ctrl+B", "Ctrl+C"]) == "Ctrl+A–C"
+  expect family(russian, ["Ctrl+A", "Ctrl+KeyB", "Ctrl+C"]) == "Ctrl+A or Ctrl+И or Ctrl+C"
+  expect family(russian, ["Ctrl+K Ctrl+A", "Ctrl+K Ctrl+B", "Ctrl+K Ctrl+C"])
+    == "Ctrl+K then Ctrl+A–C"
+}
+
+test "a family keeps both names of a key, unless they're the same" {
+  expect family(russian, ["Ctrl+V", "Ctrl+м", "Primary+V"]) == "Ctrl+V or Ctrl+М"
+  expect family(russian, ["Ctrl+K 1", "Ctrl+л 1"]) == "Ctrl+K then 1, or Ctrl+Л then 1"
+  expect family("KeyV м М cap=V", ["Ctrl+V", "Ctrl+м"]) == "Ctrl+V"
+}
+
+test "each letter is labeled as on a US layout, if it has that layout's positions" {
+  alphabet = "ABCDEFGHIJKLMNOPQRSTUVWXYZ".char_list()
+  cyrillic = "фисвуапршолдьтщзйкыегмцчня".char_list()
+  table = List.filled_by(26, i => "Key{alphabet[i]} {cyrillic[i]}").join("\n")
+  platform = each(mac(), windows(), linux())
+  sample = keyboard(table, platform)
+  reference = keyboard(us, platform)
+  members = alphabet.map(letter => Shortcut.parse("Primary+Shift+{letter}"))
+  for member in members { expect sample.label(member) == reference.label(member) }
+  expect sample.family_label(members) == reference.family_label(members)
+}
+
+test "a letter whose capital names another key still falls back, under its key's own cap" {
+  table = russian + "Extra V"
+  expect words(table, "Ctrl+Extra") == "Ctrl+V"
+  expect words(table, "Ctrl+V") == "Ctrl+М" and keys(table, "Ctrl+V") == [(control, "KeyV")]
+  expect words(table, "Ctrl+C") == "Ctrl+C"
+  expect clashes(table, ["Ctrl+V", "Ctrl+Extra"]) == []
+  expect family(russian + "Extra B", ["Ctrl+A", "Ctrl+B", "Ctrl+C"]) == "Ctrl+A or Ctrl+И or Ctrl+C"
 }
 
 fn letters(table: Str, platform: Platform = windows()) -> Text {

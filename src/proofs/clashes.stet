@@ -3,7 +3,10 @@
 part of clashes
 
 spec fn sensed_presses(platform: Platform, keystrokes: [Keystroke]) -> [Keystroke] {
-  keystrokes.map(keystroke => Keystroke { ..keystroke, held: platform.sensed(keystroke.held) })
+  keystrokes.map(keystroke => Keystroke {
+    held: platform.sensed(keystroke.held),
+    key: keystroke.key,
+  })
 }
 
 spec fn starts_one(pressed: [Keystroke], labeled: [Keystrokes]) -> Bool {

@@ -115,7 +115,7 @@ spec fn span_terms(platform: Platform, span: Span, ending: Ending) -> [Term] {
 }
 
 spec fn span_of(keystroke: Keystroke) -> Span {
-  Span { held: keystroke.held, keys: :one(keystroke.key.cap) }
+  Span { held: keystroke.held, keys: :one(keystroke.cap()) }
 }
 
 spec fn part_terms(platform: Platform, earlier: [Keystroke], last: Span, ending: Ending) -> [Term] {
