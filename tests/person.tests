@@ -5,8 +5,9 @@ import ../shortcuts { Key, Keyboard, Label, Modifier, Platform, Step }
 
 pub type Style = symbols | words | spoken
 
-// The modifiers are in the platform's order.
-pub data Press { held: List<Modifier>, key: Key }
+// The modifiers are in the platform's order. The letter is the Latin one that the key was found by,
+// if that isn't its cap.
+pub data Press { held: List<Modifier>, key: Key, letter: Text? = none }
 
 fn in_style(label: Label, style: Style) -> Text {
   match style {
@@ -76,15 +77,15 @@ fn read_step(keyboard: Keyboard, text: Str, style: Style) -> List<List<Press>> {
 
     rest = text.strip_prefix(prefix) else continue
     for keys in read_keys(keyboard, rest, style) {
-      readings.push(keys.map(key => Press { held, key }))
+      readings.push(keys.map(key => Press { ..key, held }))
     }
   }
 
   readings
 }
 
-// Returns each group of keys that the text could mean.
-fn read_keys(keyboard: Keyboard, text: Str, style: Style) -> List<List<Key>> {
+// Returns each group of keys that the text could mean, as presses with nothing held.
+fn read_keys(keyboard: Keyboard, text: Str, style: Style) -> List<List<Press>> {
   var readings = keys_called(keyboard, text, style).map(key => [key].list())
   if text == in_style(keyboard.platform.arrows, style) {
     readings.push(["Up", "Down", "Left", "Right"].map(way => key_with_cap(keyboard, "Arrow{way}")))
@@ -93,7 +94,8 @@ fn read_keys(keyboard: Keyboard, text: Str, style: Style) -> List<List<Key>> {
   if text.cut_text(in_style(keyboard.platform.through, style)) is (from, some(to)) {
     for first in keys_called(keyboard, from, style) {
       for last in keys_called(keyboard, to, style) {
-        readings.push(count_up(first.cap, last.cap).map(cap => key_with_cap(keyboard, cap)))
+        caps = count_up(first.letter else first.key.cap, last.letter else last.key.cap)
+        readings.push(caps.map(cap => key_with_cap(keyboard, cap)))
       }
     }
   }
@@ -101,15 +103,29 @@ fn read_keys(keyboard: Keyboard, text: Str, style: Style) -> List<List<Key>> {
   readings
 }
 
-fn keys_called(keyboard: Keyboard, name: Str, style: Style) -> List<Key> {
-  keyboard.layout.keys.filter(key => {
+fn keys_called(keyboard: Keyboard, name: Str, style: Style) -> List<Press> {
+  keys = keyboard.layout.keys.filter(key => {
     label = keyboard.platform.keys.get(key.cap) else return key.cap == name
     in_style(label, style) == name
   })
+
+  if keys.is_empty() and printed_with(keyboard, name) is some(press) { return [press] }
+  keys.map(key => Press { held: [], key })
 }
 
-fn key_with_cap(keyboard: Keyboard, cap: Str) -> Key {
-  keyboard.layout.keys.first_where(key => key.cap == cap) else panic("no key shows {cap}")
+// A keyboard also has the Latin capitals printed on it, where a US one does.
+fn printed_with(keyboard: Keyboard, letter: Str) -> Press? {
+  if letter.char_list() is not ['A'..='Z'] { return none }
+  key = try keyboard.layout.keys.first_where(key => key.position == "Key{letter}")
+  Press { held: [], key, letter }
+}
+
+fn key_with_cap(keyboard: Keyboard, cap: Str) -> Press {
+  if keyboard.layout.keys.first_where(key => key.cap == cap) is some(key) {
+    return Press { held: [], key }
+  }
+
+  printed_with(keyboard, cap) else panic("no key shows {cap}")
 }
 
 // Counts from F9 to F11, or from A to C.
@@ -134,8 +150,23 @@ pub fn sensed(platform: Platform, held: [Modifier]) -> Set<Modifier> {
   }))
 }
 
+// Returns the step's Latin capital, if the system looks for it at its US position.
+pub fn us_letter(keyboard: Keyboard, step: Step) -> Text? {
+  :character(character) = step.trigger else return none
+  if not "abcdefghijklmnopqrstuvwxyz".char_list().has(character) { return none }
+  if step == (Step { trigger: step.trigger, shift: step.shift }) { return none }
+  for key in keyboard.layout.keys {
+    if [key.plain, key.shift, key.alt_graph, key.shift_alt_graph].has(:character(character)) {
+      return none
+    }
+  }
+
+  "{character}".upper_ascii()
+}
+
 // Whether a program that's waiting for the step would get it from this press.
-pub fn fires(platform: Platform, press: Press, step: Step) -> Bool {
+pub fn fires(keyboard: Keyboard, press: Press, step: Step) -> Bool {
+  platform = keyboard.platform
   down = sensed(platform, press.held)
   if down.any(modifier => not platform.modifiers.has(modifier)) { return false }
 
@@ -150,6 +181,10 @@ pub fn fires(platform: Platform, press: Press, step: Step) -> Bool {
   if step.meta { wanted.add(:meta) }
 
   key = press.key
+  if us_letter(keyboard, step) is some(letter) {
+    return key.position == "Key{letter}" and down == wanted
+  }
+
   :character(character) =
     step.trigger else return step.trigger == :position(key.position) and down == wanted
 

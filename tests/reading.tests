@@ -7,7 +7,7 @@ import ../shortcuts {
   AltGraph, Binding, Key, Keyboard, Layout, Modifier, Output, Platform, Primary, Shortcut, Step,
   Trigger,
 }
-import ./person { Press, Style, fires, handfuls, read_label, sensed }
+import ./person { Press, Style, fires, handfuls, read_label, sensed, us_letter }
 
 fn effort(platform: Platform, press: Press) -> (Bool, Int) {
   (press.key.position.starts_with("Numpad"), sensed(platform, press.held).size)
@@ -16,9 +16,11 @@ fn effort(platform: Platform, press: Press) -> (Bool, Int) {
 // Tries every key with every set of modifiers, and returns the presses that take the least effort.
 fn easiest(keyboard: Keyboard, step: Step) -> List<Press> {
   platform = keyboard.platform
+  var letter = us_letter(keyboard, step)
+  if keyboard.layout.keys.any(key => key.cap == letter) { letter = none }
   ways = handfuls(platform)
-    .flat_map(held => keyboard.layout.keys.map(key => Press { held, key }))
-    .filter(press => fires(platform, press, step))
+    .flat_map(held => keyboard.layout.keys.map(key => Press { held, key, letter }))
+    .filter(press => fires(keyboard, press, step))
 
   least = ways.map(press => effort(platform, press)).min()
   ways.filter(press => effort(platform, press) == least)
@@ -150,6 +152,90 @@ test "a sheet of sequences says just what a person would find by pressing them" 
   check_sheet(drawn.build(), groups.flat_map(group => group.build(pool)), style)
 }
 
+// Turns the digits of a drawn keyboard and its bindings into letters. There's no key at KeyD.
+data DrawnLetters { typed: [Typed; 4], caps: [KeyIndex?; 4], adds_primary: Bool }
+
+// What a layout has in place of a Latin letter.
+type Typed = cyrillic | capital | small
+
+const letter_positions: List<Text> = ["NumpadAdd", "KeyA", "KeyB", "KeyC", "KeyX", "Slash"]
+const cyrillic_caps: List<Text> = ["NumpadAdd", "Ф", "И", "С", "Ч", "/"]
+
+fn DrawnLetters.output(self, output: Output) -> Output {
+  match output {
+    :nothing => :nothing
+    :dead(digit) => :dead(letter_for(digit, "abcd"))
+    :character(digit) => {
+      at = "1234".char_list().find(digit) else return output
+      :character(letter_for(digit, match @typed[at] {
+        :cyrillic => "фисв"
+        :capital => "ABCD"
+        :small => "abcd"
+      }))
+    }
+  }
+}
+
+fn letter_for(digit: Char, letters: Str) -> Char {
+  at = "1234".char_list().find(digit) else return digit
+  letters.char_list()[at]
+}
+
+fn DrawnLetters.keyboard(self, digits: Keyboard) -> Keyboard {
+  var keys = List.filled_by(positions.size, i => {
+    key = digits.layout.keys[i]
+    Key {
+      position: letter_positions[i],
+      cap: cyrillic_caps[i],
+      plain: @output(key.plain),
+      shift: @output(key.shift),
+      alt_graph: @output(key.alt_graph),
+      shift_alt_graph: @output(key.shift_alt_graph),
+    }
+  })
+
+  // Any key may have a Latin cap, even one that another key falls back for.
+  for at, cap in ["A", "B", "C", "D"] {
+    if @caps[at] is some(i) { keys[i].cap = cap }
+  }
+
+  Keyboard(Layout(keys), digits.platform)
+}
+
+fn DrawnLetters.binding(self, digits: Binding) -> Binding {
+  steps = digits.shortcut.steps.map(step => {
+    trigger: Trigger = match step.trigger {
+      :character(digit) => :character(letter_for(digit, "abcd"))
+      :position(position) => if positions.find(position) is some(i) {
+        :position(letter_positions[i])
+      } else {
+        step.trigger
+      }
+    }
+
+    Step { ..step, trigger, primary: step.primary or @adds_primary }
+  })
+
+  Binding { ..digits, shortcut: Shortcut { steps } }
+}
+
+test "a sheet of letters says just what a person would find, whichever of them the layout types" (
+  drawn: DrawnKeyboard,
+  letters: DrawnLetters,
+  groups: [DrawnBindings; 3],
+  pool: [DrawnStep; 3],
+  sequences: [DrawnSequences; 4],
+  style: Style,
+) {
+  bindings =
+    groups.flat_map(group => group.build()) + sequences.flat_map(group => group.build(pool))
+  check_sheet(
+    letters.keyboard(drawn.build()),
+    bindings.map(binding => letters.binding(binding)),
+    style,
+  )
+}
+
 fn check_sheet(keyboard: Keyboard, bindings: [Binding], style: Style) {
   platform = keyboard.platform
   sheet = keyboard.sheet(bindings)
@@ -184,7 +270,7 @@ fn check_sheet(keyboard: Keyboard, bindings: [Binding], style: Style) {
   for presses in told {
     for count in 1..=presses.size {
       pressed = presses[..count]
-      met = reachable.filter(other => follows(platform, pressed, other.shortcut))
+      met = reachable.filter(other => follows(keyboard, pressed, other.shortcut))
       completed = met.count(other => other.shortcut.steps.size == count)
       begun = met.count(other => other.shortcut.steps.size > count)
       if completed > 1 or (completed == 1 and begun > 0) {
@@ -201,10 +287,10 @@ fn check_sheet(keyboard: Keyboard, bindings: [Binding], style: Style) {
 }
 
 // Whether each press sets off the shortcut's next step.
-fn follows(platform: Platform, presses: [Press], shortcut: Shortcut) -> Bool {
+fn follows(keyboard: Keyboard, presses: [Press], shortcut: Shortcut) -> Bool {
   for at, press in presses {
     step = shortcut.steps.get(at) else return false
-    if not fires(platform, press, step) { return false }
+    if not fires(keyboard, press, step) { return false }
   }
 
   true
@@ -230,7 +316,7 @@ test "every character of the samples can be pressed from its label" {
 
       for style in Style.all {
         [[press]] = read_label(keyboard, label, style) else panic("not one key")
-        expect fires(keyboard.platform, press, step)
+        expect fires(keyboard, press, step)
       }
     }
   }
