@@ -49,7 +49,9 @@ fn types(layout: Layout, letter: Letter) -> Bool {
 }
 
 fn is_at_us_position(key: Key, letter: Letter) -> Bool {
-  key.position.strip_prefix("Key") == capital(letter)
+  key.position.size == 4
+    and key.position[3] == u8(Int(letter)).upper_ascii()
+    and key.position.starts_with("Key")
 }
 
 const capitals = "ABCDEFGHIJKLMNOPQRSTUVWXYZ"

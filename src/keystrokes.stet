@@ -149,13 +149,17 @@ pub fn obstacle(layout: Layout, platform: Platform, step: Step) -> Obstacle {
 pub fn sets_off(layout: Layout, platform: Platform, keystroke: Keystroke, step: Step) -> Bool {
   claim result == produces(layout, platform, keystroke.held, keystroke.key, step)
 
-  is_fallback = falls_back_to(layout, step, keystroke.key)
-  Level.all.any(level => {
-    (has_trigger(keystroke.key, level, step) or (is_fallback and level == :plain))
-      and platform.sensed(keystroke.held) == platform.sensed(keys_to_hold(platform, step, level))
-      and obstacle_at(platform, step, level) is none
-      and platform.missing_modifier(keystroke.held) is none
-  })
+  key = keystroke.key
+  Level.all.any(
+    level => has_trigger(key, level, step) and holds_right(platform, keystroke.held, step, level)
+  ) or (falls_back_to(layout, step, key) and holds_right(platform, keystroke.held, step, :plain))
+}
+
+// Whether these modifiers set off the step, on a key that has its trigger at this level.
+fn holds_right(platform: Platform, held: Modifiers, step: Step, level: Level) -> Bool {
+  platform.sensed(held) == platform.sensed(keys_to_hold(platform, step, level))
+    and obstacle_at(platform, step, level) is none
+    and platform.missing_modifier(held) is none
 }
 
 // A position takes no modifiers of its own, so it counts as being on the plain level.

@@ -58,7 +58,8 @@ pub fn choose_letters(layout: Layout, platform: Platform) -> List<Text> fails Na
   var letters = List<Text>()
   check_names(layout, platform, letters)
   for letter in wanted {
-    if can_add(layout, platform, letters + [letter]) { letters.push(letter) }
+    letters.push(letter)
+    if not can_add(layout, platform, letters) { _ = letters.pop() }
   }
 
   letters
@@ -100,7 +101,7 @@ fn check_labels(layout: Layout, platform: Platform, letters: [Text], endings: [E
 
   own_labels = layout.keys.map(key => cap_label(platform, key.cap))
   key_labels = own_labels + letters.map(letter => cap_label(platform, letter))
-  perceived_own = own_labels.map(perceived_name)
+  var perceived_labels = own_labels.map(perceived_name)
   for at, style in Style.all {
     invariant if endings == Ending.all {
       every done in Style.all[..at] { is_clear(layout, platform, letters, done) }
@@ -113,8 +114,8 @@ fn check_labels(layout: Layout, platform: Platform, letters: [Text], endings: [E
     pieces = label_pieces(platform, key_labels, exact_endings, style)
     check_pieces(pieces, separator)
 
-    perceived_labels =
-      perceived_own + letters.filter_map(letter => second_name(layout, platform, letter, style))
+    perceived_labels.truncate(own_labels.size)
+    perceived_labels += letters.filter_map(letter => second_name(layout, platform, letter, style))
     perceived_endings = distinct(endings, perceived(separator, style) == perceived(other, style))
     check_pieces(
       label_pieces(platform, perceived_labels, perceived_endings, style)
