@@ -1,9 +1,9 @@
 // Rules that compare two labels. Nothing calls these, and `stet prove` proves them.
 
-import ./shortcuts { Keyboard, Keystrokes, Label, Shortcut, Style }
+import ./shortcuts { Key, Keyboard, Keystrokes, Label, Layout, Shortcut, Step, Style }
 import ./src/families { Part, Span }
 import ./src/names { are_on, has_key }
-import ./src/pressing { can_hold }
+import ./src/pressing { can_hold, gives, is_fallback }
 import ./src/reading {
   covers_exactly, is_family_label, is_shortcut_label, join_ends_each, keystroke_text, part_text,
   parts_text,
@@ -136,4 +136,13 @@ proof fn is_a_family_of_one(keyboard: Keyboard, label: Label, keystrokes: Keystr
         + platform.step_joiner.in_style(style),
     )
   }
+}
+
+// Where a layout types all of a to z, nothing falls back: no key is taken for any step's letter.
+pub proof fn a_latin_layout_has_no_fallback(layout: Layout, key: Key, step: Step) {
+  require every letter: Char {
+    if 'a' <= letter <= 'z' { gives(layout, :character(letter)) }
+  }
+
+  claim not is_fallback(layout, key, step)
 }

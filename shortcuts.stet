@@ -6,13 +6,14 @@ pub module
 must only panic explicitly
 
 import ./src/clashes { has_no_repeats, is_accounted_for, is_real_clash, reachable_among }
+import ./src/fallback
 import ./src/keystrokes
 import ./src/labels
 import ./src/layout
 import ./src/modifiers
 import ./src/names { has_clear_labels }
 import ./src/platform
-import ./src/pressing { are_simplest, is_blocked, is_reachable }
+import ./src/pressing { are_lettered, are_simplest, gives, is_blocked, is_reachable }
 import ./src/reading { is_family_label, is_shortcut_label }
 import ./src/sheets { has_row_for_each_command, is_labeled, runs_its_command }
 import ./src/shortcut
@@ -42,6 +43,7 @@ pub type Modifier = modifiers.Modifier
 pub type Modifiers = modifiers.Modifiers
 
 pub type Keystroke = keystrokes.Keystroke
+pub type Capital = fallback.Capital
 pub type Keystrokes = keystrokes.Keystrokes
 pub type Obstacle = keystrokes.Obstacle
 pub type Unreachable = keystrokes.Unreachable
@@ -56,10 +58,11 @@ pub type Keyboard {
   pub readonly layout: Layout,
   pub readonly platform: Platform,
   // The Latin capitals that labels have besides the layout's own caps, for letters that fall back.
-  pub readonly letters: List<Text>,
+  pub readonly letters: List<Capital>,
 }
   // A label can be read in just one way.
   claim has_clear_labels(@layout, @platform, @letters)
+  claim every letter in @letters { @layout.keys.all(key => key.cap != letter) }
 
 // Fails if the platform's names would leave a person unsure which keys a label means.
 pub fn Keyboard.new(take layout: Layout, take platform: Platform) -> Keyboard fails NameError {
@@ -78,6 +81,18 @@ pub fn Keyboard.keystrokes(self, shortcut: Shortcut) -> Keystrokes fails Unreach
   claim never panics
   claim terminates
   claim if succeeds { are_simplest(@layout, @platform, result, shortcut) }
+  claim if succeeds { are_lettered(@layout, @letters, result, shortcut) }
+
+  // A character that the layout types is never taken from another key, or given another name.
+  claim if succeeds {
+    every i, step in shortcut.steps {
+      if step.trigger is :character(character) and gives(@layout, :character(character)) {
+        result[i].letter is none
+          and Level.all.any(level => result[i].key.output(level) == :character(character))
+      }
+    }
+  }
+
   claim if fails Unreachable(error) {
     error.shortcut == shortcut
       and is_blocked(@layout, @platform, error.shortcut, error.step, error.obstacle)
@@ -140,7 +155,7 @@ pub fn Keyboard.sheet(self, bindings: [Binding]) -> Sheet {
   // A row's label says just its keystrokes, and never gives keys that don't run its command.
   claim has_row_for_each_command(result.rows, bindings)
   claim every row in result.rows {
-    is_labeled(@platform, row) and runs_its_command(@layout, @platform, row, bindings)
+    is_labeled(@platform, row) and runs_its_command(@layout, @platform, @letters, row, bindings)
   }
 
   // Each clash is real, and its label says keys that some row gives or starts with.

@@ -3,6 +3,7 @@
 part proofs/clashes
 
 import ./branches { Branch, Branches, follows, goes_on, picked }
+import ./fallback { Capital }
 import ./keystrokes { Keystroke, Keystrokes, keystrokes_for }
 import ./labels { shortcut_label }
 import ./layout { Layout }
@@ -20,7 +21,7 @@ pub data Clash { keystrokes: Keystrokes, label: Label, bindings: List<Binding> }
 pub fn find_clashes(
   layout: Layout,
   platform: Platform,
-  letters: [Text],
+  letters: [Capital],
   bindings: [Binding],
 ) -> List<Clash> {
   spec candidates = reachable_among(layout, platform, bindings)

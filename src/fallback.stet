@@ -20,13 +20,17 @@ pub fn falls_back_to(layout: Layout, step: Step, key: Key) -> Bool {
     and not types(layout, letter)
 }
 
+// One of A to Z, as a cap.
+pub type Capital = Text where it.size == 1
+
 // The capital of each letter that can fall back, in the alphabet's order.
-pub fn fallback_capitals(layout: Layout) -> List<Text> {
-  capitals.char_list().filter_map(big => {
-    letter = try Letter.of(big.lower_ascii())
-    _ = try us_key(layout, letter)
-    "{big}"
-  })
+pub fn fallback_capitals(layout: Layout) -> List<Capital> {
+  var found = List<Capital>()
+  for code in u8('a')..=u8('z') {
+    if us_key(layout, Char(code)) is not none { found.push(capital(Char(code))) }
+  }
+
+  found
 }
 
 // A letter from a to z.

@@ -1,11 +1,12 @@
 // Finds the simplest keystrokes for a shortcut, or says why there are none.
 
-import ./fallback { Fallback, fall_back, falls_back_to }
+import ./fallback { Capital, Fallback, fall_back, falls_back_to }
 import ./layout { Key, Layout, Level }
 import ./modifiers { Modifier, Modifiers }
 import ./platform { Platform }
 import ./pressing {
-  are_simplest, is_blocked, is_reachable, is_real, is_simplest, is_unreachable, produces,
+  adds_up, are_lettered, are_simplest, can_hold, is_blocked, is_capital, is_fallback, is_reachable,
+  is_real, is_simplest, is_unreachable, produces,
 }
 import ./shortcut { Shortcut, Step }
 
@@ -14,7 +15,7 @@ pub data Keystroke {
   held: Modifiers,
   key: Key,
   // The Latin capital that stands in for the key's cap, if the step fell back to this key.
-  letter: Text? = none,
+  letter: Capital? = none,
 }
 
 // What a label calls the key.
@@ -62,11 +63,12 @@ pub Unreachable is Shown {
 pub fn keystrokes_for(
   layout: Layout,
   platform: Platform,
-  letters: [Text],
+  letters: [Capital],
   shortcut: Shortcut,
 ) -> Keystrokes? {
   claim match result {
     some(found) => are_simplest(layout, platform, found, shortcut)
+      and are_lettered(layout, letters, found, shortcut)
     none => not is_reachable(layout, platform, shortcut.steps)
   }
 
@@ -105,6 +107,13 @@ pub fn simplest(layout: Layout, platform: Platform, step: Step) -> Keystroke? {
   claim match result {
     some(found) => is_simplest(layout, platform, found, step)
     none => is_unreachable(layout, platform, step)
+  }
+
+  claim if result is some(found) {
+    match found.letter {
+      some(letter) => is_fallback(layout, found.key, step) and is_capital(letter, step)
+      none => not is_fallback(layout, found.key, step)
+    }
   }
 
   for on_keypad in [false, true] {
@@ -157,6 +166,8 @@ pub fn sets_off(layout: Layout, platform: Platform, keystroke: Keystroke, step: 
 
 // Whether these modifiers set off the step, on a key that has its trigger at this level.
 fn holds_right(platform: Platform, held: Modifiers, step: Step, level: Level) -> Bool {
+  claim result == (can_hold(platform, held) and adds_up(platform, held, level, step))
+
   platform.sensed(held) == platform.sensed(keys_to_hold(platform, step, level))
     and obstacle_at(platform, step, level) is none
     and platform.missing_modifier(held) is none

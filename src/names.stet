@@ -5,7 +5,7 @@ part proofs/names
 import ./ambiguity { Run, find_ambiguous, is_made_of, is_unambiguous, spelled }
 import ./characters { perceived }
 import ./families { Keys, Part, Range, Series, Span }
-import ./fallback { fallback_capitals }
+import ./fallback { Capital, fallback_capitals }
 import ./keystrokes { Keystroke }
 import ./labels { cap_label }
 import ./layout { Layout }
@@ -48,14 +48,17 @@ fn Ending.label(self, platform: Platform) -> read Label {
 // Checks the keyboard's own names, and returns the capitals that its labels can have as well, for
 // letters that fall back. One that would give a label a second reading is left out, so such a
 // letter never gets a keyboard refused.
-pub fn choose_letters(layout: Layout, platform: Platform) -> List<Text> fails NameError {
+pub fn choose_letters(layout: Layout, platform: Platform) -> List<Capital> fails NameError {
   claim never panics
   claim if succeeds { has_clear_labels(layout, platform, result) }
+  claim if succeeds {
+    every letter in result { layout.keys.all(key => key.cap != letter) }
+  }
 
   wanted = fallback_capitals(layout).filter(letter => layout.keys.all(key => key.cap != letter))
   if not wanted.is_empty() and can_add(layout, platform, wanted) { return wanted }
 
-  var letters = List<Text>()
+  var letters = List<Capital>()
   check_names(layout, platform, letters)
   for letter in wanted {
     letters.push(letter)
@@ -65,7 +68,7 @@ pub fn choose_letters(layout: Layout, platform: Platform) -> List<Text> fails Na
   letters
 }
 
-fn can_add(layout: Layout, platform: Platform, letters: [Text]) -> Bool {
+fn can_add(layout: Layout, platform: Platform, letters: [Capital]) -> Bool {
   claim if result { has_clear_labels(layout, platform, letters) }
 
   check_names(layout, platform, letters) catch _ { return false }
@@ -75,7 +78,7 @@ fn can_add(layout: Layout, platform: Platform, letters: [Text]) -> Bool {
 // Fails unless each modifier, each of the layout's keys and the group of arrows has a name of its
 // own in every style, and no label that's made of those names and the letters' can be read in two
 // ways.
-fn check_names(layout: Layout, platform: Platform, letters: [Text]) fails NameError {
+fn check_names(layout: Layout, platform: Platform, letters: [Capital]) fails NameError {
   claim never panics
   claim if succeeds { has_clear_labels(layout, platform, letters) }
 
@@ -93,7 +96,7 @@ fn check_names(layout: Layout, platform: Platform, letters: [Text]) fails NameEr
 }
 
 // Looks at the labels that have only these endings in them.
-fn check_labels(layout: Layout, platform: Platform, letters: [Text], endings: [Ending])
+fn check_labels(layout: Layout, platform: Platform, letters: [Capital], endings: [Ending])
     fails NameError {
   proved require every style: Style { has_names(layout, platform, letters, style) }
   claim never panics
@@ -216,11 +219,11 @@ fn piece(name: Label, ending: Label, style: Style) -> Text {
 }
 
 // In no style do two different lists of this keyboard's parts have the same text.
-pub spec fn has_clear_labels(layout: Layout, platform: Platform, letters: [Text]) -> Bool {
+pub spec fn has_clear_labels(layout: Layout, platform: Platform, letters: [Capital]) -> Bool {
   every style: Style { is_clear(layout, platform, letters, style) }
 }
 
-spec fn is_clear(layout: Layout, platform: Platform, letters: [Text], style: Style) -> Bool {
+spec fn is_clear(layout: Layout, platform: Platform, letters: [Capital], style: Style) -> Bool {
   opaque
   every a: List<Part> {
     every b: List<Part> {
@@ -234,7 +237,7 @@ spec fn is_clear(layout: Layout, platform: Platform, letters: [Text], style: Sty
 }
 
 // The keyboard has each modifier and each key that the parts name.
-pub spec fn are_on(layout: Layout, platform: Platform, letters: [Text], parts: [Part]) -> Bool {
+pub spec fn are_on(layout: Layout, platform: Platform, letters: [Capital], parts: [Part]) -> Bool {
   every part in parts {
     can_name(layout, platform, letters, part.earlier)
       and is_on(layout, platform, letters, part.last)
@@ -244,7 +247,7 @@ pub spec fn are_on(layout: Layout, platform: Platform, letters: [Text], parts: [
 spec fn can_name(
   layout: Layout,
   platform: Platform,
-  letters: [Text],
+  letters: [Capital],
   keystrokes: [Keystroke],
 ) -> Bool {
   every keystroke in keystrokes {
@@ -253,7 +256,7 @@ spec fn can_name(
 }
 
 // The layout has the key, and a letter that stands in for its cap is that key's alone.
-pub spec fn has_key(layout: Layout, letters: [Text], keystroke: Keystroke) -> Bool {
+pub spec fn has_key(layout: Layout, letters: [Capital], keystroke: Keystroke) -> Bool {
   layout.keys.has(keystroke.key)
     and if keystroke.letter is some(letter) {
       letters.has(letter)
@@ -262,7 +265,7 @@ pub spec fn has_key(layout: Layout, letters: [Text], keystroke: Keystroke) -> Bo
     }
 }
 
-spec fn is_on(layout: Layout, platform: Platform, letters: [Text], span: Span) -> Bool {
+spec fn is_on(layout: Layout, platform: Platform, letters: [Capital], span: Span) -> Bool {
   has_modifiers(platform, span.held) and match span.keys {
     :one(cap) => has_cap(layout, letters, cap)
     :range(range) => has_cap(layout, letters, range.series.caps()[range.first])
@@ -275,10 +278,6 @@ spec fn has_modifiers(platform: Platform, held: Modifiers) -> Bool {
   Modifier.all.all(modifier => platform.modifiers.has(modifier) or not held.has(modifier))
 }
 
-spec fn has_cap(layout: Layout, letters: [Text], cap: Text) -> Bool {
-  all_caps(layout, letters).has(cap)
-}
-
-spec fn all_caps(layout: Layout, letters: [Text]) -> [Text] {
-  layout.keys.map(key => key.cap) + letters
+spec fn has_cap(layout: Layout, letters: [Capital], cap: Text) -> Bool {
+  layout.keys.any(key => key.cap == cap) or letters.any(letter => letter == cap)
 }

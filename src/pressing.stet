@@ -1,6 +1,7 @@
 // What pressing keys does. The claims about keystrokes and clashes rest on these definitions, so
 // they're written apart from the code that searches for keystrokes, and call none of it.
 
+import ./fallback { Capital }
 import ./keystrokes { Keystroke, Obstacle }
 import ./layout { Key, Layout, Level, Output }
 import ./modifiers { Modifier, Modifiers }
@@ -17,13 +18,9 @@ pub spec fn produces(
 ) -> Bool {
   can_hold(platform, held) and match step.trigger {
     :position(position) => key.position == position and adds_up(platform, held, :plain, step)
-    :character(character) => if is_fallback(layout, key, step) {
-      adds_up(platform, held, :plain, step)
-    } else {
-      Level.all.any(level => {
-        key.output(level) == :character(character) and adds_up(platform, held, level, step)
-      })
-    }
+    :character(character) => Level.all.any(level => {
+      key.output(level) == :character(character) and adds_up(platform, held, level, step)
+    }) or (is_fallback(layout, key, step) and adds_up(platform, held, :plain, step))
   }
 }
 
@@ -34,7 +31,9 @@ pub spec fn is_fallback(layout: Layout, key: Key, step: Step) -> Bool {
     and 'a' <= character <= 'z'
     and (step.control or step.alt or step.meta or step.primary)
     and not gives(layout, :character(character))
-    and key.position == "Key{character.upper_ascii()}"
+    and key.position.size == 4
+    and key.position.starts_with("Key")
+    and Int(key.position[3]) - Int('A') == Int(character) - Int('a')
 }
 
 // Pressed in order, the keystrokes complete the shortcut or begin it: each sets off its step.
@@ -56,7 +55,7 @@ pub spec fn can_hold(platform: Platform, held: Modifiers) -> Bool {
 }
 
 // The system senses just the step's modifiers and the level's, and none has to do both jobs.
-spec fn adds_up(platform: Platform, held: Modifiers, level: Level, step: Step) -> Bool {
+pub spec fn adds_up(platform: Platform, held: Modifiers, level: Level, step: Step) -> Bool {
   Modifier.all.all(modifier => {
     is_asked = asks_for(platform, step, modifier)
     is_typing = types_with(platform, level, modifier)
@@ -165,6 +164,30 @@ pub spec fn are_simplest(
     and every i in 0..found.size { is_simplest(layout, platform, found[i], shortcut.steps[i]) }
 }
 
+// A keystroke has its step's capital just if the step fell back, and that's one of these letters.
+pub spec fn are_lettered(
+  layout: Layout,
+  letters: [Capital],
+  found: [Keystroke],
+  shortcut: Shortcut,
+) -> Bool {
+  found.size == shortcut.steps.size
+    and every i in 0..found.size { is_lettered(layout, letters, found[i], shortcut.steps[i]) }
+}
+
+pub spec fn is_lettered(layout: Layout, letters: [Capital], found: Keystroke, step: Step) -> Bool {
+  match found.letter {
+    some(letter) =>
+      letters.has(letter) and is_fallback(layout, found.key, step) and is_capital(letter, step)
+    none => not is_fallback(layout, found.key, step)
+      or not letters.any(letter => is_capital(letter, step))
+  }
+}
+
+pub spec fn is_capital(letter: Capital, step: Step) -> Bool {
+  step.trigger is :character(character) and Int(letter[0]) - Int('A') == Int(character) - Int('a')
+}
+
 pub spec fn is_reachable(layout: Layout, platform: Platform, steps: [Step]) -> Bool {
   every step in steps { not is_unreachable(layout, platform, step) }
 }
@@ -216,6 +239,6 @@ spec fn is_typed_with(
   }))
 }
 
-spec fn gives(layout: Layout, output: Output) -> Bool {
+pub spec fn gives(layout: Layout, output: Output) -> Bool {
   layout.keys.any(key => Level.all.any(level => key.output(level) == output))
 }

@@ -1,13 +1,14 @@
 // Labels a whole set of bindings, and says what's wrong with it on this keyboard.
 
 import ./clashes { Clash, both_are_named, find_clashes }
+import ./fallback { Capital }
 import ./keystrokes {
   Keystrokes, Obstacle, Unreachable, can_press, keystrokes_for, why_unreachable,
 }
 import ./labels { family_label }
 import ./layout { Layout }
 import ./platform { Label, Platform }
-import ./pressing { are_simplest, is_blocked, is_reachable }
+import ./pressing { are_lettered, are_simplest, is_blocked, is_reachable }
 import ./reading { is_family_label }
 import ./shortcut { Binding }
 
@@ -35,7 +36,7 @@ pub UnreachableBinding is Shown {
 pub fn make_sheet(
   layout: Layout,
   platform: Platform,
-  letters: [Text],
+  letters: [Capital],
   bindings: [Binding],
 ) -> Sheet {
   claim every i in 0..bindings.size {
@@ -66,7 +67,7 @@ pub fn make_sheet(
 fn make_rows(
   layout: Layout,
   platform: Platform,
-  letters: [Text],
+  letters: [Capital],
   bindings: [Binding],
 ) -> List<Row> {
   claim every binding in bindings {
@@ -95,7 +96,7 @@ fn make_rows(
 fn make_row(
   layout: Layout,
   platform: Platform,
-  letters: [Text],
+  letters: [Capital],
   command: Text,
   members: [Binding],
 ) -> Row {
@@ -134,12 +135,15 @@ fn find_unreachable(
 pub spec fn runs_its_command(
   layout: Layout,
   platform: Platform,
+  letters: [Capital],
   row: Row,
   bindings: [Binding],
 ) -> Bool {
   every pressed in row.keystrokes {
     any binding in bindings {
-      binding.command == row.command and are_simplest(layout, platform, pressed, binding.shortcut)
+      binding.command == row.command
+        and are_simplest(layout, platform, pressed, binding.shortcut)
+        and are_lettered(layout, letters, pressed, binding.shortcut)
     }
   }
 }

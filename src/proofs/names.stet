@@ -26,11 +26,12 @@ spec fn piece_texts(
 spec fn all_terms(
   layout: Layout,
   platform: Platform,
-  letters: [Text],
+  letters: [Capital],
   endings: [Ending],
 ) -> [Term] {
   ending = endings.last() else return modifier_terms(platform.modifiers.keys())
-  keys = all_caps(layout, letters).map(cap => Term.key(cap, ending))
+  keys = layout.keys.map(key => Term.key(key.cap, ending))
+    + letters.map(letter => Term.key(letter, ending))
   all_terms(layout, platform, letters, endings[..endings.size - 1])
     + if ending == :through { keys } else { keys + [Term.arrows(ending)] }
 }
@@ -38,7 +39,7 @@ spec fn all_terms(
 spec fn is_known(
   layout: Layout,
   platform: Platform,
-  letters: [Text],
+  letters: [Capital],
   endings: [Ending],
   term: Term,
 ) -> Bool {
@@ -74,7 +75,7 @@ spec fn said(platform: Platform, terms: [Term], style: Style) -> [u8] {
 spec fn are_pieces(
   layout: Layout,
   platform: Platform,
-  letters: [Text],
+  letters: [Capital],
   endings: [Ending],
   pieces: [Text],
   style: Style,
@@ -90,9 +91,10 @@ spec fn are_pieces(
 }
 
 // Otherwise a label could be as blank as that of an empty family.
-spec fn has_names(layout: Layout, platform: Platform, letters: [Text], style: Style) -> Bool {
+spec fn has_names(layout: Layout, platform: Platform, letters: [Capital], style: Style) -> Bool {
   platform.arrows.in_style(style).size > 0
-    and all_caps(layout, letters).all(cap => key_name(platform, cap, style).size > 0)
+    and layout.keys.all(key => key_name(platform, key.cap, style).size > 0)
+    and letters.all(letter => key_name(platform, letter, style).size > 0)
 }
 
 spec fn modifier_terms(modifiers: [Modifier]) -> [Term] {
@@ -147,13 +149,17 @@ spec fn separator_of(platform: Platform, parts: [Part], style: Style) -> Ending 
 proof fn pieces_are_terms(
   layout: Layout,
   platform: Platform,
-  letters: [Text],
+  letters: [Capital],
   key_labels: [Label],
   endings: [Ending],
   style: Style,
 ) {
-  require key_labels.size == all_caps(layout, letters).size
-  require every i, cap in all_caps(layout, letters) { key_labels[i] == cap_label(platform, cap) }
+  require key_labels.size == layout.keys.size + letters.size
+  require every i, key in layout.keys { key_labels[i] == cap_label(platform, key.cap) }
+  require every i, letter in letters {
+    key_labels[layout.keys.size + i] == cap_label(platform, letter)
+  }
+
   claim piece_texts(platform, key_labels, endings, style)
     == texts_of(platform, all_terms(layout, platform, letters, endings), style)
   decreases endings.size
@@ -166,7 +172,7 @@ proof fn pieces_are_terms(
 proof fn labels_are_clear(
   layout: Layout,
   platform: Platform,
-  letters: [Text],
+  letters: [Capital],
   endings: [Ending],
   pieces: [Text],
   style: Style,
@@ -191,7 +197,7 @@ proof fn labels_are_clear(
 proof fn text_gives_parts(
   layout: Layout,
   platform: Platform,
-  letters: [Text],
+  letters: [Capital],
   endings: [Ending],
   pieces: [Text],
   style: Style,
@@ -232,7 +238,7 @@ proof fn text_gives_parts(
 proof fn terms_are_known(
   layout: Layout,
   platform: Platform,
-  letters: [Text],
+  letters: [Capital],
   endings: [Ending],
   parts: [Part],
   between: Ending,
@@ -255,7 +261,7 @@ proof fn terms_are_known(
 proof fn part_is_known(
   layout: Layout,
   platform: Platform,
-  letters: [Text],
+  letters: [Capital],
   endings: [Ending],
   earlier: [Keystroke],
   last: Span,
@@ -279,7 +285,7 @@ proof fn part_is_known(
 proof fn known_is_listed(
   layout: Layout,
   platform: Platform,
-  letters: [Text],
+  letters: [Capital],
   endings: [Ending],
   term: Term,
 ) {
@@ -295,7 +301,7 @@ proof fn known_is_listed(
 proof fn text_is_not_empty(
   layout: Layout,
   platform: Platform,
-  letters: [Text],
+  letters: [Capital],
   parts: [Part],
   style: Style,
 ) {
@@ -399,7 +405,7 @@ proof fn join_from_front(texts: [[u8]], between: [u8]) {
 proof fn text_gives_terms(
   layout: Layout,
   platform: Platform,
-  letters: [Text],
+  letters: [Capital],
   endings: [Ending],
   pieces: [Text],
   style: Style,
@@ -430,7 +436,7 @@ proof fn text_gives_terms(
 proof fn terms_give_parts(
   layout: Layout,
   platform: Platform,
-  letters: [Text],
+  letters: [Capital],
   a: [Part],
   between_a: Ending,
   b: [Part],
@@ -467,7 +473,7 @@ proof fn terms_give_parts(
 // What's left to read of a label, from some step of one of its parts.
 spec data Rest { earlier: List<Keystroke>, last: Span, ending: Ending, after: List<Term> }
 
-proof fn parts_agree(layout: Layout, platform: Platform, letters: [Text], a: Rest, b: Rest) {
+proof fn parts_agree(layout: Layout, platform: Platform, letters: [Capital], a: Rest, b: Rest) {
   require can_name(layout, platform, letters, a.earlier),
     is_on(layout, platform, letters, a.last),
     separates(a.ending)
