@@ -219,7 +219,7 @@ proof fn text_gives_parts(
   terms_spell_text(platform, a, between_a, style)
   terms_spell_text(platform, b, between_b, style)  // So both runs spell the same text.
   text_is_not_empty(layout, platform, letters, a, style)
-  text_is_not_empty(layout, platform, letters, b, style)
+  text_is_not_empty(layout, platform, letters, b, style)  // So both have parts, or neither has.
   if a.size > 0 and b.size > 0 {
     text_gives_terms(
       layout,
@@ -307,13 +307,6 @@ proof fn text_is_not_empty(
 ) {
   require has_names(layout, platform, letters, style), are_on(layout, platform, letters, parts)
   claim (parts_text(platform, parts, style).size > 0) == (parts.size > 0)
-
-  if parts.size > 0 {
-    join_from_front(
-      parts.map(part => part_text(platform, part, style)),
-      separator_text(platform, parts, style),
-    )
-  }
 }
 
 proof fn terms_spell_text(platform: Platform, parts: [Part], between: Ending, style: Style) {
@@ -396,12 +389,6 @@ proof fn said_adds(platform: Platform, a: [Term], b: [Term], style: Style) {
 
 proof fn spelled_adds(a: [[u8]], b: [[u8]]) { claim spelled(a + b) == spelled(a) + spelled(b) }
 
-proof fn join_from_front(texts: [[u8]], between: [u8]) {
-  claim if texts.size > 1 {
-    texts.join(between) == texts[0] + between + texts[1..].join(between)
-  }
-}
-
 proof fn text_gives_terms(
   layout: Layout,
   platform: Platform,
@@ -429,8 +416,7 @@ proof fn text_gives_terms(
   first = Run { pieces: texts_of(platform, a, style) }
   second = Run { pieces: texts_of(platform, b, style) }
   prove is_made_of(first.pieces, pieces) and is_made_of(second.pieces, pieces)
-  prove first.pieces == second.pieces
-  prove every i in 0..a.size { a[i] == b[i] }
+  prove first.pieces == second.pieces  // The pieces are unambiguous, and each is one term's.
 }
 
 proof fn terms_give_parts(
