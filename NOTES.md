@@ -1,6 +1,6 @@
 # Notes
 ## Open questions about the spec
-- **What is a letter that falls back called, if its capital would have a second reading?** Say that no key types v, and a key other than KeyV has the cap V. "Ctrl+V" would then name two keys, and rule 7 outranks the ticket. So Ctrl+V still falls back to KeyV, but is labeled with that key's own cap. The keyboard is still accepted, and its other letters keep their capitals. If it takes several capitals to make the second reading, as with `cap=A B`, the last in the alphabet gives way.
+- **What is a letter that falls back called, if its capital would have a second reading?** Say that no key types v, and a key other than KeyV has the cap V. "Ctrl+V" would then name two keys, and rule 7 outranks the ticket. So Ctrl+V still falls back to KeyV, but is labeled with that key's own cap. The keyboard is still accepted, and its other letters keep their capitals. The same goes for a capital that the platform leaves blank, or writes exactly like the key's own cap in some style. If it takes several capitals to make the second reading, as with `cap=A B`, the last in the alphabet gives way.
 - **Are Ctrl+V and Ctrl+м one member of a family on a Russian layout?** Taken as no, since each has to keep its label. So the family is "Ctrl+V or Ctrl+М", and as earlier steps, what follows them isn't condensed together. They're the same press in a clash.
 
 ## Rules that must always hold

@@ -85,17 +85,38 @@ platform.sequence_separator.words = ", oder "
 
 **A keyboard** is a layout and a platform together. Making one fails with `NameError` if a name is blank or repeated, or if names could run together into a label with two readings. On Windows, a key with `cap=Ctrl+A` is refused beside an A key, `cap=1–3` beside the digits, and `cap=A B` or `cap=A then B` beside the letters, but `cap=Shift Lock` is fine. Names are compared as a person would get them, so invisible characters, the kind of space and the encoding of an accent make no difference, and nor does case in speech. `cap=Backslash` is refused beside a `\` key, which is spoken as "backslash".
 
+## When a letter falls back
+A Russian, Greek or Hebrew layout types no Latin letters, so for Ctrl+V the system takes the key where a US keyboard has its V. On every platform, a step for a small letter from a to z falls back to its US position, KeyA to KeyZ, when all of these are so:
+- No key types that small letter, at any level. A dead key or a capital doesn't count.
+- The step has Ctrl, Alt, Meta or Primary. It may have Shift as well.
+- The layout has a key at that position.
+
+Its keystroke is that key, with just the step's own modifiers. It's labeled and condensed by its Latin capital, as on a US layout. Each step of a sequence is judged by itself, and nothing else falls back.
+
+| On a Russian layout | In words |
+|-|-|
+| `Ctrl+V` | Ctrl+V |
+| `Ctrl+м` or `Ctrl+KeyV` | Ctrl+М, which is the same keys, and so clashes with `Ctrl+V` |
+| The family `Ctrl+A`, `Ctrl+B` and `Ctrl+C` | Ctrl+A–C |
+| `v` or `Shift+V` | Unreachable, as no key types that character |
+
+As data, such a keystroke has the layout's own `key`, and the capital as its `letter`. `keystroke.cap()` gives the cap that the label goes by.
+
+A name still means just one key. If the capital would give a label a second reading, as when another key has the cap V, the letter falls back but is labeled with its key's own cap. `keyboard.letters` lists the capitals that labels have besides the layout's own caps.
+
 ## What's proved
 These hold of what `keystrokes`, `label`, `family_label` and `sheet` return, for every keyboard and shortcut. The claims are in shortcuts.stet and proved.stet.
 
 **Keys**
 - There's one keystroke for each step, in order. It's on the layout, and produces its step.
+- A character is pressed on a key that types it, unless it's a letter that falls back as described above. So a letter that the layout types is never taken from its US position instead, and nothing falls back on a layout that types all of a to z.
+- A keystroke has a `letter` just if its step fell back and that step's capital is in `keyboard.letters`, and then it's that capital. Which capitals are in that list is only tested.
 - No keystroke for that step has fewer modifiers, counting AltGr as those that it stands for. The exception is the keypad, which is used only if nothing else works.
 - None of its modifiers could be let go, and it has AltGr only on a key that types the character with AltGr.
 - A shortcut is called unreachable only if no key, with any modifiers, produces one of its steps, and the step that's given is the first such. The reason that's given is true of the layout and the platform, and a modifier is blamed only if that step asks for it or its character is typed with it.
 
 **Labels,** in all three styles
-- A shortcut's label is its keystrokes, with the joiner of steps between them. Each is the names of its modifiers, in the platform's order, and then the name of its key.
+- A shortcut's label is its keystrokes, with the joiner of steps between them. Each is the names of its modifiers, in the platform's order, and then the name of its `letter`, if it has one, or else of its key.
 - Each part of a family's label is written in the same way, except that its last step may be a range or the group of arrows. The parts cover all of the members' keystrokes and no others. They have the separator for sequences between them if any has several steps, and otherwise the plain one.
 - If two labels from one keyboard have the same text in any style, they stand for the same keystrokes, in the same steps. That's proved of every keyboard that's accepted.
 
@@ -110,12 +131,13 @@ None of the four calls can panic or run for ever, and nor can making a keyboard.
 ## Where the proofs stop
 - They take src/pressing.stet as the definition of what a key press does, and src/reading.stet as that of a label's text. They don't know about shortcuts that the system keeps for itself, or whether a table matches the real keyboard.
 - They compare texts byte for byte.
-- They assume that memory doesn't run out, and don't say how long a call takes. Making a keyboard takes time that grows with the square of the number of keys, and a name of many thousand characters that repeats other names can take much time and memory. A sheet's time grows with the number of bindings that start alike, times the number of different keystrokes that come next. By hand, 10,000 sequences with four first steps took about 0.06 s.
+- They assume that memory doesn't run out, and don't say how long a call takes. Making a keyboard takes time that grows with the square of the number of keys, and about 30 times as long if its names have to be checked with one capital at a time, as with `cap=Ctrl+V` on a Russian layout. A name of many thousand characters that repeats other names can take much time and memory. A sheet's time grows with the number of bindings that start alike, times the number of different keystrokes that come next. By hand, 10,000 sequences with four first steps took about 0.06 s.
 
 ## What's only tested or checked
 - **A key's own name.** It's proved to be the platform's, if that has one for its cap, and otherwise to be the cap itself or its character's code. Choosing the cap, when a code or a dotted circle is used, and how the code is written are only tested.
 - **That a keyboard is refused only for a good reason.** The search for a text with two readings is compared with trying every reading, on small cases. The samples, and some unusual names and joiners, are tested to be accepted.
-- Which keys make up each series, such as F1–F24, which keys are on the keypad, and the accessors `Modifiers.has`, `Key.output` and `Label.in_style`. The proofs take these as given.
-- Reading shortcuts and tables, the sample tables and names, breaking ties, which reason is given if several are true, the text of messages, the order of rows, of clashes and of a family's parts, and condensing itself: that ranges are made, are as long as they can be and name no key twice.
-- A model of a person reads labels in all three styles, presses their keys in order, and compares whole sheets of shortcuts and sequences with what it finds by trying every key. That tests the two definitions as well.
+- **That a letter which falls back gets its capital,** unless that would have a second reading, and that no keyboard is refused because of such a letter.
+- Which keys make up each series, such as F1–F24, which keys are on the keypad, and the accessors `Modifiers.has`, `Key.output`, `Keystroke.cap` and `Label.in_style`. The proofs take these as given.
+- Reading shortcuts and tables, the sample tables and names, breaking ties, which reason is given if several are true, the text of messages, the order of rows, of clashes and of a family's parts, and condensing itself: that ranges are made, are as long as they can be and name no key twice by the same name.
+- A model of a person reads labels in all three styles, presses their keys in order, and compares whole sheets of shortcuts and sequences with what it finds by trying every key, also on layouts that type only some Latin letters. That tests the two definitions as well.
 - That no key, modifier or group of arrows has a blank name, or another's, is checked whenever a keyboard is made. So is the rule that two labels can't differ only in invisible characters, the kind or width of a space between words, the encoding of accents or spoken case. Different letters or words that look or sound alike, such as a Latin and a Cyrillic A, aren't caught.

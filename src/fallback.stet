@@ -13,7 +13,7 @@ pub fn fall_back(layout: Layout, step: Step) -> Fallback? {
   Fallback { key: try us_key(layout, letter), capital: capital(letter) }
 }
 
-// Whether that's to this key. It only searches the layout if the key is at the right position.
+// Whether the step falls back to this key. The layout is only searched if the position is right.
 pub fn falls_back_to(layout: Layout, step: Step, key: Key) -> Bool {
   command_letter(step) is some(letter)
     and is_at_us_position(key, letter)

@@ -210,6 +210,10 @@ test "a capital is left out if it has no name, or would make a label read like a
   expect letters(russian, platform) == "ABCKS"
 }
 
+test "if it takes several capitals to make a second reading, the last gives way" {
+  expect letters(russian + "Extra cap={each("A B", "B A")}") == "ACKSV"
+}
+
 test "a keyboard whose own names are at fault is still refused for those" {
   expect keyboard(russian + "Extra cap=Ctrl+V\nOther cap=Ctrl+М") fails NameError.ambiguous_label(
     text
