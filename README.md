@@ -108,36 +108,37 @@ A name still means just one key. If the capital would give a label a second read
 These hold of what `keystrokes`, `label`, `family_label` and `sheet` return, for every keyboard and shortcut. The claims are in shortcuts.stet and proved.stet.
 
 **Keys**
-- There's one keystroke for each step, in order. It's on the layout, and produces its step.
+- There's one keystroke for each step, in order. Its key is on the layout, and pressing it sets off that step.
 - A character is pressed on a key that types it, unless it's a letter that falls back as described above. So a letter that the layout types is never taken from its US position instead, and nothing falls back on a layout that types all of a to z.
-- A keystroke has a `letter` just if its step fell back and that step's capital is in `keyboard.letters`, and then it's that capital. Which capitals are in that list is only tested.
-- No keystroke for that step has fewer modifiers, counting AltGr as those that it stands for. The exception is the keypad, which is used only if nothing else works.
-- None of its modifiers could be let go, and it has AltGr only on a key that types the character with AltGr.
-- A shortcut is called unreachable only if no key, with any modifiers, produces one of its steps, and the step that's given is the first such. The reason that's given is true of the layout and the platform, and a modifier is blamed only if that step asks for it or its character is typed with it.
+- A letter that falls back has its capital as the keystroke's `letter`, if that capital is in `keyboard.letters`. No other keystroke has a `letter`. Which capitals are in that list is only tested.
+- No other way to press a step takes fewer modifiers, except on the keypad, which is used only if nothing else works. On Windows, AltGr counts as two: Ctrl and Alt.
+- A keystroke has no modifier that could be let go. It has AltGr only on a key that types the character with AltGr.
+- A shortcut is called unreachable only if it has a step that no key sets off, with any modifiers. The report gives the first such step, and a reason that's true of the layout and the platform. It blames a modifier only if that step asks for it or its character is typed with it.
 
 **Labels,** in all three styles
 - A shortcut's label is its keystrokes, with the joiner of steps between them. Each is the names of its modifiers, in the platform's order, and then the name of its `letter`, if it has one, or else of its key.
-- Each part of a family's label is written in the same way, except that its last step may be a range or the group of arrows. The parts cover all of the members' keystrokes and no others. They have the separator for sequences between them if any has several steps, and otherwise the plain one.
-- If two labels from one keyboard have the same text in any style, they stand for the same keystrokes, in the same steps. That's proved of every keyboard that's accepted.
+- Each part of a family's label is written in the same way, except that its last step may be a range or the group of arrows. The parts cover all of the members' keystrokes and no others. Between them is the platform's `sequence_separator` if any part has several steps, and otherwise its `separator`.
+- If two labels from one keyboard have the same text in any style, they stand for the same keystrokes, in the same steps. This is checked whenever a keyboard is made, and the check is proved to miss nothing.
 
 **Sheets**
 - Each command has one row. Each binding either has its keystrokes in that row or is listed as unreachable, and each list of keystrokes in a row is the simplest for one of that command's shortcuts.
 - A row's label is a family's label for just that row's keystrokes, and is none only if it has no keystrokes.
-- If a binding's keystrokes, or its first few, complete one reachable binding and complete or begin another, just one clash on those presses names them all. In particular, if one binding's keys are another's, or the start of another's, a clash names both.
-- Each clash is on a binding's keystrokes or its first few, and has their label. It lists exactly the reachable bindings that they complete or begin, in the caller's order. Those are at least two, and at least one is completed.
+- No clash is missed on the keys that a label gives, or on their first few steps. If those presses complete one reachable binding, and complete or begin another, they're reported once. So if one binding's keys are another's, or the start of another's, a clash names both.
+- Nothing else is reported as a clash. Each one has the label of its presses, and lists exactly the reachable bindings that they complete or begin, in the caller's order.
 
 None of the four calls can panic or run for ever, and nor can making a keyboard. `Layout.new` accepts a list of keys just when no two share a position or a cap.
 
 ## Where the proofs stop
-- They take src/pressing.stet as the definition of what a key press does, and src/reading.stet as that of a label's text. They don't know about shortcuts that the system keeps for itself, or whether a table matches the real keyboard.
-- They compare texts byte for byte.
+- They take src/pressing.stet as the definition of what a key press does. There, a dead key types nothing, and a modifier that types a character doesn't also count toward the shortcut, so Ctrl+[ is unreachable on German Windows. A platform's `shift_counts_twice` lets Shift do both.
+- They don't know about shortcuts that the system keeps for itself, or whether a table matches the real keyboard.
+- They're about a label's text, byte for byte, as src/reading.stet defines it, and not how it looks or sounds. Nothing catches different letters or words that look or sound alike, such as Ctrl+X and the Cyrillic Ctrl+Х on a Russian layout. Nor does anything keep right-to-left letters from being drawn out of order: on a Hebrew layout, a menu can show `Ctrl+KeyX 1` just as it shows `Ctrl+1 KeyX`.
 - They assume that memory doesn't run out, and don't say how long a call takes. Making a keyboard takes time that grows with the square of the number of keys, and about 30 times as long if its names have to be checked with one capital at a time, as with `cap=Ctrl+V` on a Russian layout. A name of many thousand characters that repeats other names can take much time and memory. A sheet's time grows with the number of bindings that start alike, times the number of different keystrokes that come next. By hand, 10,000 sequences with four first steps took about 0.06 s.
 
 ## What's only tested or checked
 - **A key's own name.** It's proved to be the platform's, if that has one for its cap, and otherwise to be the cap itself or its character's code. Choosing the cap, when a code or a dotted circle is used, and how the code is written are only tested.
 - **That a keyboard is refused only for a good reason.** The search for a text with two readings is compared with trying every reading, on small cases. The samples, and some unusual names and joiners, are tested to be accepted.
 - **That a letter which falls back gets its capital,** unless that would have a second reading, and that no keyboard is refused because of such a letter.
-- Which keys make up each series, such as F1–F24, which keys are on the keypad, and the accessors `Modifiers.has`, `Key.output`, `Keystroke.cap` and `Label.in_style`. The proofs take these as given.
+- Which keys make up each series, such as F1–F24, which keys are on the keypad, which modifiers each of a key's four levels takes, and the accessors `Modifiers.has`, `Key.output`, `Keystroke.cap` and `Label.in_style`. The proofs take these as given.
 - Reading shortcuts and tables, the sample tables and names, breaking ties, which reason is given if several are true, the text of messages, the order of rows, of clashes and of a family's parts, and condensing itself: that ranges are made, are as long as they can be and name no key twice by the same name.
 - A model of a person reads labels in all three styles, presses their keys in order, and compares whole sheets of shortcuts and sequences with what it finds by trying every key, also on layouts that type only some Latin letters. That tests the two definitions as well.
-- That no key, modifier or group of arrows has a blank name, or another's, is checked whenever a keyboard is made. So is the rule that two labels can't differ only in invisible characters, the kind or width of a space between words, the encoding of accents or spoken case. Different letters or words that look or sound alike, such as a Latin and a Cyrillic A, aren't caught.
+- That no key, modifier or group of arrows has a blank name, or another's, is checked whenever a keyboard is made. So is the rule that two labels can't differ only in invisible characters, the kind or width of a space between words, the encoding of accents or spoken case.
