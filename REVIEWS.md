@@ -41,3 +41,36 @@ Each of these was seen, and is deliberate or a known gap.
 4. **A letter's cap is small unless Shift types its capital,** though NOTES.md says that a cap is the letter's capital. README.md's own line `KeyE e none €` gives "Ctrl+e". A table with no Shift column gives "Ctrl+a or Ctrl+b or Ctrl+c", and no range.
 5. **A comment can't follow a key, and isn't always refused there.** `Enter cap=Return # big key` names the key "Return # big key", and `KeyA a A #` says that AltGr+A types #.
 6. **Rules in NOTES.md that can still hurt.** On German Windows, `Ctrl+Alt+Q` takes away @ with no report. "Ctrl+1 or 2" means a plain 2, and is easily read as Ctrl+2. On Spanish, "Alt+M–O" leaves out Ñ.
+
+## 2027-01-09, at c126498
+One more bug found, a small one. This review looked where the last didn't, from a separate program that added the package. Nothing above has been fixed since.
+
+### What was tried
+- Keypads that aren't American, and keys that type control characters, with what xkbcommon says they type.
+- 45,000 shortcuts on 3,000 made-up platforms and layouts, against a model written for this review. The platforms had modifiers shuffled or missing, each Primary, each meaning of AltGr, and `shift_counts_twice` on and off. Keys, reachability and labels in words all agreed.
+- 600 random sheets on the samples, at this commit and at b9874f3, before letters fell back. Their labels, unreachable bindings and clashes were the same, as the ticket asks.
+- About 37,000 Unicode characters, each as a key and as a shortcut. None panicked, and only ⇧ and ⊞, which name modifiers, were refused.
+- 12,000 keyboards with random names and joiners, looking for two labels that a person would take for one (item 4 below).
+- README.md's programs, keys and steps built from records, Turkish i, joined tables, and chords written as other programs write them.
+- One family of 80,000 bindings, spread over 768 keystrokes in one step or two. It took about 2 s at most.
+
+### Bug: on a Brazilian keypad, a menu names the wrong key
+**Input.** This table on `platforms.windows()`, and the `symbols` label of `Ctrl+NumpadDecimal`. A Brazilian (ABNT2) keypad has both a comma key and a period key, and these are the characters that xkbcommon gives them for the `br` layout.
+```text
+NumpadDecimal  ,
+NumpadComma    .
+```
+
+**Right answer.** A label that leads to the keypad's comma key, such as "Ctrl+Num ,", or at least one that doesn't show the other key's character. SPEC.md says that pressing the labeled keys on the supplied layout produces the shortcut, and so does NOTES.md's rule 1. NOTES.md lets a keypad key go by its position, but a reader takes "Num ." for the keypad's period, just as with "Num +" and "Num /".
+
+**What it did.** The label is "Ctrl+Num .", and the key that really types the period is labeled "Ctrl+NumpadComma". So each label points to the other key. The keyboard is accepted, and a sheet that binds both has no clash, so someone who follows one label runs the other command. A Mac and Linux do the same. In words and speech, the first label says "decimal", which is right, and the second is still "NumpadComma".
+
+German and Russian keypads have just the comma key, so there "Num ." names a period that the keypad doesn't have. With the table `Slash . ,` and `NumpadDecimal ,`, as on Russian, the character shortcut `Ctrl+Shift+,` is "Ctrl+⇧+Num .". A caller who notices can give the keys caps of their own.
+
+### For the owner to decide
+Each of these was seen, and follows from a rule in README.md or NOTES.md, except the last part of 3 and all of 4.
+1. **A table taken from the system loses the names of Enter, Tab, Escape, Backspace and Delete.** xkbcommon says that they type control characters. With `Enter U+000D`, `Ctrl+Enter` is "Ctrl+U+000D" in symbols and words, and "Control U+000D" in speech. Nothing warns of it, and `cap=Enter` mends it.
+2. **A spaced plus after anything but a modifier is a step of its own.** `Insert+F7` is refused, but `Insert + F7` is accepted as "Insert then Shift+= then F7". Likewise `Ctrl+K + Ctrl+S` has three steps. Both are reachable, so a sheet reports nothing.
+3. **Some slips in a table change its meaning with no error.** An empty cell between tabs is dropped, so KeyE, e, an empty cell and € puts € on Shift, and labels it "Shift+e". `layouts.us + "Insert" + "Pause"` makes one key, InsertPause. A table whose lines end in CR alone, and which starts with a comment, is accepted with no keys.
+4. **The check on labels that look or sound alike has small holes,** though README.md gives it no exceptions. With an empty `separator`, and a no-break space after `cap=B`, the sequence `KeyB 1` and the family of `KeyB` and `1` both show as "B 1". Every case found took odd names together with changed joiners or modifiers, so I don't count it as a bug.
+5. **A layout that types only capitals can't be reached from text.** With the Cherokee key `KeyA Ꭰ`, `Ctrl+Ꭰ` is unreachable with "no key types that character", since it's read as the small letter. That's NOTES.md's rule for Ω, but here it takes in a whole script.
