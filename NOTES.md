@@ -1,7 +1,6 @@
 # Notes
 ## Open questions about the spec
-- **What is a letter that falls back called, if its capital would have a second reading?** Say that no key types v, and a key other than KeyV has the cap V. "Ctrl+V" would then name two keys, and rule 7 outranks the ticket. So Ctrl+V still falls back to KeyV, but is labeled with that key's own cap. The keyboard is still accepted, and its other letters keep their capitals. The same goes for a capital that the platform leaves blank, or writes exactly like the key's own cap in some style. If it takes several capitals to make the second reading, as with `cap=A B`, the last in the alphabet gives way.
-- **Are Ctrl+V and Ctrl+м one member of a family on a Russian layout?** Taken as no, since each has to keep its label. So the family is "Ctrl+V or Ctrl+М", and as earlier steps, what follows them isn't condensed together. They're the same press in a clash.
+None.
 
 ## Rules that must always hold
 1. If I press the keys in a label, in order, on my platform and layout, I get the shortcut that it stands for.
@@ -34,9 +33,11 @@
 - A shortcut isn't reported because its keys also type a character, as Ctrl+Alt+Q types @ on German Windows.
 - Windows takes AltGr for Ctrl and Alt. So Ctrl with an AltGr character is unreachable there, and Ctrl+Alt+Q clashes with a shortcut for the character on AltGr+Q.
 - A step for a small letter from a to z falls back to its US position if no key types that letter at any level, the step has Ctrl, Alt, Meta or Primary, and the layout has a key there. It's pressed with just its own modifiers, and is labeled and condensed by its Latin capital. Nothing else falls back.
+- A letter that falls back is labeled with its key's own cap if its capital would have a second reading, as when another key has the cap V. The same goes for a capital that the platform leaves blank, or writes exactly like the key's own cap in some style. The keyboard is still accepted, and its other letters keep their capitals. If it takes several capitals to make the second reading, as with `cap=A B`, the last in the alphabet gives way.
+- Ctrl+V and Ctrl+м are two members of a family on a Russian layout, and each keeps its label. As earlier steps, what follows them isn't condensed together. They're the same press in a clash.
 - A letter that falls back is unreachable only if the platform lacks one of its modifiers, and that's the reason given.
 - A letter that falls back clashes with whatever else its keys set off, as Ctrl+V does with Ctrl+м and Ctrl+KeyV. That's one clash, with the label of the first binding that has those presses.
-- A cap is the letter's capital, or the digit if Shift gives one (as on a French keyboard), or else what the key types alone. Keypad keys, and keys that type nothing alone, go by their position.
+- A letter's cap is its capital only where Shift types that capital, so `KeyE e none €` has the cap e. Any other cap is the digit if Shift gives one (as on a French keyboard), or else what the key types alone. Keypad keys, and keys that type nothing alone, go by their position.
 - A keyboard is also refused if a second reading is one that's never written but that a reader could take for a label, such as 9–1, Shift+Ctrl+A, "1–3 then X" or "A, or B". The same goes for a joiner of steps, a separator or a range's dash that makes two labels alike, even if the caller never labels a sequence or a family.
 - Steps are joined by a space in symbols, so a key called "or" is refused, and so is a separator of one space unless the steps get another joiner. A platform that gives no joiner of steps or separator for sequences gets the English ones.
 - A key's name may look like a label that the keyboard can't have, so `cap=Ctrl+Break` is accepted if no key is called Break.
