@@ -1,7 +1,9 @@
 // Labels whose caps are from scripts that are written from right to left.
 
+import arrays
 import ../platforms { mac, windows }
-import ../shortcuts { Keyboard, Layout, Platform, Shortcut }
+import ../shortcuts { Key, Keyboard, Layout, Platform, Shortcut, Step, Style }
+import ../src/characters { shows_nothing }
 import ./screen { drawn }
 
 // These are given by their codes, so that an editor can't reorder this file.
@@ -40,4 +42,78 @@ test "speech has no marks, and nor has a label whose letters fall back" {
   expect sample.label(Shortcut.parse("Ctrl+KeyX 1")).spoken == "Control {samekh} then 1"
   expect sample.label(Shortcut.parse("Ctrl+KeyK KeyS")).spoken == "Control {lamed} then {dalet}"
   expect sample.label(Shortcut.parse("Ctrl+K Ctrl+S")).symbols == "Ctrl+K Ctrl+S"
+}
+
+// Letters, punctuation and digits that can turn their neighbors round, from several scripts.
+const turning = "\u{5d0}\u{5be}\u{fb2a}\u{633}\u{61f}\u{640}\u{fefb}\u{661}\u{780}\u{7ca}\u{1e900}"
+
+// The last four are written with Hebrew or Arabic, but turn nothing round.
+const harmless = "Qq7Ж!+,\u{5b4}\u{64e}\u{60c}\u{6f1}"
+
+// Both kinds of right-to-left mark, and what opens an embedding, an override or an isolate.
+const controls = "\u{200f}\u{61c}\u{202b}\u{202e}\u{2067}"
+
+// A character that shows, and then up to two of any kind.
+data DrawnCap { first: u8, rest: [u8?; 2] }
+
+fn DrawnCap.build(self) -> Text {
+  shown = (turning + harmless).char_list()
+  all = shown + controls.char_list()
+  "{shown[Int(@first) % shown.size]}"
+    + @rest.filter_map(pick => "{all[Int(try pick) % all.size]}").join("")
+}
+
+fn step_at(position: Str, primary: Bool) -> Step { Step { primary, trigger: :position(position) } }
+
+test "a label is drawn as its keys are by themselves, in order, whatever the caps are" (
+  caps: [DrawnCap; 3],
+  picks: [(u8, Bool); 4],
+) {
+  keys = List.filled_by(3, i => Key { position: "Extra{i}", cap: caps[i].build() })
+    + Layout.parse("Digit1 1\nDigit2 2\nDigit3 3").keys
+
+  // The caps may be the same.
+  sample = Keyboard(Layout(keys), each(mac(), windows())) catch _ { return }
+  platform = sample.platform
+  [a, b, c, d] =
+    arrays.map(picks, ((pick, primary)) => step_at(keys[Int(pick) % 6].position, primary))
+  members = ["Digit1", "Digit2", "Digit3"]
+    .map(digit => Shortcut { steps: [a, b, step_at(digit, false)] })
+    .list()
+  label = sample.family_label(members + [Shortcut { steps: [c, d] }])
+
+  for style in [Style.symbols, Style.words] {
+    primary = platform.modifiers[if platform.primary == :meta { :meta } else { :control }]
+    steps = [a, b, c, d].map(step => {
+      alone = sample.label(Shortcut { steps: [Step { trigger: step.trigger }] })
+      held = if step.primary {
+        primary.in_style(style) + platform.joiner.in_style(style)
+      } else {
+        ""
+      }
+
+      held + drawn(alone.in_style(style))
+    })
+
+    then = platform.step_joiner.in_style(style)
+    expect drawn(label.in_style(style))
+      == (steps[..2] + ["1–3"]).join(then)
+        + platform.sequence_separator.in_style(style)
+        + steps[2..].join(then)
+  }
+}
+
+test "a cap is shown whole, and gets marks only if it's from right to left" (drawn_cap: DrawnCap) {
+  cap = drawn_cap.build()
+
+  // A lone character may be written by its name or its code, or with a dotted circle.
+  if cap.char_count() == 1 { return }
+
+  label = keyboard("Extra cap={cap}").label(Shortcut.parse("Extra"))
+  seen = cap.char_list().filter(character => not controls.char_list().has(character))
+  expect label.spoken == cap and label.words == label.symbols
+  expect label.words.char_list().filter(character => not shows_nothing(character)) == seen
+  if not seen.any(character => turning.char_list().has(character)) {
+    expect label.words.char_list().all(character => cap.char_list().has(character))
+  }
 }
