@@ -12,6 +12,7 @@ None.
 7. A name in a label means just one key, and a whole label can be read in just one way.
 8. A letter that my layout types is never taken from its US position instead.
 9. Falling back to a US position changes no answer on a layout that types all of a to z.
+10. In a left-to-right line, I see a label's steps in the order that I press them.
 
 ## Other rules that a user would notice
 - A shortcut is one or more steps, and a sequence is one with several. In text, steps are parted by plain spaces and have no space inside them, and one malformed step refuses the whole. Text that reads as one step, such as "Ctrl + S", is one step. Whitespace around the whole text is ignored.
@@ -44,6 +45,7 @@ None.
 - Different letters or words that look or sound alike, such as a Latin and a Cyrillic A, or 2 and Two, are different names.
 - A step's character, or a table's cell, is one Unicode character, or a letter and accents that compose into one. So the Arabic لا key is written as `none` with a cap of its own, and is reached only by position. A byte order mark at the start of any line is ignored. Caps Lock and Num Lock are taken to change nothing.
 - A character that the platform doesn't name is written as its code, such as U+2116, where it would be invisible or a screen reader might skip it.
+- A cap's own direction controls are left out of symbols and words where they could turn round what follows it. Persian digits, and accents or signs that have no direction of their own, get no marks.
 - A range is three or more keys in a row from 0–9, keypad 0–9, F1–F24 or the English A–Z, with the same modifiers. All four arrows make a group. A family's parts come in the order of their first members.
 - A range of letters is English on any layout, so M–O doesn't include a Spanish Ñ.
 - Each part of a family gives its own modifiers, so "Ctrl+1 or 2" means a plain 2.

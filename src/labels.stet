@@ -2,6 +2,7 @@
 
 import unicode
 import ./characters { code_of }
+import ./direction { kept_in_order }
 import ./families { Keys, Part, condense }
 import ./keystrokes { Keystroke, Keystrokes }
 import ./modifiers { Modifiers }
@@ -126,25 +127,27 @@ pub fn cap_label(platform: Platform, cap: Str) -> Label {
   claim terminates
   claim if platform.keys.get(cap) is some(name) { result == name }
 
-  // Any other key is called by its cap, or by its character's code.
+  // Any other key is called by its cap, or by its character's code. Speech has no direction marks.
   claim if not platform.keys.has(cap) {
     every style: Style {
       text = result.in_style(style)
-      text == cap
-        or (cap.char_list() is [only]
-          and (text == "{only}" or text == "◌{only}" or text == code_of(only)))
+      (if style == :spoken { text == cap } else { text == kept_in_order(cap) })
+        or (cap.char_list() is [only] and (text == "◌{only}" or text == code_of(only)))
     }
   }
 
   if platform.keys.get(cap) is some(label) { return label }
-  [character] = cap.char_list() else return Label { symbols: cap, words: cap, spoken: cap }
+  [character] = cap.char_list() else {
+    shown = kept_in_order(cap)
+    return Label { symbols: shown, words: shown, spoken: cap }
+  }
 
   // The platform has no name for this character. Its code stands in wherever the character itself
   // wouldn't be seen or heard, which would leave a label with no key.
   code = code_of(character)
   if is_invisible(character) { return Label { symbols: code, words: code, spoken: code } }
 
-  written = if is_combining(character) { "◌{character}" } else { "{character}" }
+  written = if is_combining(character) { "◌{character}" } else { kept_in_order(cap) }
   is_read_aloud = unicode.is_letter(character) or unicode.is_digit(character)
   Label { symbols: written, words: written, spoken: if is_read_aloud { cap } else { code } }
 }

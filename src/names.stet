@@ -4,6 +4,7 @@ part proofs/names
 
 import ./ambiguity { Run, find_ambiguous, is_made_of, is_unambiguous, spelled }
 import ./characters { perceived }
+import ./direction { unmarked }
 import ./families { Keys, Part, Range, Series, Span }
 import ./fallback { Capital, fallback_capitals }
 import ./keystrokes { Keystroke }
@@ -165,8 +166,8 @@ fn check_each_name(labels: [Label]) fails NameError {
       fail :blank_name(label)
     }
 
-    if not symbols.add(name.symbols) { fail :repeated_name(label.symbols) }
-    if not words.add(name.words) { fail :repeated_name(label.words) }
+    if not symbols.add(name.symbols) { fail :repeated_name(unmarked(label.symbols)) }
+    if not words.add(name.words) { fail :repeated_name(unmarked(label.words)) }
     if not spoken.add(name.spoken) { fail :repeated_name(label.spoken) }
   }
 }

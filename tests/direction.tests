@@ -2,7 +2,7 @@
 
 import arrays
 import ../platforms { mac, windows }
-import ../shortcuts { Key, Keyboard, Layout, Platform, Shortcut, Step, Style }
+import ../shortcuts { Key, Keyboard, Label, Layout, NameError, Platform, Shortcut, Step, Style }
 import ../src/characters { shows_nothing }
 import ./screen { drawn }
 
@@ -42,6 +42,26 @@ test "speech has no marks, and nor has a label whose letters fall back" {
   expect sample.label(Shortcut.parse("Ctrl+KeyX 1")).spoken == "Control {samekh} then 1"
   expect sample.label(Shortcut.parse("Ctrl+KeyK KeyS")).spoken == "Control {lamed} then {dalet}"
   expect sample.label(Shortcut.parse("Ctrl+K Ctrl+S")).symbols == "Ctrl+K Ctrl+S"
+}
+
+test "a platform's own name for a Hebrew cap stays as it's given" {
+  var platform = windows()
+  platform.keys[samekh] = Label { symbols: samekh, words: "{samekh}{lamed}", spoken: "samekh" }
+  expect keyboard(hebrew, platform).label(Shortcut.parse("KeyX")) == platform.keys[samekh]
+}
+
+test "the marks don't make a name of their own" {
+  var platform = windows()
+  platform.keys["1"] = Label { symbols: samekh, words: "1", spoken: "1" }
+  expect keyboard(hebrew, platform) fails NameError.repeated_name(name) and name == samekh
+  expect keyboard(hebrew + "Extra cap={samekh} 1") fails NameError.ambiguous_label(text)
+    and text == "{samekh} 1"
+}
+
+test "a cap's own direction controls can't turn the steps after it round" {
+  control = each("\u{200f}", "\u{61c}", "\u{202b}", "\u{202e}", "\u{2067}")
+  expect menu(hebrew + "Extra cap=Fn{control}", ["Extra 1", "Extra 2", "Extra 3"]) == "Fn 1–3"
+  expect menu(hebrew + "Extra cap=\u{2068}\u{5d0}", ["Extra 1"]) == "\u{5d0} 1"
 }
 
 // Letters, punctuation and digits that can turn their neighbors round, from several scripts.
