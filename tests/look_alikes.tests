@@ -1,7 +1,9 @@
 // Cyrillic and Greek caps that look like the capital of a Latin letter that falls back.
 
+import unicode
 import ../platforms { windows }
-import ../shortcuts { Binding, Keyboard, Label, Layout, Platform, Shortcut }
+import ../shortcuts { Binding, Key, Keyboard, Label, Layout, Platform, Shortcut }
+import ./person { glanced, look_alikes }
 
 // The letters in its cells are Cyrillic.
 const russian = """
@@ -49,4 +51,50 @@ test "a platform's own name for a look-alike wins" {
   var platform = windows()
   platform.keys["Х"] = in_every_style("Ха")
   expect label(russian, "Ctrl+BracketLeft", platform).words == "Ctrl+Ха"
+}
+
+test "each listed look-alike has its script, and no other capital does" {
+  every_letter = "ABCDEFGHIJKLMNOPQRSTUVWXYZ".char_list().map(letter => "Key{letter}\n").join("")
+  for code in 0x370..0x530 {
+    cap = "{Char.of(u32(code)) else panic("not a character")}"
+    if not unicode.is_upper(cap.char_list()[0]) { continue }
+
+    script = look_alikes.first_where(((_, capitals, _)) => capitals.contains(cap))
+    name = if script is some((word, _, _)) { "{word} {cap}" } else { cap }
+    expect label(every_letter + "Extra {cap}", "Extra") == in_every_style(name)
+  }
+}
+
+// A key for a Latin letter's US position, or for some other.
+data DrawnKey { is_there: Bool, cap: u8 }
+
+test "labels that look alike mean one key, and a script is named only where they wouldn't" (
+  drawn: [DrawnKey; 4],
+  pick: u8,
+) {
+  (script, capitals, twins) = look_alikes[each(0, 1)]
+  first = Int(pick) % (twins.size - 1)
+  letters = twins.char_list()[first..first + 2].map(letter => "{letter}")
+  caps = capitals.char_list()[first..first + 2].map(cap => "{cap}") + ["Ж", "Ω", "Ю", "Δ"]
+  positions = letters.map(letter => "Key{letter}") + ["Comma", "Period"]
+  var keys = List<Key>()
+  for i, key in drawn {
+    cap = caps[Int(key.cap) % caps.size]
+    if not key.is_there or keys.any(other => other.cap == cap) { continue }
+    keys.push(Key { position: positions[i], cap })
+  }
+
+  sample = Keyboard(Layout(keys), windows())
+  var meanings = Map<Text, Text>()
+  for trigger in letters + positions {
+    shortcut = Shortcut.parse("Ctrl+{trigger}")
+    pressed = sample.keystrokes(shortcut) catch _ { continue }
+    key = pressed[0].key
+    words = sample.label(shortcut).words
+    expect meanings.get_or_insert(glanced(words), key.position) == key.position
+    if words != "Ctrl+{pressed[0].cap()}" {
+      expect words == "Ctrl+{script} {key.cap}"
+      expect meanings["Ctrl+{glanced(key.cap)}"] != key.position
+    }
+  }
 }

@@ -202,3 +202,19 @@ pub fn fires(keyboard: Keyboard, press: Press, step: Step) -> Bool {
 
   false
 }
+
+// Each script's capitals that a person takes for Latin ones, and those Latin ones.
+pub const look_alikes: List<(Text, Text, Text)> = [
+  ("Cyrillic", "АВЕІЈКМНОРСЅТУХ", "ABEIJKMHOPCSTYX"),
+  ("Greek", "ΑΒΕΖΗΙΚΜΝΟΡΤΥΧ", "ABEZHIKMNOPTYX"),
+]
+
+// What a person takes the text for, at a glance.
+pub fn glanced(text: Str) -> Text {
+  var seen: Text = text
+  for (_, capitals, twins) in look_alikes {
+    for i, capital in capitals.char_list() { seen = seen.replace("{capital}", twins[i..i + 1]) }
+  }
+
+  seen
+}
