@@ -13,6 +13,7 @@ None.
 8. A letter that my layout types is never taken from its US position instead.
 9. Falling back to a US position changes no answer on a layout that types all of a to z.
 10. In a left-to-right line, I see a label's steps in the order that I press them.
+11. A label never shows one of README.md's look-alikes bare while its Latin twin falls back to another key, unless my platform names it so.
 
 ## Other rules that a user would notice
 - A shortcut is one or more steps, and a sequence is one with several. In text, steps are parted by plain spaces and have no space inside them, and one malformed step refuses the whole. Text that reads as one step, such as "Ctrl + S", is one step. Whitespace around the whole text is ignored.
@@ -43,6 +44,7 @@ None.
 - Steps are joined by a space in symbols, so a key called "or" is refused, and so is a separator of one space unless the steps get another joiner. A platform that gives no joiner of steps or separator for sequences gets the English ones.
 - A key's name may look like a label that the keyboard can't have, so `cap=Ctrl+Break` is accepted if no key is called Break.
 - Different letters or words that look or sound alike, such as a Latin and a Cyrillic A, or 2 and Two, are different names.
+- A look-alike gets its script even if the caller gave the cap, if the cap has invisible characters too, or if its twin is labeled with its key's own cap. One inside a longer cap doesn't.
 - A step's character, or a table's cell, is one Unicode character, or a letter and accents that compose into one. So the Arabic لا key is written as `none` with a cap of its own, and is reached only by position. A byte order mark at the start of any line is ignored. Caps Lock and Num Lock are taken to change nothing.
 - A character that the platform doesn't name is written as its code, such as U+2116, where it would be invisible or a screen reader might skip it.
 - A cap's own direction controls are left out of symbols and words where they could turn round what follows it. Persian digits, and accents or signs that have no direction of their own, get no marks.

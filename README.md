@@ -96,13 +96,20 @@ Its keystroke is that key, with just the step's own modifiers. It's labeled and 
 | On a Russian layout | In words |
 |-|-|
 | `Ctrl+V` | Ctrl+V |
-| `Ctrl+м` or `Ctrl+KeyV` | Ctrl+М, which is the same keys, and so clashes with `Ctrl+V` |
+| `Ctrl+м` or `Ctrl+KeyV` | Ctrl+Cyrillic М, which is the same keys, and so clashes with `Ctrl+V` |
 | The family `Ctrl+A`, `Ctrl+B` and `Ctrl+C` | Ctrl+A–C |
 | `v` or `Shift+V` | Unreachable, as no key types that character |
 
 As data, such a keystroke has the layout's own `key`, and the capital as its `letter`. `keystroke.cap()` gives the cap that the label goes by.
 
 A name still means just one key. If the capital would give a label a second reading, as when another key has the cap V, the letter falls back but is labeled with its key's own cap. `keyboard.letters` lists the capitals that labels have besides the layout's own caps.
+
+### Caps that look like a Latin letter
+On Russian, a bare Ctrl+Х would be taken for Ctrl+X, which is another key. So where a Latin letter falls back, any other key whose cap looks like its capital has "Cyrillic " or "Greek " before that cap, in all three styles, with or without modifiers. Ctrl+С stays as it is, since C falls back to that same key. Just these count:
+- Cyrillic А В Е І Ј К М Н О Р С Ѕ Т У Х, for A B E I J K M H O P C S T Y X.
+- Greek Α Β Ε Ζ Η Ι Κ Μ Ν Ο Ρ Τ Υ Χ, for A B E Z H I K M N O P T Y X.
+
+A platform's own name for the cap wins, so `platform.keys["Х"]` translates it. `keyboard.naming` is the platform with the names that were added for this layout. They're checked like any others, so `cap=Cyrillic Х` is refused on Russian.
 
 ## Right-to-left caps
 Drawn in a left-to-right line, a label in symbols or words shows its steps, modifiers and keys in the order of its text, whatever the caps are. For that, a cap with right-to-left characters, such as a Hebrew letter or an Arabic digit, has an invisible left-to-right mark (U+200E) on each side. No other cap gets marks, and speech never does.
@@ -136,14 +143,14 @@ None of the four calls can panic or run for ever, and nor can making a keyboard.
 ## Where the proofs stop
 - They take src/pressing.stet as the definition of what a key press does. There, a dead key types nothing, and a modifier that types a character doesn't also count toward the shortcut, so Ctrl+[ is unreachable on German Windows. A platform's `shift_counts_twice` lets Shift do both.
 - They don't know about shortcuts that the system keeps for itself, or whether a table matches the real keyboard.
-- They're about a label's text, byte for byte, as src/reading.stet defines it, and not how it looks or sounds. Nothing catches different letters or words that look or sound alike, such as Ctrl+X and the Cyrillic Ctrl+Х on a Russian layout.
+- They're about a label's text, byte for byte, as src/reading.stet defines it, and not how it looks or sounds. Apart from the listed look-alikes, nothing catches different letters or words that look or sound alike, such as 2 and Two.
 - They assume that memory doesn't run out, and don't say how long a call takes. Making a keyboard takes time that grows with the square of the number of keys, and about 30 times as long if its names have to be checked with one capital at a time, as with `cap=Ctrl+V` on a Russian layout. A name of many thousand characters that repeats other names can take much time and memory. A sheet's time grows with the number of bindings that start alike, times the number of different keystrokes that come next. By hand, 10,000 sequences with four first steps took about 0.06 s.
 
 ## What's only tested or checked
 - **A key's own name.** It's proved to be the platform's, if that has one for its cap, and otherwise to be the cap itself or its character's code. Choosing the cap, when a code or a dotted circle is used, and how the code is written are only tested.
 - **That a label is drawn in order,** and which direction marks a cap gains or loses. Labels with made-up caps are drawn by a model of Unicode's rules.
 - **That a keyboard is refused only for a good reason.** The search for a text with two readings is compared with trying every reading, on small cases. The samples, and some unusual names and joiners, are tested to be accepted.
-- **That a letter which falls back gets its capital,** unless that would have a second reading, and that no keyboard is refused because of such a letter.
+- **That a letter which falls back gets its capital,** unless that would have a second reading, and that no keyboard is refused because of such a capital.
 - Which keys make up each series, such as F1–F24, which keys are on the keypad, which modifiers each of a key's four levels takes, and the accessors `Modifiers.has`, `Key.output`, `Keystroke.cap` and `Label.in_style`. The proofs take these as given.
 - Reading shortcuts and tables, the sample tables and names, breaking ties, which reason is given if several are true, the text of messages, the order of rows, of clashes and of a family's parts, and condensing itself: that ranges are made, are as long as they can be and name no key twice by the same name.
 - A model of a person reads labels in all three styles, presses their keys in order, and compares whole sheets of shortcuts and sequences with what it finds by trying every key, also on layouts that type only some Latin letters. That tests the two definitions as well.

@@ -69,8 +69,8 @@ pub proof fn labels_read_apart(
   b: [Keystrokes],
   style: Style,
 ) {
-  require is_family_label(keyboard.platform, first, a), can_press(keyboard, a)
-  require is_family_label(keyboard.platform, second, b), can_press(keyboard, b)
+  require is_family_label(keyboard.naming, first, a), can_press(keyboard, a)
+  require is_family_label(keyboard.naming, second, b), can_press(keyboard, b)
   claim if first.in_style(style) == second.in_style(style) {
     every member in a { b.has(member) }
   }
@@ -79,7 +79,7 @@ pub proof fn labels_read_apart(
     every y: List<Part> {
       if covers_exactly(x, a)
           and covers_exactly(y, b)
-          and parts_text(keyboard.platform, x, style) == parts_text(keyboard.platform, y, style) {
+          and parts_text(keyboard.naming, x, style) == parts_text(keyboard.naming, y, style) {
         every member in a { b.has(member) }
       }
     }
@@ -94,14 +94,14 @@ spec fn can_press(keyboard: Keyboard, members: [Keystrokes]) -> Bool {
   every member in members {
     every keystroke in member {
       has_key(keyboard.layout, keyboard.letters, keystroke)
-        and can_hold(keyboard.platform, keystroke.held)
+        and can_hold(keyboard.naming, keystroke.held)
     }
   }
 }
 
 proof fn parts_are_on(keyboard: Keyboard, parts: [Part], members: [Keystrokes]) {
   require covers_exactly(parts, members), can_press(keyboard, members)
-  claim are_on(keyboard.layout, keyboard.platform, keyboard.letters, parts)
+  claim are_on(keyboard.layout, keyboard.naming, keyboard.letters, parts)
 
   prove every part in parts {
     span = part.last
@@ -115,16 +115,16 @@ proof fn parts_are_on(keyboard: Keyboard, parts: [Part], members: [Keystrokes]) 
 }
 
 proof fn is_a_family_of_one(keyboard: Keyboard, label: Label, keystrokes: Keystrokes) {
-  require is_shortcut_label(keyboard.platform, label, keystrokes)
-  claim is_family_label(keyboard.platform, label, [keystrokes])
+  require is_shortcut_label(keyboard.naming, label, keystrokes)
+  claim is_family_label(keyboard.naming, label, [keystrokes])
 
   last = keystrokes[keystrokes.size - 1]
   span = Span { held: last.held, keys: :one(last.cap()) }
   parts: List<Part> = [Part { earlier: keystrokes[..keystrokes.size - 1], last: span }]
   prove every style: Style {
-    label.in_style(style) == parts_text(keyboard.platform, parts, style)
+    label.in_style(style) == parts_text(keyboard.naming, parts, style)
   } by {
-    platform = keyboard.platform
+    platform = keyboard.naming
     joiner = platform.step_joiner.in_style(style).bytes
     texts = parts[0].earlier.map(keystroke => keystroke_text(platform, keystroke, style))
     join_ends_each(texts, keystroke_text(platform, last, style), joiner)

@@ -12,6 +12,7 @@ import ./src/labels
 import ./src/layout
 import ./src/modifiers
 import ./src/names { has_clear_labels }
+import ./src/naming { naming_for }
 import ./src/platform
 import ./src/pressing { are_lettered, are_simplest, gives, is_blocked, is_reachable }
 import ./src/reading { is_family_label, is_shortcut_label }
@@ -57,11 +58,15 @@ pub type Clash = clashes.Clash
 pub type Keyboard {
   pub readonly layout: Layout,
   pub readonly platform: Platform,
+  // The platform that labels go by. It's the same, but for the names that this layout calls for,
+  // such as "Cyrillic Х".
+  pub readonly naming: Platform,
   // The Latin capitals that labels have besides the layout's own caps, for letters that fall back.
   pub readonly letters: List<Capital>,
 }
+  claim identical(@naming, Platform { ..@platform, keys: @naming.keys })
   // A label can be read in just one way.
-  claim has_clear_labels(@layout, @platform, @letters)
+  claim has_clear_labels(@layout, @naming, @letters)
   claim every letter in @letters { @layout.keys.all(key => key.cap != letter) }
 
 // Fails if the platform's names would leave a person unsure which keys a label means.
@@ -72,8 +77,9 @@ pub fn Keyboard.new(take layout: Layout, take platform: Platform) -> Keyboard fa
     identical(result.layout, old layout) and identical(result.platform, old platform)
   }
 
-  letters = names.choose_letters(layout, platform)
-  Keyboard { layout, platform, letters }
+  naming = naming_for(layout, platform)
+  letters = names.choose_letters(layout, naming)
+  Keyboard { layout, platform, naming, letters }
 }
 
 // Returns the simplest keys that set off each of the shortcut's steps.
@@ -98,20 +104,20 @@ pub fn Keyboard.keystrokes(self, shortcut: Shortcut) -> Keystrokes fails Unreach
       and is_blocked(@layout, @platform, error.shortcut, error.step, error.obstacle)
   }
 
-  keystrokes.keystrokes_for(@layout, @platform, @letters, shortcut)
-    else fail keystrokes.why_unreachable(@layout, @platform, shortcut)
+  keystrokes.keystrokes_for(@layout, @naming, @letters, shortcut)
+    else fail keystrokes.why_unreachable(@layout, @naming, shortcut)
 }
 
 pub fn Keyboard.label(self, shortcut: Shortcut) -> Label fails Unreachable {
   claim never panics
   claim terminates
-  claim if succeeds { is_shortcut_label(@platform, result, @keystrokes(shortcut)) }
+  claim if succeeds { is_shortcut_label(@naming, result, @keystrokes(shortcut)) }
   claim if fails Unreachable(error) {
     error.shortcut == shortcut
       and is_blocked(@layout, @platform, error.shortcut, error.step, error.obstacle)
   }
 
-  labels.shortcut_label(@platform, @keystrokes(shortcut))
+  labels.shortcut_label(@naming, @keystrokes(shortcut))
 }
 
 // Returns one label for several shortcuts, such as "Ctrl+1–9", and blank text for none. It fails if
@@ -120,7 +126,7 @@ pub fn Keyboard.family_label(self, members: [Shortcut]) -> Label fails Unreachab
   claim never panics
   claim terminates
   claim if succeeds {
-    is_family_label(@platform, result, members.map(member => @keystrokes(member)))
+    is_family_label(@naming, result, members.map(member => @keystrokes(member)))
   }
 
   claim if fails Unreachable(error) {
@@ -128,7 +134,7 @@ pub fn Keyboard.family_label(self, members: [Shortcut]) -> Label fails Unreachab
       and is_blocked(@layout, @platform, error.shortcut, error.step, error.obstacle)
   }
 
-  labels.family_label(@platform, members.map(member => @keystrokes(member)))
+  labels.family_label(@naming, members.map(member => @keystrokes(member)))
 }
 
 // Labels each command, and lists the bindings that are unreachable or that clash. Pass the bindings
@@ -155,12 +161,12 @@ pub fn Keyboard.sheet(self, bindings: [Binding]) -> Sheet {
   // A row's label says just its keystrokes, and never gives keys that don't run its command.
   claim has_row_for_each_command(result.rows, bindings)
   claim every row in result.rows {
-    is_labeled(@platform, row) and runs_its_command(@layout, @platform, @letters, row, bindings)
+    is_labeled(@naming, row) and runs_its_command(@layout, @platform, @letters, row, bindings)
   }
 
   // Each clash is real, and its label says keys that some row gives or starts with.
   claim every clash in result.clashes {
-    is_real_clash(@layout, @platform, clash, reachable) and any row in result.rows {
+    is_real_clash(@layout, @naming, clash, reachable) and any row in result.rows {
       any pressed in row.keystrokes { clash.keystrokes.is_prefix_of(pressed) }
     }
   }
@@ -191,5 +197,5 @@ pub fn Keyboard.sheet(self, bindings: [Binding]) -> Sheet {
     }
   }
 
-  sheets.make_sheet(@layout, @platform, @letters, bindings)
+  sheets.make_sheet(@layout, @naming, @letters, bindings)
 }

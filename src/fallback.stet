@@ -34,7 +34,7 @@ pub fn fallback_capitals(layout: Layout) -> List<Capital> {
 }
 
 // A letter from a to z.
-type Letter = Char where 'a' <= it <= 'z'
+pub type Letter = Char where 'a' <= it <= 'z'
 
 // A letter that's alone, or has only Shift, is typing and not a command.
 fn command_letter(step: Step) -> Letter? {
@@ -43,7 +43,7 @@ fn command_letter(step: Step) -> Letter? {
 }
 
 // Returns the key at the letter's US position, unless the layout types that letter.
-fn us_key(layout: Layout, letter: Letter) -> read Key? {
+pub fn us_key(layout: Layout, letter: Letter) -> read Key? {
   if types(layout, letter) { return none }
   layout.keys.first_where(key => is_at_us_position(key, letter))
 }

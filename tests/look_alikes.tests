@@ -2,7 +2,7 @@
 
 import unicode
 import ../platforms { windows }
-import ../shortcuts { Binding, Key, Keyboard, Label, Layout, Platform, Shortcut }
+import ../shortcuts { Binding, Key, Keyboard, Label, Layout, NameError, Platform, Shortcut }
 import ./person { glanced, look_alikes }
 
 // The letters in its cells are Cyrillic.
@@ -51,6 +51,33 @@ test "a platform's own name for a look-alike wins" {
   var platform = windows()
   platform.keys["Х"] = in_every_style("Ха")
   expect label(russian, "Ctrl+BracketLeft", platform).words == "Ctrl+Ха"
+}
+
+test "a cap stays bare if the layout types its twin" {
+  expect label(russian + "KeyQ й Й x", "BracketLeft").words == "Х"
+}
+
+test "a cap that the caller gives has its script too, however it's written" {
+  cap = each("Х", "Х\u{200b}")
+  expect label("KeyX ч Ч\nExtra cap={cap}", "Extra") == in_every_style("Cyrillic {cap}")
+}
+
+test "a look-alike has its script even if its twin's capital gives way" {
+  table = russian + "Extra cap=X"
+  expect label(table, "Ctrl+X").words == "Ctrl+Ч"
+  expect label(table, "Ctrl+BracketLeft").words == "Ctrl+Cyrillic Х"
+}
+
+test "a name with a script still means just one key" {
+  expect keyboard(russian + "Extra cap=Cyrillic Х") fails NameError.repeated_name("Cyrillic Х")
+  expect keyboard(russian + "Extra cap=Х\u{200b}") fails NameError.repeated_name(_)
+  expect keyboard(russian + "Extra cap=Ctrl+Cyrillic Х") fails NameError.ambiguous_label(_)
+}
+
+test "a keyboard keeps the platform and the caps that it was given" {
+  sample = keyboard(russian)
+  expect sample.platform == windows() and sample.layout.keys == Layout.parse(russian).keys
+  expect sample.naming.keys["Х"] == in_every_style("Cyrillic Х")
 }
 
 test "each listed look-alike has its script, and no other capital does" {

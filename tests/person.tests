@@ -105,12 +105,26 @@ fn read_keys(keyboard: Keyboard, text: Str, style: Style) -> List<List<Press>> {
 
 fn keys_called(keyboard: Keyboard, name: Str, style: Style) -> List<Press> {
   keys = keyboard.layout.keys.filter(key => {
-    label = keyboard.platform.keys.get(key.cap) else return key.cap == name
+    label = keyboard.platform.keys.get(key.cap) else return own_name(keyboard, key) == name
     in_style(label, style) == name
   })
 
   if keys.is_empty() and printed_with(keyboard, name) is some(press) { return [press] }
   keys.map(key => Press { held: [], key })
+}
+
+// A cap goes by its script too, if the letter that it looks like is found on another key.
+fn own_name(keyboard: Keyboard, key: Key) -> Text {
+  (script, _, _) =
+    look_alikes.first_where(((_, capitals, _)) => capitals.contains(key.cap)) else return key.cap
+
+  twin = glanced(key.cap)
+  step = Step { control: true, trigger: :character(Char(twin[0]).lower_ascii()) }
+  is_elsewhere = us_letter(keyboard, step) is not none
+    and printed_with(keyboard, twin) is some(press)
+    and press.key != key
+
+  if is_elsewhere { "{script} {key.cap}" } else { key.cap }
 }
 
 // A keyboard also has the Latin capitals printed on it, where a US one does.

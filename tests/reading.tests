@@ -153,7 +153,7 @@ test "a sheet of sequences says just what a person would find by pressing them" 
 }
 
 // Turns the digits of a drawn keyboard and its bindings into letters. There's no key at KeyD.
-data DrawnLetters { typed: [Typed; 4], caps: [KeyIndex?; 4], adds_primary: Bool }
+data DrawnLetters { typed: [Typed; 4], caps: [KeyIndex?; 6], adds_primary: Bool }
 
 // What a layout has in place of a Latin letter.
 type Typed = cyrillic | capital | small
@@ -194,8 +194,9 @@ fn DrawnLetters.keyboard(self, digits: Keyboard) -> Keyboard {
     }
   })
 
-  // Any key may have a Latin cap, even one that another key falls back for.
-  for at, cap in ["A", "B", "C", "D"] {
+  // Any key may have a Latin cap, even one that another key falls back for. The last two are a
+  // Cyrillic and a Greek cap that look like the first two.
+  for at, cap in ["A", "B", "C", "D", "\u{410}", "\u{392}"] {
     if @caps[at] is some(i) { keys[i].cap = cap }
   }
 
