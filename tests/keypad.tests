@@ -1,0 +1,40 @@
+// The keypad's two keys that may type a comma or a period.
+
+import ../layouts { keypad }
+import ../platforms { linux, mac, windows }
+import ../shortcuts { Keyboard, Layout, Platform, Shortcut }
+
+fn keyboard(table: Str, platform: Platform = windows()) -> Keyboard {
+  Keyboard(Layout.parse(table), platform)
+}
+
+// Gives the three styles, with bars between them.
+fn styles(table: Str, shortcut: Str, platform: Platform = windows()) -> Text {
+  label = keyboard(table, platform).label(Shortcut.parse(shortcut))
+  "{label.symbols} | {label.words} | {label.spoken}"
+}
+
+const brazilian = "NumpadDecimal ,\nNumpadComma .\n"
+
+test "a Brazilian keypad's keys are named for what they type" {
+  expect styles(brazilian, "Ctrl+NumpadDecimal")
+    == "Ctrl+Num , | Ctrl+Num Comma | Control keypad comma"
+  expect styles(brazilian, "Ctrl+NumpadComma")
+    == "Ctrl+Num . | Ctrl+Num Period | Control keypad period"
+}
+
+test "a comma that's reached on the keypad is labeled as a comma" {
+  expect styles("Slash . ,\nNumpadDecimal ,", "Ctrl+Shift+,").starts_with("Ctrl+⇧+Num , |")
+}
+
+test "NumpadComma goes by its position if both keys would have one name" {
+  typed = each(".", ",")
+  table = "NumpadDecimal {typed}\nNumpadComma {typed}"
+  expect styles(table, "NumpadDecimal").starts_with("Num {typed} |")
+  expect styles(table, "NumpadComma") == "NumpadComma | NumpadComma | NumpadComma"
+}
+
+test "the sample keypad has a decimal key" {
+  expect styles(keypad, "NumpadDecimal", each(mac(), windows(), linux()))
+    == "Num . | Num Decimal | keypad decimal"
+}
