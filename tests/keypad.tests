@@ -2,7 +2,7 @@
 
 import ../layouts { keypad }
 import ../platforms { linux, mac, windows }
-import ../shortcuts { Keyboard, Layout, Platform, Shortcut }
+import ../shortcuts { Key, Keyboard, Layout, Output, Platform, Shortcut }
 
 fn keyboard(table: Str, platform: Platform = windows()) -> Keyboard {
   Keyboard(Layout.parse(table), platform)
@@ -37,4 +37,36 @@ test "NumpadComma goes by its position if both keys would have one name" {
 test "the sample keypad has a decimal key" {
   expect styles(keypad, "NumpadDecimal", each(mac(), windows(), linux()))
     == "Num . | Num Decimal | keypad decimal"
+}
+
+// What a key may give, or none if the keypad doesn't have it.
+const outputs: List<Output?> = [
+  none,
+  Output.nothing,
+  Output.character(','),
+  Output.character('.'),
+  Output.dead(','),
+]
+
+test "a keypad's label shows the sign that its key types, and never the other" {
+  var keys = List<Key>()
+  for position in ["NumpadDecimal", "NumpadComma"] {
+    plain = outputs[each(0..outputs.size)] else continue
+    keys.push(Key.new(position, plain, shift: outputs[each(1..4)] else :nothing))
+  }
+
+  sample = Keyboard(Layout(keys), each(mac(), windows()))
+  names = keys.map(key => sample.label(Shortcut.parse(key.position)).symbols)
+  for i, key in keys {
+    :character(sign) = key.plain else continue
+
+    // The sign leads to this key, unless the decimal key has it.
+    expect names[i] == "Num {sign}" or (names[i] == "NumpadComma" and names[0] == "Num {sign}")
+  }
+
+  for i, key in keys {
+    if key.plain is not :character(_) {
+      expect names[i] == if key.position == "NumpadDecimal" { "Num ." } else { "NumpadComma" }
+    }
+  }
 }
