@@ -1,6 +1,6 @@
 # Notes
 ## Open questions about the spec
-None.
+- **Does a platform's own name for NumpadDecimal or NumpadComma outrank the sign that the key types?** Taken as no, since a name for the position can't say which sign this layout has there. So a translated platform gets the English "Num Comma" on a German keypad until it names the cap `NumpadDecimal ,` too.
 
 ## Rules that must always hold
 1. If I press the keys in a label, in order, on my platform and layout, I get the shortcut that it stands for.

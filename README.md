@@ -75,6 +75,16 @@ Enter
 ```
 An invisible character, such as a no-break space, has to be given by its code. A key's cap, which is what labels call it, follows from what it types unless `cap=` gives one. `layouts` has samples: `us`, `german`, `french`, and a `keypad` to add to any of them. They're PC tables, so supply your own for a Mac's Option characters. They leave out keys that many keyboards lack, such as Insert, which you can add as in `layouts.us + "Insert"`. To skip the text, pass `Key` records to `Layout.new`.
 
+A keypad key goes by its position, except for these. If NumpadComma would then share a name with NumpadDecimal in any style, it goes by its position after all.
+
+| Key | Types alone | Cap | Symbols | Words | Speech |
+|-|-|-|-|-|-|
+| NumpadDecimal | A comma | `NumpadDecimal ,` | Num , | Num Comma | keypad comma |
+| NumpadComma | A comma | `NumpadComma ,` | Num , | Num Comma | keypad comma |
+| NumpadComma | A period | `NumpadComma .` | Num . | Num Period | keypad period |
+
+To translate one, name its cap in the platform's `keys`.
+
 **A platform** is a record of modifiers in their order, names for keys, joiners, and what AltGr counts as. Start from `platforms.mac()`, `windows()` or `linux()`, and change what you like:
 ```stet
 var platform = platforms.windows()

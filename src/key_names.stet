@@ -47,6 +47,14 @@ pub fn common_keys() -> Map<Text, Label> {
   keys
 }
 
+// The keypad's keys whose caps say which sign they type. Any platform gets these names, unless it
+// has its own for those caps.
+pub table keypad_sign_name(cap: Str) -> Label? {
+  "NumpadDecimal ," or "NumpadComma ," => name("Num ,", "Num Comma", "keypad comma")
+  "NumpadComma ."                      => name("Num .", "Num Period", "keypad period")
+  else                                 => none
+}
+
 // Screen readers skip most punctuation, so it's spelled out for them.
 const spoken_punctuation: List<(Text, Text)> = [
   ("!", "exclamation mark"),

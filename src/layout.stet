@@ -38,11 +38,22 @@ pub fn Key.new(
   var key = Key { position, cap: position, plain, shift, alt_graph, shift_alt_graph }
 
   // A keypad key keeps its position's name, or it would be taken for its twin in the main block.
-  if not key.is_on_keypad() and printed_character(plain, shift) is some(character) {
+  if key.is_on_keypad() {
+    if keypad_sign(position, plain) is some(sign) { key.cap = "{position} {sign}" }
+  } else if printed_character(plain, shift) is some(character) {
     key.cap = "{character}"
   }
 
   key
+}
+
+// Keypads differ in which of these keys types which sign, so the position alone would mislead.
+fn keypad_sign(position: Str, plain: Output) -> Char? {
+  match (position, plain) {
+    ("NumpadDecimal" | "NumpadComma", :character(',')) => ','
+    ("NumpadComma", :character('.')) => '.'
+    else => none
+  }
 }
 
 fn printed_character(plain: Output, shift: Output) -> Char? {

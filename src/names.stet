@@ -172,7 +172,7 @@ fn check_each_name(labels: [Label]) fails NameError {
   }
 }
 
-fn perceived_name(name: Label) -> Label {
+pub fn perceived_name(name: Label) -> Label {
   Label {
     symbols: perceived(name.symbols, :symbols).trim(),
     words: perceived(name.words, :words).trim(),

@@ -2,7 +2,7 @@
 
 import ../layouts { keypad }
 import ../platforms { linux, mac, windows }
-import ../shortcuts { Key, Keyboard, Layout, Output, Platform, Shortcut }
+import ../shortcuts { Key, Keyboard, Label, Layout, NameError, Output, Platform, Shortcut }
 
 fn keyboard(table: Str, platform: Platform = windows()) -> Keyboard {
   Keyboard(Layout.parse(table), platform)
@@ -37,6 +37,50 @@ test "NumpadComma goes by its position if both keys would have one name" {
 test "the sample keypad has a decimal key" {
   expect styles(keypad, "NumpadDecimal", each(mac(), windows(), linux()))
     == "Num . | Num Decimal | keypad decimal"
+}
+
+test "NumpadComma gives way to any name of the decimal key, in any style" {
+  cap = each("Num .", "Num\u{a0}Period", "Keypad Period")
+  expect styles("NumpadComma .\nNumpadDecimal , cap={cap}", "NumpadComma")
+    == "NumpadComma | NumpadComma | NumpadComma"
+
+  var platform = windows()
+  platform.keys["NumpadComma"] = Label { symbols: "Sep", words: "Separator", spoken: "separator" }
+  expect styles(keypad + "\nNumpadComma .", "NumpadComma", platform)
+    == "Sep | Separator | separator"
+}
+
+test "NumpadComma has its sign if the decimal key is called something else" {
+  var platform = windows()
+  platform.keys["NumpadDecimal"].symbols = "Num Dec"
+  period = "Num . | Num Period | keypad period"
+  expect styles("NumpadDecimal .\nNumpadComma .", "NumpadComma", platform) == period
+  expect styles("NumpadDecimal . cap=Point\nNumpadComma .", "NumpadComma") == period
+}
+
+test "a cap that the caller gives wins, even if it's the key's position" {
+  expect styles("NumpadDecimal , cap=Komma", "NumpadDecimal") == "Komma | Komma | Komma"
+  expect styles("NumpadDecimal , cap=NumpadDecimal", "NumpadDecimal")
+    == "Num . | Num Decimal | keypad decimal"
+  expect styles("NumpadComma . cap=NumpadComma", "NumpadComma")
+    == "NumpadComma | NumpadComma | NumpadComma"
+}
+
+test "a platform can translate a sign's names, and otherwise gets the English ones" {
+  var platform = Platform { ..windows(), keys: Map() }
+  platform.keys["NumpadDecimal ,"] = Label { symbols: "Num ,", words: "Komma", spoken: "Komma" }
+  expect styles(brazilian, "NumpadDecimal", platform) == "Num , | Komma | Komma"
+  expect styles(brazilian, "NumpadComma", platform) == "Num . | Num Period | keypad period"
+}
+
+test "another key can't have a sign's name" {
+  table = each(
+    brazilian + "Extra cap=Num Comma",
+    brazilian + "Extra cap=Num Period",
+    "NumpadDecimal ,\nNumpadComma cap=Num ,",
+  )
+
+  expect keyboard(table) fails NameError.repeated_name(_)
 }
 
 // What a key may give, or none if the keypad doesn't have it.
