@@ -33,3 +33,19 @@ test "a shortcut for a control character still reaches its key" {
   expect keyboard(editing).label(Shortcut { steps: [Step { trigger: :character('\r') }] }).words
     == "Enter"
 }
+
+test "no control character changes what its key is called, whatever Shift types" {
+  position = each("Enter", "KeyA", "NumpadEnter")
+  shift = each("none", "1", "A", "U+000A")
+  expected = label("{position} none {shift}", position)
+  for code in 0..0xa0 {
+    if 0x20 <= code < 0x7f { continue }
+    expect label("{position} U+{code.hex(4)} {shift}", position) == expected
+  }
+}
+
+test "a control character doesn't hide a key's own cap, or what it types alone" {
+  expect label("Enter U+000D cap=Return", "Enter").words == "Return"
+  expect label("KeyA a U+0001", "KeyA").words == "a"
+  expect label("KeyK U+200C", "KeyK").words == "U+200C"
+}
