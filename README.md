@@ -73,7 +73,7 @@ Space          U+0020
 IntlBackslash  \       |       cap=Left Backslash
 Enter
 ```
-An invisible character, such as a no-break space, has to be given by its code. A key's cap, which is what labels call it, follows from what it types unless `cap=` gives one. `layouts` has samples: `us`, `german`, `french`, and a `keypad` to add to any of them. They're PC tables, so supply your own for a Mac's Option characters. They leave out keys that many keyboards lack, such as Insert, which you can add as in `layouts.us + "Insert"`. To skip the text, pass `Key` records to `Layout.new`.
+An invisible character, such as a no-break space, has to be given by its code. A key's cap, which is what labels call it, follows from what it types unless `cap=` gives one. A key that types a control character alone, as in `Enter U+000D`, goes by its position, and a shortcut for that character still reaches it. `layouts` has samples: `us`, `german`, `french`, and a `keypad` to add to any of them. They're PC tables, so supply your own for a Mac's Option characters. They leave out keys that many keyboards lack, such as Insert, which you can add as in `layouts.us + "Insert"`. To skip the text, pass `Key` records to `Layout.new`.
 
 A keypad key goes by its position, except for these. If NumpadComma would then share a name with NumpadDecimal in any style, it goes by its position after all.
 

@@ -1,7 +1,7 @@
 // Tables as a system gives them, which say more than a person would write.
 
 import ../platforms { mac, windows }
-import ../shortcuts { Keyboard, Label, Layout, Platform, Shortcut, Step }
+import ../shortcuts { Keyboard, Label, Layout, LayoutError, Platform, Shortcut, Step }
 
 fn keyboard(table: Str, platform: Platform = windows()) -> Keyboard {
   Keyboard(Layout.parse(table), platform)
@@ -32,6 +32,11 @@ test "a key that types a control character goes by its position" {
 test "a shortcut for a control character still reaches its key" {
   expect keyboard(editing).label(Shortcut { steps: [Step { trigger: :character('\r') }] }).words
     == "Enter"
+}
+
+test "two keys may type the same control character, but can't have one name" {
+  expect label("Backspace U+007F\nDelete U+007F", "Delete").words == "Delete"
+  expect keyboard(editing + "Extra cap=Enter") fails LayoutError.repeated_cap(_)
 }
 
 test "no control character changes what its key is called, whatever Shift types" {
