@@ -54,3 +54,23 @@ test "a control character doesn't hide a key's own cap, or what it types alone" 
   expect label("KeyA a U+0001", "KeyA").words == "a"
   expect label("KeyK U+200C", "KeyK").words == "U+200C"
 }
+
+// The letters in its cells are Greek.
+const greek = """
+  KeyW  ς  Σ
+  KeyS  σ  Σ
+  KeyR  ρ  Ρ
+  KeyP  π  Π
+
+  """
+
+test "the two Greek sigmas have a cap each" {
+  shortcuts = ["Ctrl+KeyW", "Ctrl+KeyS", "Ctrl+W", "Ctrl+P", "Ctrl+KeyR"]
+  expect shortcuts.map(shortcut => label(greek, shortcut).words)
+    == ["Ctrl+ς", "Ctrl+Σ", "Ctrl+W", "Ctrl+P", "Ctrl+Greek Ρ"]
+}
+
+test "two keys that really have one cap are refused" {
+  table = each("KeyZ ж Ж\nBackslash ж Ж", "KeyW ς Σ\nKeyQ ς Σ", "KeyW ς Σ cap=Σ\nKeyS σ Σ")
+  expect keyboard(table) fails LayoutError.repeated_cap(_)
+}
