@@ -1,5 +1,6 @@
 // Tables as a system gives them, which say more than a person would write.
 
+import unicode
 import ../platforms { mac, windows }
 import ../shortcuts { Keyboard, Label, Layout, LayoutError, Platform, Shortcut, Step }
 
@@ -73,4 +74,25 @@ test "the two Greek sigmas have a cap each" {
 test "two keys that really have one cap are refused" {
   table = each("KeyZ ж Ж\nBackslash ж Ж", "KeyW ς Σ\nKeyQ ς Σ", "KeyW ς Σ cap=Σ\nKeyS σ Σ")
   expect keyboard(table) fails LayoutError.repeated_cap(_)
+}
+
+// The small letters of Greek, Russian and Serbian, Armenian, and some Latin languages.
+const alphabets: List<Text> = [
+  "αβγδεζηθικλμνξοπρςστυφχψω",
+  "абвгдеёжзийклмнопрстуфхцчшщъыьэюяђјљњћџ",
+  "աբգդեզէըթժիլխծկհձղճմյնշոչպջռսվտրցւփքօֆ",
+  "abcdefghijklmnopqrstuvwxyzäöüßåæøçñþð",
+]
+
+test "a layout can have a whole alphabet below its capitals, and each key shows one of its own" {
+  letters = alphabets[each(0..alphabets.size)].char_list()
+  lines = letters.map(small => "Extra{Int(small)} {small} {unicode.upper_char(small)}")
+  sample = keyboard(lines.join("\n"))
+  for small in letters {
+    capital = unicode.upper_char(small)
+
+    // A capital stands for the one small letter that it would be read back as.
+    shown = if unicode.lower_char(capital) == small { capital } else { small }
+    expect sample.label(Shortcut.parse("{small}")).words == "{shown}"
+  }
 }
