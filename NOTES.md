@@ -39,7 +39,7 @@
 - Ctrl+V and Ctrl+м are two members of a family on a Russian layout, and each keeps its label. As earlier steps, what follows them isn't condensed together. They're the same press in a clash.
 - A letter that falls back is unreachable only if the platform lacks one of its modifiers, and that's the reason given.
 - A letter that falls back clashes with whatever else its keys set off, as Ctrl+V does with Ctrl+м and Ctrl+KeyV. That's one clash, with the label of the first binding that has those presses.
-- A letter's cap is its capital only where Shift types that capital, so `KeyE e none €` has the cap e. Any other cap is the digit if Shift gives one (as on a French keyboard), or else what the key types alone. A key that types nothing alone, or a control character, goes by its position. So do keypad keys, except for README.md's comma and period.
+- A letter's cap is its capital only where Shift types that capital, so `KeyE e none €` has the cap e. A key off the keypad that types ς alone has the cap ς, whatever Shift gives. Any other cap is the digit if Shift gives one (as on a French keyboard), or else what the key types alone. A key that types nothing alone, or a control character, goes by its position. So do keypad keys, except for README.md's comma and period.
 - A keyboard is also refused if a second reading is one that's never written but that a reader could take for a label, such as 9–1, Shift+Ctrl+A, "1–3 then X" or "A, or B". The same goes for a joiner of steps, a separator or a range's dash that makes two labels alike, even if the caller never labels a sequence or a family.
 - Steps are joined by a space in symbols, so a key called "or" is refused, and so is a separator of one space unless the steps get another joiner. A platform that gives no joiner of steps or separator for sequences gets the English ones.
 - A key's name may look like a label that the keyboard can't have, so `cap=Ctrl+Break` is accepted if no key is called Break.

@@ -63,6 +63,9 @@ fn printed_character(plain: Output, shift: Output) -> Char? {
     // A system's table says that Enter types U+000D, but no key shows that.
     (:character(character), _) if unicode.category(character) == :control => none
 
+    // The Greek final sigma has the same capital as σ, which is on another key.
+    (:character('ς'), _) => 'ς'
+
     // The top row of a French or Czech keyboard is known by its digits, although they take Shift.
     (:character(other), :character(digit)) if digit.is_digit() and not other.is_digit() => digit
     (:dead(_), :character(digit)) if digit.is_digit() => digit

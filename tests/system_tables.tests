@@ -71,6 +71,11 @@ test "the two Greek sigmas have a cap each" {
     == ["Ctrl+ς", "Ctrl+Σ", "Ctrl+W", "Ctrl+P", "Ctrl+Greek Ρ"]
 }
 
+test "a final sigma is its key's cap whatever Shift types, unless the caller gives another" {
+  expect label("KeyW ς {each("Σ", "2", "none", "dead:΅")}", "KeyW").words == "ς"
+  expect label("KeyW ς Σ cap=Σ", "KeyW").words == "Σ"
+}
+
 test "two keys that really have one cap are refused" {
   table = each("KeyZ ж Ж\nBackslash ж Ж", "KeyW ς Σ\nKeyQ ς Σ", "KeyW ς Σ cap=Σ\nKeyS σ Σ")
   expect keyboard(table) fails LayoutError.repeated_cap(_)
