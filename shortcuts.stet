@@ -12,7 +12,7 @@ import ./src/labels
 import ./src/layout
 import ./src/modifiers
 import ./src/names { has_clear_labels }
-import ./src/naming { naming_for }
+import ./src/naming { keeps_other_names, names_look_alikes, naming_for }
 import ./src/platform
 import ./src/pressing { are_lettered, are_simplest, gives, is_blocked, is_reachable }
 import ./src/reading { is_family_label, is_shortcut_label }
@@ -65,6 +65,8 @@ pub type Keyboard {
   pub readonly letters: List<Capital>,
 }
   claim identical(@naming, Platform { ..@platform, keys: @naming.keys })
+  claim names_look_alikes(@layout, @platform, @naming)
+  claim keeps_other_names(@layout, @platform, @naming)
   // A label can be read in just one way.
   claim has_clear_labels(@layout, @naming, @letters)
   claim every letter in @letters { @layout.keys.all(key => key.cap != letter) }
@@ -140,7 +142,7 @@ pub fn Keyboard.family_label(self, members: [Shortcut]) -> Label fails Unreachab
 // Labels each command, and lists the bindings that are unreachable or that clash. Pass the bindings
 // that are active together, since any two of them can clash.
 pub fn Keyboard.sheet(self, bindings: [Binding]) -> Sheet {
-  spec reachable = reachable_among(@layout, @platform, bindings)
+  spec reachable = reachable_among(@layout, @naming, bindings)
 
   claim never panics
   claim terminates
@@ -153,15 +155,15 @@ pub fn Keyboard.sheet(self, bindings: [Binding]) -> Sheet {
   }
 
   claim result.unreachable.map(entry => entry.binding)
-    == bindings.filter(binding => not is_reachable(@layout, @platform, binding.shortcut.steps))
+    == bindings.filter(binding => not is_reachable(@layout, @naming, binding.shortcut.steps))
   claim every entry in result.unreachable {
-    is_blocked(@layout, @platform, entry.binding.shortcut, entry.step, entry.obstacle)
+    is_blocked(@layout, @naming, entry.binding.shortcut, entry.step, entry.obstacle)
   }
 
   // A row's label says just its keystrokes, and never gives keys that don't run its command.
   claim has_row_for_each_command(result.rows, bindings)
   claim every row in result.rows {
-    is_labeled(@naming, row) and runs_its_command(@layout, @platform, @letters, row, bindings)
+    is_labeled(@naming, row) and runs_its_command(@layout, @naming, @letters, row, bindings)
   }
 
   // Each clash is real, and its label says keys that some row gives or starts with.
@@ -175,12 +177,12 @@ pub fn Keyboard.sheet(self, bindings: [Binding]) -> Sheet {
   claim every row in result.rows {
     every pressed in row.keystrokes {
       every count in 1..pressed.size + 1 {
-        is_accounted_for(@layout, @platform, pressed[..count], reachable, result.clashes)
+        is_accounted_for(@layout, @naming, pressed[..count], reachable, result.clashes)
       }
     }
   }
 
-  claim has_no_repeats(@platform, result.clashes)
+  claim has_no_repeats(@naming, result.clashes)
 
   // Nobody is given keys for one binding that are another's, or the start of another's, without a
   // clash that names both.
