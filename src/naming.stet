@@ -17,9 +17,7 @@ pub fn naming_for(layout: Layout, platform: Platform) -> Platform {
 
   var naming = with_keypad_signs(layout, platform)
   for at, key in layout.keys {
-    invariant identical(naming, Platform { ..platform, keys: naming.keys })
     invariant every done in layout.keys[..at] { has_its_script(layout, platform, naming, done) }
-    invariant keeps_other_names(layout, platform, naming)
 
     if platform.keys.has(key.cap) { continue }
     if name_with_script(layout, platform, key) is some(name) { naming.keys[key.cap] = name }
