@@ -17,7 +17,8 @@ pub fn kept_in_order(cap: Str) -> Text {
   for character in cap.chars {
     reaches_past = match character {
       '\u{202b}' | '\u{202e}' | '\u{2067}' => true  // These open a right-to-left stretch.
-      '\u{2068}' => is_marked  // This opens one that goes the way of its first letter.
+      // Any other stretch would be turned round together with a right-to-left letter beside it.
+      '\u{202a}'..='\u{202e}' | '\u{2066}'..='\u{2069}' => is_marked
       '\u{61c}' | '\u{200f}' => not is_marked  // These count as right-to-left letters.
       else => false
     }

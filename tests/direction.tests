@@ -61,7 +61,15 @@ test "the marks don't make a name of their own" {
 test "a cap's own direction controls can't turn the steps after it round" {
   control = each("\u{200f}", "\u{61c}", "\u{202b}", "\u{202e}", "\u{2067}")
   expect menu(hebrew + "Extra cap=Fn{control}", ["Extra 1", "Extra 2", "Extra 3"]) == "Fn 1–3"
-  expect menu(hebrew + "Extra cap=\u{2068}\u{5d0}", ["Extra 1"]) == "\u{5d0} 1"
+}
+
+// Even a left-to-right one, if it's left open, puts the rest of the label before the cap's letter.
+test "a right-to-left cap can't open or close an embedding of either direction" {
+  control =
+    "\u{202a}\u{202b}\u{202c}\u{202d}\u{202e}\u{2066}\u{2067}\u{2068}\u{2069}".char_list()[each(
+      0..9
+    )]
+  expect menu(hebrew + "Extra cap=\u{5d0}{control}", ["Extra 1"]) == "\u{5d0} 1"
 }
 
 // Letters, punctuation and digits that can turn their neighbors round, from several scripts.
