@@ -140,6 +140,7 @@ These hold of what `keystrokes`, `label`, `family_label` and `sheet` return, for
 **Labels,** in all three styles
 - A shortcut's label is its keystrokes, with the joiner of steps between them. Each is the names of its modifiers, in the platform's order, and then the name of its `letter`, if it has one, or else of its key.
 - Each part of a family's label is written in the same way, except that its last step may be a range or the group of arrows. The parts cover all of the members' keystrokes and no others. Between them is the platform's `sequence_separator` if any part has several steps, and otherwise its `separator`.
+- A look-alike whose twin falls back to another key is named by its script and then its cap, unless the platform names that cap. Telling which caps are look-alikes, and of which letter and script, is only tested. Apart from those and the keypad's comma and period, `keyboard.naming` has just the platform's names.
 - If two labels from one keyboard have the same text in any style, they stand for the same keystrokes, in the same steps. This is checked whenever a keyboard is made, and the check is proved to miss nothing.
 
 **Sheets**
@@ -153,11 +154,11 @@ None of the four calls can panic or run for ever, and nor can making a keyboard.
 ## Where the proofs stop
 - They take src/pressing.stet as the definition of what a key press does. There, a dead key types nothing, and a modifier that types a character doesn't also count toward the shortcut, so Ctrl+[ is unreachable on German Windows. A platform's `shift_counts_twice` lets Shift do both.
 - They don't know about shortcuts that the system keeps for itself, or whether a table matches the real keyboard.
-- They're about a label's text, byte for byte, as src/reading.stet defines it, and not how it looks or sounds. Apart from the listed look-alikes, nothing catches different letters or words that look or sound alike, such as 2 and Two.
+- They're about a label's text, byte for byte, as src/reading.stet defines it, and not how it looks, is drawn or sounds. Apart from the listed look-alikes, nothing catches different letters or words that look or sound alike, such as 2 and Two.
 - They assume that memory doesn't run out, and don't say how long a call takes. Making a keyboard takes time that grows with the square of the number of keys, and about 30 times as long if its names have to be checked with one capital at a time, as with `cap=Ctrl+V` on a Russian layout. A name of many thousand characters that repeats other names can take much time and memory. A sheet's time grows with the number of bindings that start alike, times the number of different keystrokes that come next. By hand, 10,000 sequences with four first steps took about 0.06 s.
 
 ## What's only tested or checked
-- **A key's own name.** It's proved to be the platform's, if that has one for its cap, and otherwise to be the cap itself or its character's code. Choosing the cap, when a code or a dotted circle is used, and how the code is written are only tested.
+- **A key's own name.** It's proved to be the one in `keyboard.naming`, if that has one for its cap, and otherwise to be the cap, as it's written for drawing, or its character's code. Choosing the cap, the names of the keypad's comma and period, when a code or a dotted circle is used, and how the code is written are only tested.
 - **That a label is drawn in order,** and which direction marks a cap gains or loses. Labels with made-up caps are drawn by a model of Unicode's rules.
 - **That a keyboard is refused only for a good reason.** The search for a text with two readings is compared with trying every reading, on small cases. The samples, and some unusual names and joiners, are tested to be accepted.
 - **That a letter which falls back gets its capital,** unless that would have a second reading, and that no keyboard is refused because of such a capital.
