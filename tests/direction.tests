@@ -1,6 +1,5 @@
 // Labels whose caps are from scripts that are written from right to left.
 
-import arrays
 import ../platforms { mac, windows }
 import ../shortcuts { Key, Keyboard, Label, Layout, NameError, Platform, Shortcut, Step, Style }
 import ../src/characters { shows_nothing }
@@ -103,8 +102,8 @@ test "a label is drawn as its keys are by themselves, in order, whatever the cap
   // The caps may be the same.
   sample = Keyboard(Layout(keys), each(mac(), windows())) catch _ { return }
   platform = sample.platform
-  [a, b, c, d] =
-    arrays.map(picks, ((pick, primary)) => step_at(keys[Int(pick) % 6].position, primary))
+  [a, b, c, d] = picks.map(((pick, primary)) => step_at(keys[Int(pick) % 6].position, primary))
+    else panic("not four steps")
   members = ["Digit1", "Digit2", "Digit3"]
     .map(digit => Shortcut { steps: [a, b, step_at(digit, false)] })
     .list()
