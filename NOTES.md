@@ -1,6 +1,6 @@
 # Notes
 ## Open questions about the spec
-- **Does a platform's own name for NumpadDecimal or NumpadComma outrank the sign that the key types?** Taken as no, since a name for the position can't say which sign this layout has there. So a translated platform gets the English "Num Comma" on a German keypad until it names the cap `NumpadDecimal ,` too.
+There are none.
 
 ## Rules that must always hold
 1. If I press the keys in a label, in order, on my platform and layout, I get the shortcut that it stands for.
@@ -40,6 +40,7 @@
 - A letter that falls back is unreachable only if the platform lacks one of its modifiers, and that's the reason given.
 - A letter that falls back clashes with whatever else its keys set off, as Ctrl+V does with Ctrl+м and Ctrl+KeyV. That's one clash, with the label of the first binding that has those presses.
 - A letter's cap is its capital only where Shift types that capital, so `KeyE e none €` has the cap e. A key off the keypad that types ς alone has the cap ς, whatever Shift gives. Any other cap is the digit if Shift gives one (as on a French keyboard), or else what the key types alone. A key that types nothing alone, or a control character, goes by its position. So do keypad keys, except for README.md's comma and period.
+- The sign that a keypad's comma or period key types outranks a platform's name for its position, which can't say which sign this layout has there. So a translated platform gets the English "Num Comma" on a German keypad until it names the cap `NumpadDecimal ,` too.
 - A keyboard is also refused if a second reading is one that's never written but that a reader could take for a label, such as 9–1, Shift+Ctrl+A, "1–3 then X" or "A, or B". The same goes for a joiner of steps, a separator or a range's dash that makes two labels alike, even if the caller never labels a sequence or a family.
 - Steps are joined by a space in symbols, so a key called "or" is refused, and so is a separator of one space unless the steps get another joiner. A platform that gives no joiner of steps or separator for sequences gets the English ones.
 - A key's name may look like a label that the keyboard can't have, so `cap=Ctrl+Break` is accepted if no key is called Break.
