@@ -1,8 +1,7 @@
 import unicode
 import ./layouts { french, german, keypad, us }
 import ./platforms { linux, mac, windows }
-
-fn keyboard(table: Str, platform: Platform) -> Keyboard { Keyboard(Layout.parse(table), platform) }
+import ./tests/helpers { family, keyboard, words }
 
 test "one shortcut has a different label on each keyboard" {
   comment = Shortcut.parse("Primary+/")
@@ -37,10 +36,6 @@ test "an accented letter is one character, even if its accent is encoded apart" 
   letter = each("é", "Å", "й", "ệ", "ά")
   expect Shortcut.parse(unicode.nfd(letter)) == Shortcut.parse(letter)
   expect Layout.parse(unicode.nfd("KeyA {letter}")).keys == Layout.parse("KeyA {letter}").keys
-}
-
-fn words(table: Str, shortcut: Str) -> Text {
-  keyboard(table, windows()).label(Shortcut.parse(shortcut)).words
 }
 
 test "a sequence's steps are joined by a space in symbols, and otherwise by then" {
@@ -320,9 +315,9 @@ test "a refusal says which names are at fault" {
 }
 
 // Labels a family in words. Each of the keys, which have spaces between them, follows the prefix.
-fn family(table: Str, prefix: Str, keys: Str) -> Text {
-  members = keys.words().map(key => Shortcut.parse("{prefix}{key}"))
-  keyboard(table, windows()).family_label(members).words
+fn condensed(table: Str, prefix: Str, keys: Str) -> Text {
+  members = keys.words().map(key => "{prefix}{key}")
+  family(table, members.map(member => member[..])).words
 }
 
 test "the digits one through nine become a range" {
@@ -333,77 +328,72 @@ test "the digits one through nine become a range" {
 }
 
 test "a range stops at a gap, and needs three keys" {
-  expect family(us, "Ctrl+", "1 2 3 4 6 7 8") == "Ctrl+1–4 or Ctrl+6–8"
-  expect family(us, "Ctrl+", "1 2 4") == "Ctrl+1 or Ctrl+2 or Ctrl+4"
+  expect condensed(us, "Ctrl+", "1 2 3 4 6 7 8") == "Ctrl+1–4 or Ctrl+6–8"
+  expect condensed(us, "Ctrl+", "1 2 4") == "Ctrl+1 or Ctrl+2 or Ctrl+4"
 }
 
 test "zero comes before one, whatever its place on the keyboard" {
-  expect family(us, "", "1 2 3 4 5 6 7 8 9 0") == "0–9"
-  expect family(us, "", "8 9 0") == "8 or 9 or 0"
+  expect condensed(us, "", "1 2 3 4 5 6 7 8 9 0") == "0–9"
+  expect condensed(us, "", "8 9 0") == "8 or 9 or 0"
 }
 
 test "members can come in any order, and twice" {
-  expect family(us, "", "F5 3 1 Digit2 2 3 F5") == "F5 or 1–3"
-  expect family(us, "", "") == ""
+  expect condensed(us, "", "F5 3 1 Digit2 2 3 F5") == "F5 or 1–3"
+  expect condensed(us, "", "") == ""
 }
 
 test "a range never mixes modifiers" {
-  expect family(us, "", "1 Alt+2 3 4 5") == "1 or Alt+2 or 3–5"
-  expect family("Digit1 1\nDigit2 2\nDigit3 é 3\nDigit4 4", "Ctrl+", "1 2 3 4")
+  expect condensed(us, "", "1 Alt+2 3 4 5") == "1 or Alt+2 or 3–5"
+  expect condensed("Digit1 1\nDigit2 2\nDigit3 é 3\nDigit4 4", "Ctrl+", "1 2 3 4")
     == "Ctrl+1 or Ctrl+2 or Ctrl+Shift+3 or Ctrl+4"
 }
 
 test "a range goes by the caps, and not by the definitions" {
-  expect family(us, "", "! @ # $") == "Shift+1–4"
-  expect family(us, "", "KeyA KeyB KeyC") == "A–C"
-  expect family(french, "", "KeyA KeyB KeyC") == "Q or B or C"
+  expect condensed(us, "", "! @ # $") == "Shift+1–4"
+  expect condensed(us, "", "KeyA KeyB KeyC") == "A–C"
+  expect condensed(french, "", "KeyA KeyB KeyC") == "Q or B or C"
 }
 
 test "function keys and keypad digits have ranges of their own" {
-  expect family(us, "", "F8 F9 F10 F11") == "F8–F11"
-  expect family(us + keypad, "", "1 Numpad2 Numpad3 Numpad4 5") == "1 or Num 2–Num 4 or 5"
+  expect condensed(us, "", "F8 F9 F10 F11") == "F8–F11"
+  expect condensed(us + keypad, "", "1 Numpad2 Numpad3 Numpad4 5") == "1 or Num 2–Num 4 or 5"
 }
 
 test "each series runs from its first key to its last" {
   letters = "A B C D E F G H I J K L M N O P Q R S T U V W X Y Z"
-  expect family(each(us, german, french), "", letters) == "A–Z"
+  expect condensed(each(us, german, french), "", letters) == "A–Z"
 
   digits = List.filled_by(10, digit => "{digit}").join(" ")
-  expect family(keypad, "Numpad", digits) == "Num 0–Num 9"
+  expect condensed(keypad, "Numpad", digits) == "Num 0–Num 9"
 
   function_keys = List.filled_by(25, i => "F{i + 1}")
-  expect family(function_keys.join("\n"), "", function_keys.join(" ")) == "F1–F24 or F25"
+  expect condensed(function_keys.join("\n"), "", function_keys.join(" ")) == "F1–F24 or F25"
 }
 
 test "the arrows are a group only if all four are there" {
-  expect family(us, "Alt+", "ArrowLeft ArrowRight ArrowUp ArrowDown") == "Alt+Arrow Keys"
-  expect family(us, "", "ArrowLeft ArrowRight ArrowUp Alt+ArrowDown")
+  expect condensed(us, "Alt+", "ArrowLeft ArrowRight ArrowUp ArrowDown") == "Alt+Arrow Keys"
+  expect condensed(us, "", "ArrowLeft ArrowRight ArrowUp Alt+ArrowDown")
     == "Left Arrow or Right Arrow or Up Arrow or Alt+Down Arrow"
 }
 
 test "a family isn't labeled as if an unreachable member weren't there" {
-  expect family(us, "", "1 2 3 ö") fails Unreachable { obstacle: :no_such_character, .. }
-}
-
-fn family_of(table: Str, members: [Str]) -> Label {
-  keyboard(table, windows()).family_label(members.map(member => Shortcut.parse(member)))
+  expect condensed(us, "", "1 2 3 ö") fails Unreachable { obstacle: :no_such_character, .. }
 }
 
 test "sequences are condensed in their last step, and each part starts from its first" {
-  label =
-    family_of(us, ["Ctrl+K Ctrl+2", "Ctrl+4", "Ctrl+K Ctrl+1", "Ctrl+K Ctrl+5", "Ctrl+K Ctrl+3"])
+  label = family(us, ["Ctrl+K Ctrl+2", "Ctrl+4", "Ctrl+K Ctrl+1", "Ctrl+K Ctrl+5", "Ctrl+K Ctrl+3"])
   expect label.words == "Ctrl+K then Ctrl+1–3, or Ctrl+4, or Ctrl+K then Ctrl+5"
   expect label.symbols == "Ctrl+K Ctrl+1–3 or Ctrl+4 or Ctrl+K Ctrl+5"
-  expect family_of(us, ["Alt+1 x", "Alt+2 x", "Alt+3 x"]).words
+  expect family(us, ["Alt+1 x", "Alt+2 x", "Alt+3 x"]).words
     == "Alt+1 then X, or Alt+2 then X, or Alt+3 then X"
 }
 
 test "sequences are condensed only if all their earlier keystrokes are the same" {
   arrows = ["Ctrl+W ArrowUp", "Ctrl+W ArrowDown", "Ctrl+W ArrowLeft", "Ctrl+KeyW ArrowRight"]
-  expect family_of(us, arrows).words == "Ctrl+W then Arrow Keys"
-  expect family_of(us, ["a x 1", "b x 2", "a x 3", "x 2", "a x 1"]).symbols
+  expect family(us, arrows).words == "Ctrl+W then Arrow Keys"
+  expect family(us, ["a x 1", "b x 2", "a x 3", "x 2", "a x 1"]).symbols
     == "A X 1 or B X 2 or A X 3 or X 2"
-  expect family_of(german, ["@ 1", "Ctrl+Alt+Q 2", "@ 3"]).symbols
+  expect family(german, ["@ 1", "Ctrl+Alt+Q 2", "@ 3"]).symbols
     == "AltGr+Q 1 or Ctrl+Alt+Q 2 or AltGr+Q 3"
 }
 

@@ -1,8 +1,6 @@
 import ../platforms { linux, mac, windows }
+import ../tests/helpers { styles }
 import ./layout { Key }
-
-// Gives the three styles, with bars between them.
-fn styles(label: Label) -> Text { "{label.symbols} | {label.words} | {label.spoken}" }
 
 fn written(platform: Platform, held: Modifiers, cap: Str) -> Text {
   styles(keystroke_label(platform, Keystroke { held, key: Key { position: "KeyA", cap } }))

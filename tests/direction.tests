@@ -3,6 +3,7 @@
 import ../platforms { mac, windows }
 import ../shortcuts { Key, Keyboard, Label, Layout, NameError, Platform, Shortcut, Step, Style }
 import ../src/characters { shows_nothing }
+import ./helpers { family, keyboard }
 import ./screen { drawn }
 
 // These are given by their codes, so that an editor can't reorder this file.
@@ -20,12 +21,8 @@ const hebrew = """
 
   """
 
-fn keyboard(table: Str, platform: Platform = windows()) -> Keyboard {
-  Keyboard(Layout.parse(table), platform)
-}
-
 fn menu(table: Str, members: [Str], platform: Platform = windows()) -> Text {
-  drawn(keyboard(table, platform).family_label(members.map(text => Shortcut.parse(text))).symbols)
+  drawn(family(table, members, platform).symbols)
 }
 
 test "a menu shows Hebrew steps in the order that they're pressed" {

@@ -2,9 +2,8 @@
 
 import ../layouts { french, german, us }
 import ../platforms { linux, mac, windows }
-import ../shortcuts {
-  Binding, Keyboard, Label, Layout, Modifiers, NameError, Platform, Shortcut, Step, Unreachable,
-}
+import ../shortcuts { Binding, Label, Modifiers, NameError, Platform, Shortcut, Step, Unreachable }
+import ./helpers { clashes, family, keyboard, words }
 
 // The letters in its cells are Cyrillic.
 const russian = """
@@ -20,25 +19,9 @@ const russian = """
 
 const control = Modifiers { control: true }
 
-fn keyboard(table: Str, platform: Platform = windows()) -> Keyboard {
-  Keyboard(Layout.parse(table), platform)
-}
-
-fn words(table: Str, shortcut: Str, platform: Platform = windows()) -> Text {
-  keyboard(table, platform).label(Shortcut.parse(shortcut)).words
-}
-
 fn keys(table: Str, shortcut: Str, platform: Platform = windows()) -> List<(Modifiers, Text)> {
   pressed = keyboard(table, platform).keystrokes(Shortcut.parse(shortcut))
   pressed.map(keystroke => (keystroke.held, keystroke.key.position))
-}
-
-// Names each shortcut's command by its index, and gives each clash as in "Ctrl+S: 0 2".
-fn clashes(table: Str, shortcuts: [Str]) -> List<Text> {
-  bindings = List.filled_by(shortcuts.size, i => Binding.parse("{i}", shortcuts[i]))
-  keyboard(table).sheet(bindings).clashes.map(clash => {
-    "{clash.label.words}: {clash.bindings.map(binding => binding.command).join(" ")}"
-  })
 }
 
 test "a letter that no key types is pressed at its US position, with just its own modifiers" {
@@ -140,21 +123,17 @@ test "a sheet condenses letters that fall back" {
   expect sheet.unreachable == [] and sheet.clashes == []
 }
 
-fn family(table: Str, members: [Str]) -> Text {
-  keyboard(table).family_label(members.map(member => Shortcut.parse(member))).words
-}
-
 test "a range takes in letters that are typed, but no key that goes by its own cap" {
-  expect family("KeyA ф Ф\nKeyQ b B\nKeyC с С", ["Ctrl+A", "Ctrl+B", "Ctrl+C"]) == "Ctrl+A–C"
-  expect family(russian, ["Ctrl+A", "Ctrl+KeyB", "Ctrl+C"]) == "Ctrl+A or Ctrl+И or Ctrl+C"
-  expect family(russian, ["Ctrl+K Ctrl+A", "Ctrl+K Ctrl+B", "Ctrl+K Ctrl+C"])
+  expect family("KeyA ф Ф\nKeyQ b B\nKeyC с С", ["Ctrl+A", "Ctrl+B", "Ctrl+C"]).words == "Ctrl+A–C"
+  expect family(russian, ["Ctrl+A", "Ctrl+KeyB", "Ctrl+C"]).words == "Ctrl+A or Ctrl+И or Ctrl+C"
+  expect family(russian, ["Ctrl+K Ctrl+A", "Ctrl+K Ctrl+B", "Ctrl+K Ctrl+C"]).words
     == "Ctrl+K then Ctrl+A–C"
 }
 
 test "a family keeps both names of a key, unless they're the same" {
-  expect family(russian, ["Ctrl+V", "Ctrl+м", "Primary+V"]) == "Ctrl+V or Ctrl+М"
-  expect family(russian, ["Ctrl+K 1", "Ctrl+л 1"]) == "Ctrl+K then 1, or Ctrl+Л then 1"
-  expect family("KeyV м М cap=V", ["Ctrl+V", "Ctrl+м"]) == "Ctrl+V"
+  expect family(russian, ["Ctrl+V", "Ctrl+м", "Primary+V"]).words == "Ctrl+V or Ctrl+М"
+  expect family(russian, ["Ctrl+K 1", "Ctrl+л 1"]).words == "Ctrl+K then 1, or Ctrl+Л then 1"
+  expect family("KeyV м М cap=V", ["Ctrl+V", "Ctrl+м"]).words == "Ctrl+V"
 }
 
 test "each letter is labeled as on a US layout, if it has that layout's positions" {
@@ -175,7 +154,8 @@ test "a letter whose capital names another key still falls back, under its key's
   expect words(table, "Ctrl+V") == "Ctrl+М" and keys(table, "Ctrl+V") == [(control, "KeyV")]
   expect words(table, "Ctrl+C") == "Ctrl+C"
   expect clashes(table, ["Ctrl+V", "Ctrl+Extra"]) == []
-  expect family(russian + "Extra B", ["Ctrl+A", "Ctrl+B", "Ctrl+C"]) == "Ctrl+A or Ctrl+И or Ctrl+C"
+  expect family(russian + "Extra B", ["Ctrl+A", "Ctrl+B", "Ctrl+C"]).words
+    == "Ctrl+A or Ctrl+И or Ctrl+C"
 }
 
 fn letters(table: Str, platform: Platform = windows()) -> Text {

@@ -3,50 +3,41 @@
 import ../layouts { keypad }
 import ../platforms { linux, mac, windows }
 import ../shortcuts { Key, Keyboard, Label, Layout, NameError, Output, Platform, Shortcut }
-
-fn keyboard(table: Str, platform: Platform = windows()) -> Keyboard {
-  Keyboard(Layout.parse(table), platform)
-}
-
-// Gives the three styles, with bars between them.
-fn styles(table: Str, shortcut: Str, platform: Platform = windows()) -> Text {
-  label = keyboard(table, platform).label(Shortcut.parse(shortcut))
-  "{label.symbols} | {label.words} | {label.spoken}"
-}
+import ./helpers { keyboard, label, styles }
 
 const brazilian = "NumpadDecimal ,\nNumpadComma .\n"
 
 test "a Brazilian keypad's keys are named for what they type" {
-  expect styles(brazilian, "Ctrl+NumpadDecimal")
+  expect styles(label(brazilian, "Ctrl+NumpadDecimal"))
     == "Ctrl+Num , | Ctrl+Num Comma | Control keypad comma"
-  expect styles(brazilian, "Ctrl+NumpadComma")
+  expect styles(label(brazilian, "Ctrl+NumpadComma"))
     == "Ctrl+Num . | Ctrl+Num Period | Control keypad period"
 }
 
 test "a comma that's reached on the keypad is labeled as a comma" {
-  expect styles("Slash . ,\nNumpadDecimal ,", "Ctrl+Shift+,").starts_with("Ctrl+⇧+Num , |")
+  expect styles(label("Slash . ,\nNumpadDecimal ,", "Ctrl+Shift+,")).starts_with("Ctrl+⇧+Num , |")
 }
 
 test "NumpadComma goes by its position if both keys would have one name" {
   typed = each(".", ",")
   table = "NumpadDecimal {typed}\nNumpadComma {typed}"
-  expect styles(table, "NumpadDecimal").starts_with("Num {typed} |")
-  expect styles(table, "NumpadComma") == "NumpadComma | NumpadComma | NumpadComma"
+  expect styles(label(table, "NumpadDecimal")).starts_with("Num {typed} |")
+  expect styles(label(table, "NumpadComma")) == "NumpadComma | NumpadComma | NumpadComma"
 }
 
 test "the sample keypad has a decimal key" {
-  expect styles(keypad, "NumpadDecimal", each(mac(), windows(), linux()))
+  expect styles(label(keypad, "NumpadDecimal", each(mac(), windows(), linux())))
     == "Num . | Num Decimal | keypad decimal"
 }
 
 test "NumpadComma gives way to any name of the decimal key, in any style" {
   cap = each("Num .", "Num\u{a0}Period", "Keypad Period")
-  expect styles("NumpadComma .\nNumpadDecimal , cap={cap}", "NumpadComma")
+  expect styles(label("NumpadComma .\nNumpadDecimal , cap={cap}", "NumpadComma"))
     == "NumpadComma | NumpadComma | NumpadComma"
 
   var platform = windows()
   platform.keys["NumpadComma"] = Label { symbols: "Sep", words: "Separator", spoken: "separator" }
-  expect styles(keypad + "\nNumpadComma .", "NumpadComma", platform)
+  expect styles(label(keypad + "\nNumpadComma .", "NumpadComma", platform))
     == "Sep | Separator | separator"
 }
 
@@ -54,23 +45,23 @@ test "NumpadComma has its sign if the decimal key is called something else" {
   var platform = windows()
   platform.keys["NumpadDecimal"].symbols = "Num Dec"
   period = "Num . | Num Period | keypad period"
-  expect styles("NumpadDecimal .\nNumpadComma .", "NumpadComma", platform) == period
-  expect styles("NumpadDecimal . cap=Point\nNumpadComma .", "NumpadComma") == period
+  expect styles(label("NumpadDecimal .\nNumpadComma .", "NumpadComma", platform)) == period
+  expect styles(label("NumpadDecimal . cap=Point\nNumpadComma .", "NumpadComma")) == period
 }
 
 test "a cap that the caller gives wins, even if it's the key's position" {
-  expect styles("NumpadDecimal , cap=Komma", "NumpadDecimal") == "Komma | Komma | Komma"
-  expect styles("NumpadDecimal , cap=NumpadDecimal", "NumpadDecimal")
+  expect styles(label("NumpadDecimal , cap=Komma", "NumpadDecimal")) == "Komma | Komma | Komma"
+  expect styles(label("NumpadDecimal , cap=NumpadDecimal", "NumpadDecimal"))
     == "Num . | Num Decimal | keypad decimal"
-  expect styles("NumpadComma . cap=NumpadComma", "NumpadComma")
+  expect styles(label("NumpadComma . cap=NumpadComma", "NumpadComma"))
     == "NumpadComma | NumpadComma | NumpadComma"
 }
 
 test "a platform can translate a sign's names, and otherwise gets the English ones" {
   var platform = Platform { ..windows(), keys: Map() }
   platform.keys["NumpadDecimal ,"] = Label { symbols: "Num ,", words: "Komma", spoken: "Komma" }
-  expect styles(brazilian, "NumpadDecimal", platform) == "Num , | Komma | Komma"
-  expect styles(brazilian, "NumpadComma", platform) == "Num . | Num Period | keypad period"
+  expect styles(label(brazilian, "NumpadDecimal", platform)) == "Num , | Komma | Komma"
+  expect styles(label(brazilian, "NumpadComma", platform)) == "Num . | Num Period | keypad period"
 }
 
 test "another key can't have a sign's name" {

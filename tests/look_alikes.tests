@@ -2,11 +2,13 @@
 
 import unicode
 import ../platforms { windows }
-import ../shortcuts { Binding, Key, Keyboard, Label, Layout, NameError, Platform, Shortcut }
+import ../shortcuts { Binding, Key, Keyboard, Label, Layout, NameError, Shortcut }
+import ./helpers { keyboard, label }
 import ./person { glanced, look_alikes }
 
-// The letters in its cells are Cyrillic.
-const russian = """
+// Some of a Russian layout's keys. Х and М look like letters that fall back to other keys, and С
+// like the one that falls back to its own.
+const look_alike_keys = """
   KeyX         ч  Ч
   BracketLeft  х  Х
   KeyV         м  М
@@ -16,45 +18,37 @@ const russian = """
 
   """
 
-fn keyboard(table: Str, platform: Platform = windows()) -> Keyboard {
-  Keyboard(Layout.parse(table), platform)
-}
-
-fn label(table: Str, shortcut: Str, platform: Platform = windows()) -> Label {
-  keyboard(table, platform).label(Shortcut.parse(shortcut))
-}
-
 fn in_every_style(name: Str) -> Label { Label { symbols: name, words: name, spoken: name } }
 
 test "a cap that looks like a letter on another key has its script before it" {
-  expect label(russian, "Ctrl+X").symbols == "Ctrl+X"
-  expect label(russian, each("Ctrl+BracketLeft", "Ctrl+х"))
+  expect label(look_alike_keys, "Ctrl+X").symbols == "Ctrl+X"
+  expect label(look_alike_keys, each("Ctrl+BracketLeft", "Ctrl+х"))
     == Label { symbols: "Ctrl+Cyrillic Х", words: "Ctrl+Cyrillic Х", spoken: "Control Cyrillic Х" }
-  expect label(russian, "BracketLeft") == in_every_style("Cyrillic Х")
+  expect label(look_alike_keys, "BracketLeft") == in_every_style("Cyrillic Х")
 }
 
 test "a sheet's rows and clashes name the script too" {
   bindings = [Binding.parse("Mute", "Ctrl+KeyV"), Binding.parse("Paste", "Ctrl+V")]
-  sheet = keyboard(russian).sheet(bindings)
+  sheet = keyboard(look_alike_keys).sheet(bindings)
   expect sheet.rows.map(row => row.label?.words) == ["Ctrl+Cyrillic М", "Ctrl+V"]
   expect sheet.clashes.map(clash => clash.label.words) == ["Ctrl+Cyrillic М"]
   expect sheet.clashes[0].bindings == bindings
 }
 
 test "a cap stays bare unless a letter that looks like it falls back to another key" {
-  expect label(russian, "Ctrl+KeyC").words == "Ctrl+С"
-  expect label(russian, "Ctrl+KeyK").words == "Ctrl+Л"
-  expect label(russian.replace("KeyM", "# KeyM"), "Ctrl+KeyV").words == "Ctrl+М"
+  expect label(look_alike_keys, "Ctrl+KeyC").words == "Ctrl+С"
+  expect label(look_alike_keys, "Ctrl+KeyK").words == "Ctrl+Л"
+  expect label(look_alike_keys.replace("KeyM", "# KeyM"), "Ctrl+KeyV").words == "Ctrl+М"
 }
 
 test "a platform's own name for a look-alike wins" {
   var platform = windows()
   platform.keys["Х"] = in_every_style("Ха")
-  expect label(russian, "Ctrl+BracketLeft", platform).words == "Ctrl+Ха"
+  expect label(look_alike_keys, "Ctrl+BracketLeft", platform).words == "Ctrl+Ха"
 }
 
 test "a cap stays bare if the layout types its twin" {
-  expect label(russian + "KeyQ й Й x", "BracketLeft").words == "Х"
+  expect label(look_alike_keys + "KeyQ й Й x", "BracketLeft").words == "Х"
 }
 
 test "a cap that the caller gives has its script too, however it's written" {
@@ -63,20 +57,22 @@ test "a cap that the caller gives has its script too, however it's written" {
 }
 
 test "a look-alike has its script even if its twin's capital gives way" {
-  table = russian + "Extra cap=X"
+  table = look_alike_keys + "Extra cap=X"
   expect label(table, "Ctrl+X").words == "Ctrl+Ч"
   expect label(table, "Ctrl+BracketLeft").words == "Ctrl+Cyrillic Х"
 }
 
 test "a name with a script still means just one key" {
-  expect keyboard(russian + "Extra cap=Cyrillic Х") fails NameError.repeated_name("Cyrillic Х")
-  expect keyboard(russian + "Extra cap=Х\u{200b}") fails NameError.repeated_name(_)
-  expect keyboard(russian + "Extra cap=Ctrl+Cyrillic Х") fails NameError.ambiguous_label(_)
+  expect keyboard(look_alike_keys + "Extra cap=Cyrillic Х") fails NameError.repeated_name(
+    "Cyrillic Х"
+  )
+  expect keyboard(look_alike_keys + "Extra cap=Х\u{200b}") fails NameError.repeated_name(_)
+  expect keyboard(look_alike_keys + "Extra cap=Ctrl+Cyrillic Х") fails NameError.ambiguous_label(_)
 }
 
 test "a keyboard keeps the platform and the caps that it was given" {
-  sample = keyboard(russian)
-  expect sample.platform == windows() and sample.layout.keys == Layout.parse(russian).keys
+  sample = keyboard(look_alike_keys)
+  expect sample.platform == windows() and sample.layout.keys == Layout.parse(look_alike_keys).keys
   expect sample.naming.keys["Х"] == in_every_style("Cyrillic Х")
 }
 

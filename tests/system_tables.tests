@@ -1,16 +1,9 @@
 // Tables as a system gives them, which say more than a person would write.
 
 import unicode
-import ../platforms { mac, windows }
-import ../shortcuts { Keyboard, Label, Layout, LayoutError, Platform, Shortcut, Step }
-
-fn keyboard(table: Str, platform: Platform = windows()) -> Keyboard {
-  Keyboard(Layout.parse(table), platform)
-}
-
-fn label(table: Str, shortcut: Str, platform: Platform = windows()) -> Label {
-  keyboard(table, platform).label(Shortcut.parse(shortcut))
-}
+import ../platforms { mac }
+import ../shortcuts { LayoutError, Shortcut, Step }
+import ./helpers { keyboard, label }
 
 const editing = """
   Enter      U+000D
