@@ -1,10 +1,42 @@
-// Tables as a system gives them, which say more than a person would write.
+// How a key's cap follows from what it types. The keypad's comma and period are in keypad.tests.
 
 import unicode
 import ../platforms { mac }
-import ../shortcuts { LayoutError, Shortcut, Step }
+import ../shortcuts { CapInUse, Key, Layout, LayoutError, Shortcut, Step }
 import ./helpers { keyboard, label }
 
+fn cap_of(plain: Char, shift: Char) -> Text {
+  Key.new("KeyQ", :character(plain), :character(shift)).cap
+}
+
+test "a letter's key shows its capital" {
+  expect cap_of('q', 'Q') == "Q" and cap_of('ö', 'Ö') == "Ö" and cap_of('й', 'Й') == "Й"
+}
+
+test "the two Turkish i keys are told apart" {
+  expect cap_of('i', 'İ') == "İ" and cap_of('ı', 'I') == "I"
+}
+
+test "any other key shows what it types by itself" {
+  expect cap_of('/', '?') == "/" and cap_of('ß', '?') == "ß" and cap_of('ù', '%') == "ù"
+  expect cap_of('1', '2') == "1"
+  expect Key.new("Equal", :dead('´'), :dead('`')).cap == "´"
+}
+
+test "a key with a digit above it goes by the digit" {
+  expect cap_of('&', '1') == "1" and cap_of('é', '2') == "2"
+}
+
+test "a dead key with a digit above it goes by the digit" {
+  expect Key.new("Digit6", :dead('^'), :character('6')).cap == "6"
+}
+
+test "keypad keys, and keys that type nothing, go by their position" {
+  expect Key.new("NumpadAdd", :character('+')).cap == "NumpadAdd"
+  expect Key.new("Enter").cap == "Enter"
+}
+
+// These keys are as a system's table gives them, which says more than a person would write.
 const editing = """
   Enter      U+000D
   Tab        U+0009
@@ -67,6 +99,18 @@ test "the two Greek sigmas have a cap each" {
 test "a final sigma is its key's cap whatever Shift types, unless the caller gives another" {
   expect label("KeyW ς {each("Σ", "2", "none", "dead:΅")}", "KeyW").words == "ς"
   expect label("KeyW ς Σ cap=Σ", "KeyW").words == "Σ"
+}
+
+test "two keys that look alike are refused until one has a cap of its own" {
+  upper = Key.new("Backslash", :character('\\'))
+  lower = Key.new("IntlBackslash", :character('\\'))
+  expect Layout.new([upper, lower]) fails LayoutError.repeated_cap(CapInUse {
+    cap: "\\",
+    first_position: "Backslash",
+    second_position: "IntlBackslash",
+  })
+
+  expect Layout.new([upper, Key { ..lower, cap: "Left Backslash" }]).keys.size == 2
 }
 
 test "two keys that really have one cap are refused" {
