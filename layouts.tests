@@ -30,8 +30,8 @@ const rows: List<Text> = [
   "IntlBackslash KeyZ KeyX KeyC KeyV KeyB KeyN KeyM Comma Period Slash",
 ]
 
-// Draws one level of the main block, with a space where there's no key or it gives nothing.
-fn drawn(table: Str, level: Level) -> List<Text> {
+// Writes one level of the main block, with a space where there's no key or it gives nothing.
+fn rows_at(table: Str, level: Level) -> List<Text> {
   keys = Layout.parse(table).keys
   rows.map(row => {
     cells = row.words().map(position => {
@@ -47,14 +47,15 @@ fn drawn(table: Str, level: Level) -> List<Text> {
 }
 
 test "each sample has its characters where the real keyboard does" {
-  expect drawn(us, :plain) == ["`1234567890-=", "qwertyuiop[]", `asdfghjkl;'\`, " zxcvbnm,./"]
-  expect drawn(us, :shift) == ["~!@#$%^&*()_+", `QWERTYUIOP{}`, `ASDFGHJKL:"|`, " ZXCVBNM<>?"]
+  expect rows_at(us, :plain) == ["`1234567890-=", "qwertyuiop[]", `asdfghjkl;'\`, " zxcvbnm,./"]
+  expect rows_at(us, :shift) == ["~!@#$%^&*()_+", `QWERTYUIOP{}`, `ASDFGHJKL:"|`, " ZXCVBNM<>?"]
 
-  expect drawn(german, :plain) == ["^1234567890ß´", "qwertzuiopü+", "asdfghjklöä#", "<yxcvbnm,.-"]
-  expect drawn(german, :shift) == ["°!\"§$%&/()=?`", "QWERTZUIOPÜ*", "ASDFGHJKLÖÄ'", ">YXCVBNM;:_"]
-  expect drawn(german, :alt_graph) == [`  ²³   {[]}\`, "@ €        ~", "", "|      µ"]
+  expect rows_at(german, :plain) == ["^1234567890ß´", "qwertzuiopü+", "asdfghjklöä#", "<yxcvbnm,.-"]
+  expect rows_at(german, :shift)
+    == ["°!\"§$%&/()=?`", "QWERTZUIOPÜ*", "ASDFGHJKLÖÄ'", ">YXCVBNM;:_"]
+  expect rows_at(german, :alt_graph) == [`  ²³   {[]}\`, "@ €        ~", "", "|      µ"]
 
-  expect drawn(french, :plain) == [`²&é"'(-è_çà)=`, "azertyuiop^$", "qsdfghjklmù*", "<wxcvbn,;:!"]
-  expect drawn(french, :shift) == [" 1234567890°+", "AZERTYUIOP¨£", "QSDFGHJKLM%µ", ">WXCVBN?./§"]
-  expect drawn(french, :alt_graph) == ["  ~#\{[|`\\^@]}", "  €        ¤", "", ""]
+  expect rows_at(french, :plain) == [`²&é"'(-è_çà)=`, "azertyuiop^$", "qsdfghjklmù*", "<wxcvbn,;:!"]
+  expect rows_at(french, :shift) == [" 1234567890°+", "AZERTYUIOP¨£", "QSDFGHJKLM%µ", ">WXCVBN?./§"]
+  expect rows_at(french, :alt_graph) == ["  ~#\{[|`\\^@]}", "  €        ¤", "", ""]
 }

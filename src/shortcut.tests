@@ -45,9 +45,9 @@ test "an invisible character doesn't turn a key into a position" {
   expect Step.parse("\u{feff}F5") fails :not_one_key(_)
 }
 
-test "a written definition reads back the same" (drawn: Step) {
+test "a written definition reads back the same" (random_step: Step) {
   trigger: Trigger = each(:character('+'), :character('é'), :position("Enter"))
-  step = Step { ..drawn, trigger }
+  step = Step { ..random_step, trigger }
   expect Step.parse("{step}") == step
 }
 

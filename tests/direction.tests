@@ -78,9 +78,9 @@ const harmless = "Qq7Ж!+,\u{5b4}\u{64e}\u{60c}\u{6f1}"
 const controls = "\u{200f}\u{61c}\u{202b}\u{202e}\u{2067}"
 
 // A character that shows, and then up to two of any kind.
-data DrawnCap { first: u8, rest: [u8?; 2] }
+data RandomCap { first: u8, rest: [u8?; 2] }
 
-fn DrawnCap.build(self) -> Text {
+fn RandomCap.build(self) -> Text {
   shown = (turning + harmless).char_list()
   all = shown + controls.char_list()
   "{shown[Int(@first) % shown.size]}"
@@ -90,7 +90,7 @@ fn DrawnCap.build(self) -> Text {
 fn step_at(position: Str, primary: Bool) -> Step { Step { primary, trigger: :position(position) } }
 
 test "a label is drawn as its keys are by themselves, in order, whatever the caps are" (
-  caps: [DrawnCap; 3],
+  caps: [RandomCap; 3],
   picks: [(u8, Bool); 4],
 ) {
   keys = List.filled_by(3, i => Key { position: "Extra{i}", cap: caps[i].build() })
@@ -127,8 +127,10 @@ test "a label is drawn as its keys are by themselves, in order, whatever the cap
   }
 }
 
-test "a cap is shown whole, and gets marks only if it's from right to left" (drawn_cap: DrawnCap) {
-  cap = drawn_cap.build()
+test "a cap is shown whole, and gets marks only if it's from right to left" (
+  random_cap: RandomCap,
+) {
+  cap = random_cap.build()
 
   // A lone character may be written by its name or its code, or with a dotted circle.
   if cap.char_count() == 1 { return }

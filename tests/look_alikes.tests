@@ -89,10 +89,10 @@ test "each listed look-alike has its script, and no other capital does" {
 }
 
 // A key for a Latin letter's US position, or for some other.
-data DrawnKey { is_there: Bool, cap: u8 }
+data RandomKey { is_there: Bool, cap: u8 }
 
 test "labels that look alike mean one key, and a script is named only where they wouldn't" (
-  drawn: [DrawnKey; 4],
+  random_keys: [RandomKey; 4],
   pick: u8,
 ) {
   (script, capitals, twins) = look_alikes[each(0, 1)]
@@ -101,7 +101,7 @@ test "labels that look alike mean one key, and a script is named only where they
   caps = capitals.char_list()[first..first + 2].map(cap => "{cap}") + ["Ж", "Ω", "Ю", "Δ"]
   positions = letters.map(letter => "Key{letter}") + ["Comma", "Period"]
   var keys = List<Key>()
-  for i, key in drawn {
+  for i, key in random_keys {
     cap = caps[Int(key.cap) % caps.size]
     if not key.is_there or keys.any(other => other.cap == cap) { continue }
     keys.push(Key { position: positions[i], cap })

@@ -35,16 +35,16 @@ table Symbol | character: Char {
   slash      | '/'
 }
 
-type DrawnOutput = nothing | types(Symbol) | dead(Symbol)
+type RandomOutput = nothing | types(Symbol) | dead(Symbol)
 
 const positions: List<Text> = ["NumpadAdd", "Digit1", "Digit2", "Digit3", "Digit4", "Slash"]
 const caps: List<Text> = ["NumpadAdd", "1", "2", "3", "4", "/"]
 
 type KeyIndex = Int where 0 <= it < 6
-type DrawnTrigger = character(Symbol) | position(KeyIndex) | absent
+type RandomTrigger = character(Symbol) | position(KeyIndex) | absent
 
-data DrawnKeyboard {
-  outputs: [[DrawnOutput; 4]; 6],
+data RandomKeyboard {
+  outputs: [[RandomOutput; 4]; 6],
   is_mac: Bool,
   // These come first in the platform's order.
   leading: List<Modifier>,
@@ -55,9 +55,9 @@ data DrawnKeyboard {
 }
 
 // Several triggers with the same modifiers, so that families and ranges are common.
-data DrawnBindings { is_second_command: Bool, modifiers: Step, triggers: List<DrawnTrigger> }
+data RandomBindings { is_second_command: Bool, modifiers: Step, triggers: List<RandomTrigger> }
 
-fn DrawnOutput.build(self) -> Output {
+fn RandomOutput.build(self) -> Output {
   match self {
     :nothing => :nothing
     :types(symbol) => :character(symbol.character)
@@ -65,7 +65,7 @@ fn DrawnOutput.build(self) -> Output {
   }
 }
 
-fn DrawnKeyboard.build(self) -> Keyboard {
+fn RandomKeyboard.build(self) -> Keyboard {
   keys = List.filled_by(positions.size, i => Key {
     position: positions[i],
     cap: caps[i],
@@ -93,7 +93,7 @@ fn DrawnKeyboard.build(self) -> Keyboard {
   Keyboard(Layout(keys), platform)
 }
 
-fn DrawnTrigger.build(self) -> Trigger {
+fn RandomTrigger.build(self) -> Trigger {
   match self {
     :character(symbol) => :character(symbol.character)
     :position(i) => :position(positions[i])
@@ -105,23 +105,23 @@ fn command(is_second: Bool) -> Text {
   if is_second { "second" } else { "first" }
 }
 
-fn DrawnBindings.build(self) -> List<Binding> {
-  @triggers.map(drawn => Binding {
+fn RandomBindings.build(self) -> List<Binding> {
+  @triggers.map(trigger => Binding {
     command: command(@is_second_command),
-    shortcut: Shortcut { steps: [Step { ..@modifiers, trigger: drawn.build() }] },
+    shortcut: Shortcut { steps: [Step { ..@modifiers, trigger: trigger.build() }] },
   })
 }
 
 // These are the modifiers that can also type a character.
-data DrawnStep { trigger: DrawnTrigger, shift: Bool, control_alt: Bool }
+data RandomStep { trigger: RandomTrigger, shift: Bool, control_alt: Bool }
 
 // Its steps come from a small pool, so that sequences often start alike. It ends either there or
 // with each of some keys, so that ranges are common.
-data DrawnSequences { is_second_command: Bool, picks: [u8?; 3], last_keys: [KeyIndex?; 6]? }
+data RandomSequences { is_second_command: Bool, picks: [u8?; 3], last_keys: [KeyIndex?; 6]? }
 
-fn DrawnSequences.build(self, pool: [DrawnStep]) -> List<Binding> {
+fn RandomSequences.build(self, pool: [RandomStep]) -> List<Binding> {
   start = @picks.filter_map(pick => {
-    DrawnStep { trigger, shift, control_alt } = pool[Int(try pick) % pool.size]
+    RandomStep { trigger, shift, control_alt } = pool[Int(try pick) % pool.size]
     Step { trigger: trigger.build(), shift, control: control_alt, alt: control_alt }
   })
 
@@ -136,24 +136,24 @@ fn DrawnSequences.build(self, pool: [DrawnStep]) -> List<Binding> {
 }
 
 test "a sheet says just what a person would find by trying every key" (
-  drawn: DrawnKeyboard,
-  groups: [DrawnBindings; 3],
+  random_keyboard: RandomKeyboard,
+  groups: [RandomBindings; 3],
   style: Style,
 ) {
-  check_sheet(drawn.build(), groups.flat_map(group => group.build()), style)
+  check_sheet(random_keyboard.build(), groups.flat_map(group => group.build()), style)
 }
 
 test "a sheet of sequences says just what a person would find by pressing them" (
-  drawn: DrawnKeyboard,
-  pool: [DrawnStep; 3],
-  groups: [DrawnSequences; 8],
+  random_keyboard: RandomKeyboard,
+  pool: [RandomStep; 3],
+  groups: [RandomSequences; 8],
   style: Style,
 ) {
-  check_sheet(drawn.build(), groups.flat_map(group => group.build(pool)), style)
+  check_sheet(random_keyboard.build(), groups.flat_map(group => group.build(pool)), style)
 }
 
-// Turns the digits of a drawn keyboard and its bindings into letters. There's no key at KeyD.
-data DrawnLetters { typed: [Typed; 4], caps: [KeyIndex?; 6], adds_primary: Bool }
+// Turns the digits of a random keyboard and its bindings into letters. There's no key at KeyD.
+data RandomLetters { typed: [Typed; 4], caps: [KeyIndex?; 6], adds_primary: Bool }
 
 // What a layout has in place of a Latin letter.
 type Typed = cyrillic | capital | small
@@ -161,7 +161,7 @@ type Typed = cyrillic | capital | small
 const letter_positions: List<Text> = ["NumpadAdd", "KeyA", "KeyB", "KeyC", "KeyX", "Slash"]
 const cyrillic_caps: List<Text> = ["NumpadAdd", "Ф", "И", "С", "Ч", "/"]
 
-fn DrawnLetters.output(self, output: Output) -> Output {
+fn RandomLetters.output(self, output: Output) -> Output {
   match output {
     :nothing => :nothing
     :dead(digit) => :dead(letter_for(digit, "abcd"))
@@ -181,7 +181,7 @@ fn letter_for(digit: Char, letters: Str) -> Char {
   letters.char_list()[at]
 }
 
-fn DrawnLetters.keyboard(self, digits: Keyboard) -> Keyboard {
+fn RandomLetters.keyboard(self, digits: Keyboard) -> Keyboard {
   var keys = List.filled_by(positions.size, i => {
     key = digits.layout.keys[i]
     Key {
@@ -203,7 +203,7 @@ fn DrawnLetters.keyboard(self, digits: Keyboard) -> Keyboard {
   Keyboard(Layout(keys), digits.platform)
 }
 
-fn DrawnLetters.binding(self, digits: Binding) -> Binding {
+fn RandomLetters.binding(self, digits: Binding) -> Binding {
   steps = digits.shortcut.steps.map(step => {
     trigger: Trigger = match step.trigger {
       :character(digit) => :character(letter_for(digit, "abcd"))
@@ -221,17 +221,17 @@ fn DrawnLetters.binding(self, digits: Binding) -> Binding {
 }
 
 test "a sheet of letters says just what a person would find, whichever of them the layout types" (
-  drawn: DrawnKeyboard,
-  letters: DrawnLetters,
-  groups: [DrawnBindings; 3],
-  pool: [DrawnStep; 3],
-  sequences: [DrawnSequences; 4],
+  random_keyboard: RandomKeyboard,
+  letters: RandomLetters,
+  groups: [RandomBindings; 3],
+  pool: [RandomStep; 3],
+  sequences: [RandomSequences; 4],
   style: Style,
 ) {
   bindings =
     groups.flat_map(group => group.build()) + sequences.flat_map(group => group.build(pool))
   check_sheet(
-    letters.keyboard(drawn.build()),
+    letters.keyboard(random_keyboard.build()),
     bindings.map(binding => letters.binding(binding)),
     style,
   )

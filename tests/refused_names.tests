@@ -98,9 +98,9 @@ test "a caller can choose other usual joiners for sequences" {
 }
 
 // Each pick starts three keys in a row, so that ranges are common.
-data DrawnFamily { picks: [(u8, Bool, Bool); 4], count: u8, earlier: [u8?; 2] }
+data RandomFamily { picks: [(u8, Bool, Bool); 4], count: u8, earlier: [u8?; 2] }
 
-fn DrawnFamily.label_on(self, sample: Keyboard) -> Label {
+fn RandomFamily.label_on(self, sample: Keyboard) -> Label {
   keys = sample.layout.keys
   earlier = @earlier.filter_map(pick => {
     Step { trigger: :position(keys[Int(try pick) % keys.size].position) }
@@ -128,9 +128,12 @@ fn with_extra_key(sample: Keyboard, style: Style, text: Str) -> Keyboard {
   Keyboard(Layout(sample.layout.keys + [Key.new("Extra")]), platform)
 }
 
-test "no label can be given to one more key as its name" (drawn: DrawnFamily, style: Style) {
+test "no label can be given to one more key as its name" (
+  random_family: RandomFamily,
+  style: Style,
+) {
   sample = keyboard(each(us, german) + keypad, each(mac(), windows()))
-  taken = drawn.label_on(sample)
+  taken = random_family.label_on(sample)
   expect with_extra_key(sample, style, taken.in_style(style)) fails NameError.ambiguous_label(_)
     | NameError.repeated_name(_)
 }
@@ -156,12 +159,12 @@ fn Disguise.put_on(self, text: Str, style: Style) -> Text {
 }
 
 test "no name can look or sound like a label, however it's written" (
-  drawn: DrawnFamily,
+  random_family: RandomFamily,
   disguises: [Disguise; 3],
   style: Style,
 ) {
   sample = keyboard(each(german, french) + keypad, each(mac(), windows()))
-  var name: Text = drawn.label_on(sample).in_style(style)
+  var name: Text = random_family.label_on(sample).in_style(style)
   for disguise in disguises { name = disguise.put_on(name, style) }
   expect with_extra_key(sample, style, name) fails NameError.ambiguous_label(_)
     | NameError.repeated_name(_)
