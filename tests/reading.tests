@@ -26,22 +26,66 @@ fn easiest(keyboard: Keyboard, step: Step) -> List<Press> {
   ways.filter(press => effort(platform, press) == least)
 }
 
-// Few enough that they often meet, with enough digits for a range.
-table Symbol | character: Char {
-  one        | '1'
-  two        | '2'
-  three      | '3'
-  four       | '4'
-  slash      | '/'
+// Random keyboards and bindings are made of six keys and five symbols. That's few enough that
+// they often meet, and enough for a range.
+type KeyIndex = Int where 0 <= it < 6
+type Symbol = first | second | third | fourth | slash
+
+// Says which keys and characters those are.
+data Alphabet {
+  positions: List<Text>,
+  caps: List<Text>,
+  // For each symbol, what shortcuts ask for and dead keys give, and then what other keys type.
+  characters: List<Char>,
+  typed: List<Char>,
+  // Whether every step has Primary, so that any letter may fall back.
+  adds_primary: Bool = false,
+}
+
+const digit_alphabet = Alphabet {
+  positions: ["NumpadAdd", "Digit1", "Digit2", "Digit3", "Digit4", "Slash"],
+  caps: ["NumpadAdd", "1", "2", "3", "4", "/"],
+  characters: "1234/".char_list(),
+  typed: "1234/".char_list(),
+}
+
+// An alphabet of a to d, some of which the layout may not type. There's no key at KeyD.
+data RandomLetters { typed: [Typed; 4], caps: [KeyIndex?; 6], adds_primary: Bool }
+
+// What a layout has in place of a Latin letter.
+table Typed | letters: Str {
+  cyrillic  | "фисв"
+  capital   | "ABCD"
+  small     | "abcd"
+}
+
+fn RandomLetters.build(self) -> Alphabet {
+  var caps: List<Text> = ["NumpadAdd", "Ф", "И", "С", "Ч", "/"]
+
+  // Any key may have a Latin cap, even one that another key falls back for. The last two are a
+  // Cyrillic and a Greek cap that look like the first two.
+  for at, cap in ["A", "B", "C", "D", "\u{410}", "\u{392}"] {
+    if @caps[at] is some(i) { caps[i] = cap }
+  }
+
+  Alphabet {
+    positions: ["NumpadAdd", "KeyA", "KeyB", "KeyC", "KeyX", "Slash"],
+    caps,
+    characters: "abcd/".char_list(),
+    typed: List.filled_by(4, i => @typed[i].letters.char_list()[i]) + ['/'],
+    adds_primary: @adds_primary,
+  }
 }
 
 type RandomOutput = nothing | types(Symbol) | dead(Symbol)
 
-const positions: List<Text> = ["NumpadAdd", "Digit1", "Digit2", "Digit3", "Digit4", "Slash"]
-const caps: List<Text> = ["NumpadAdd", "1", "2", "3", "4", "/"]
-
-type KeyIndex = Int where 0 <= it < 6
-type RandomTrigger = character(Symbol) | position(KeyIndex) | absent
+fn RandomOutput.build(self, alphabet: Alphabet) -> Output {
+  match self {
+    :nothing => :nothing
+    :types(symbol) => :character(alphabet.typed[Int(symbol)])
+    :dead(symbol) => :dead(alphabet.characters[Int(symbol)])
+  }
+}
 
 data RandomKeyboard {
   outputs: [[RandomOutput; 4]; 6],
@@ -54,25 +98,14 @@ data RandomKeyboard {
   shift_counts_twice: Bool,
 }
 
-// Several triggers with the same modifiers, so that families and ranges are common.
-data RandomBindings { is_second_command: Bool, modifiers: Step, triggers: List<RandomTrigger> }
-
-fn RandomOutput.build(self) -> Output {
-  match self {
-    :nothing => :nothing
-    :types(symbol) => :character(symbol.character)
-    :dead(symbol) => :dead(symbol.character)
-  }
-}
-
-fn RandomKeyboard.build(self) -> Keyboard {
-  keys = List.filled_by(positions.size, i => Key {
-    position: positions[i],
-    cap: caps[i],
-    plain: @outputs[i][0].build(),
-    shift: @outputs[i][1].build(),
-    alt_graph: @outputs[i][2].build(),
-    shift_alt_graph: @outputs[i][3].build(),
+fn RandomKeyboard.build(self, alphabet: Alphabet) -> Keyboard {
+  keys = List.filled_by(@outputs.size, i => Key {
+    position: alphabet.positions[i],
+    cap: alphabet.caps[i],
+    plain: @outputs[i][0].build(alphabet),
+    shift: @outputs[i][1].build(alphabet),
+    alt_graph: @outputs[i][2].build(alphabet),
+    shift_alt_graph: @outputs[i][3].build(alphabet),
   })
 
   names = if @is_mac { mac() } else { windows() }
@@ -93,23 +126,31 @@ fn RandomKeyboard.build(self) -> Keyboard {
   Keyboard(Layout(keys), platform)
 }
 
-fn RandomTrigger.build(self) -> Trigger {
+type RandomTrigger = character(Symbol) | position(KeyIndex) | absent
+
+fn RandomTrigger.build(self, alphabet: Alphabet) -> Trigger {
   match self {
-    :character(symbol) => :character(symbol.character)
-    :position(i) => :position(positions[i])
+    :character(symbol) => :character(alphabet.characters[Int(symbol)])
+    :position(i) => :position(alphabet.positions[i])
     :absent => :position("F13")
   }
 }
 
-fn command(is_second: Bool) -> Text {
-  if is_second { "second" } else { "first" }
+fn binding_for(alphabet: Alphabet, is_second_command: Bool, steps: [Step]) -> Binding {
+  Binding {
+    command: if is_second_command { "second" } else { "first" },
+    shortcut: Shortcut {
+      steps: steps.map(step => Step { ..step, primary: step.primary or alphabet.adds_primary }),
+    },
+  }
 }
 
-fn RandomBindings.build(self) -> List<Binding> {
-  @triggers.map(trigger => Binding {
-    command: command(@is_second_command),
-    shortcut: Shortcut { steps: [Step { ..@modifiers, trigger: trigger.build() }] },
-  })
+// Several triggers with the same modifiers, so that families and ranges are common.
+data RandomBindings { is_second_command: Bool, modifiers: Step, triggers: List<RandomTrigger> }
+
+fn RandomBindings.build(self, alphabet: Alphabet) -> List<Binding> {
+  steps = @triggers.map(trigger => Step { ..@modifiers, trigger: trigger.build(alphabet) })
+  steps.map(step => binding_for(alphabet, @is_second_command, [step]))
 }
 
 // These are the modifiers that can also type a character.
@@ -119,20 +160,19 @@ data RandomStep { trigger: RandomTrigger, shift: Bool, control_alt: Bool }
 // with each of some keys, so that ranges are common.
 data RandomSequences { is_second_command: Bool, picks: [u8?; 3], last_keys: [KeyIndex?; 6]? }
 
-fn RandomSequences.build(self, pool: [RandomStep]) -> List<Binding> {
+fn RandomSequences.build(self, alphabet: Alphabet, pool: [RandomStep]) -> List<Binding> {
   start = @picks.filter_map(pick => {
     RandomStep { trigger, shift, control_alt } = pool[Int(try pick) % pool.size]
-    Step { trigger: trigger.build(), shift, control: control_alt, alt: control_alt }
+    Step { trigger: trigger.build(alphabet), shift, control: control_alt, alt: control_alt }
   })
 
   sequences: List<List<Step>> = match @last_keys {
-    some(keys) => keys.filter_map(i => start + [Step { trigger: :position(positions[try i]) }])
+    some(keys) =>
+      keys.filter_map(i => start + [Step { trigger: :position(alphabet.positions[try i]) }])
     none => if start.is_empty() { [] } else { [start] }
   }
 
-  sequences.map(steps => {
-    Binding { command: command(@is_second_command), shortcut: Shortcut { steps } }
-  })
+  sequences.map(steps => binding_for(alphabet, @is_second_command, steps))
 }
 
 test "a sheet says just what a person would find by trying every key" (
@@ -140,7 +180,8 @@ test "a sheet says just what a person would find by trying every key" (
   groups: [RandomBindings; 3],
   style: Style,
 ) {
-  check_sheet(random_keyboard.build(), groups.flat_map(group => group.build()), style)
+  bindings = groups.flat_map(group => group.build(digit_alphabet))
+  check_sheet(random_keyboard.build(digit_alphabet), bindings, style)
 }
 
 test "a sheet of sequences says just what a person would find by pressing them" (
@@ -149,75 +190,8 @@ test "a sheet of sequences says just what a person would find by pressing them" 
   groups: [RandomSequences; 8],
   style: Style,
 ) {
-  check_sheet(random_keyboard.build(), groups.flat_map(group => group.build(pool)), style)
-}
-
-// Turns the digits of a random keyboard and its bindings into letters. There's no key at KeyD.
-data RandomLetters { typed: [Typed; 4], caps: [KeyIndex?; 6], adds_primary: Bool }
-
-// What a layout has in place of a Latin letter.
-type Typed = cyrillic | capital | small
-
-const letter_positions: List<Text> = ["NumpadAdd", "KeyA", "KeyB", "KeyC", "KeyX", "Slash"]
-const cyrillic_caps: List<Text> = ["NumpadAdd", "Ф", "И", "С", "Ч", "/"]
-
-fn RandomLetters.output(self, output: Output) -> Output {
-  match output {
-    :nothing => :nothing
-    :dead(digit) => :dead(letter_for(digit, "abcd"))
-    :character(digit) => {
-      at = "1234".char_list().find(digit) else return output
-      :character(letter_for(digit, match @typed[at] {
-        :cyrillic => "фисв"
-        :capital => "ABCD"
-        :small => "abcd"
-      }))
-    }
-  }
-}
-
-fn letter_for(digit: Char, letters: Str) -> Char {
-  at = "1234".char_list().find(digit) else return digit
-  letters.char_list()[at]
-}
-
-fn RandomLetters.keyboard(self, digits: Keyboard) -> Keyboard {
-  var keys = List.filled_by(positions.size, i => {
-    key = digits.layout.keys[i]
-    Key {
-      position: letter_positions[i],
-      cap: cyrillic_caps[i],
-      plain: @output(key.plain),
-      shift: @output(key.shift),
-      alt_graph: @output(key.alt_graph),
-      shift_alt_graph: @output(key.shift_alt_graph),
-    }
-  })
-
-  // Any key may have a Latin cap, even one that another key falls back for. The last two are a
-  // Cyrillic and a Greek cap that look like the first two.
-  for at, cap in ["A", "B", "C", "D", "\u{410}", "\u{392}"] {
-    if @caps[at] is some(i) { keys[i].cap = cap }
-  }
-
-  Keyboard(Layout(keys), digits.platform)
-}
-
-fn RandomLetters.binding(self, digits: Binding) -> Binding {
-  steps = digits.shortcut.steps.map(step => {
-    trigger: Trigger = match step.trigger {
-      :character(digit) => :character(letter_for(digit, "abcd"))
-      :position(position) => if positions.find(position) is some(i) {
-        :position(letter_positions[i])
-      } else {
-        step.trigger
-      }
-    }
-
-    Step { ..step, trigger, primary: step.primary or @adds_primary }
-  })
-
-  Binding { ..digits, shortcut: Shortcut { steps } }
+  bindings = groups.flat_map(group => group.build(digit_alphabet, pool))
+  check_sheet(random_keyboard.build(digit_alphabet), bindings, style)
 }
 
 test "a sheet of letters says just what a person would find, whichever of them the layout types" (
@@ -228,13 +202,10 @@ test "a sheet of letters says just what a person would find, whichever of them t
   sequences: [RandomSequences; 4],
   style: Style,
 ) {
-  bindings =
-    groups.flat_map(group => group.build()) + sequences.flat_map(group => group.build(pool))
-  check_sheet(
-    letters.keyboard(random_keyboard.build()),
-    bindings.map(binding => letters.binding(binding)),
-    style,
-  )
+  alphabet = letters.build()
+  bindings = groups.flat_map(group => group.build(alphabet))
+    + sequences.flat_map(group => group.build(alphabet, pool))
+  check_sheet(random_keyboard.build(alphabet), bindings, style)
 }
 
 fn check_sheet(keyboard: Keyboard, bindings: [Binding], style: Style) {
