@@ -1,7 +1,7 @@
 import unicode
 import ./layouts { french, german, keypad, us }
 import ./platforms { linux, mac, windows }
-import ./tests/helpers { family, keyboard, words }
+import ./tests/helpers { family, keyboard, label, styles, words }
 
 test "one shortcut has a different label on each keyboard" {
   comment = Shortcut.parse("Primary+/")
@@ -28,6 +28,19 @@ test "Windows says AltGr for typing, and Ctrl+Alt for a shortcut's own modifiers
 test "an unreachable shortcut has a reason and no label" {
   expect keyboard(german, windows()).label(Shortcut.parse("Primary+`")) fails error
     and "{error}" == "Primary+` can't be pressed: that character is only on a dead key"
+}
+
+test "a key that the samples leave out is unreachable until it's added" {
+  expect label(us, "Shift+Insert") fails Unreachable { obstacle: :no_such_position, .. }
+  expect styles(label(us + "Insert", "Shift+Insert")) == "⇧+Ins | Shift+Insert | Shift Insert"
+}
+
+test "the keypad loses even if it would save a modifier" {
+  expect words(us + keypad, "Ctrl++") == "Ctrl+Shift+="
+}
+
+test "a capital in text means its small letter, even if the layout types only the capital" {
+  expect label("KeyQ q Q \u{3a9}", "\u{3a9}") fails Unreachable { obstacle: :no_such_character, .. }
 }
 
 test "an accented letter is one character, even if its accent is encoded apart" {
@@ -118,6 +131,11 @@ test "a range goes by the caps, and not by the definitions" {
   expect condensed(french, "", "KeyA KeyB KeyC") == "Q or B or C"
 }
 
+test "a range of letters is English on any layout" {
+  expect family("KeyM m M\nKeyN n N\nSemicolon ñ Ñ\nKeyO o O", ["m", "n", "ñ", "o"]).words
+    == "M–O or Ñ"
+}
+
 test "function keys and keypad digits have ranges of their own" {
   expect condensed(us, "", "F8 F9 F10 F11") == "F8–F11"
   expect condensed(us + keypad, "", "1 Numpad2 Numpad3 Numpad4 5") == "1 or Num 2–Num 4 or 5"
@@ -145,9 +163,9 @@ test "a family isn't labeled as if an unreachable member weren't there" {
 }
 
 test "sequences are condensed in their last step, and each part starts from its first" {
-  label = family(us, ["Ctrl+K Ctrl+2", "Ctrl+4", "Ctrl+K Ctrl+1", "Ctrl+K Ctrl+5", "Ctrl+K Ctrl+3"])
-  expect label.words == "Ctrl+K then Ctrl+1–3, or Ctrl+4, or Ctrl+K then Ctrl+5"
-  expect label.symbols == "Ctrl+K Ctrl+1–3 or Ctrl+4 or Ctrl+K Ctrl+5"
+  parts = family(us, ["Ctrl+K Ctrl+2", "Ctrl+4", "Ctrl+K Ctrl+1", "Ctrl+K Ctrl+5", "Ctrl+K Ctrl+3"])
+  expect parts.words == "Ctrl+K then Ctrl+1–3, or Ctrl+4, or Ctrl+K then Ctrl+5"
+  expect parts.symbols == "Ctrl+K Ctrl+1–3 or Ctrl+4 or Ctrl+K Ctrl+5"
   expect family(us, ["Alt+1 x", "Alt+2 x", "Alt+3 x"]).words
     == "Alt+1 then X, or Alt+2 then X, or Alt+3 then X"
 }

@@ -52,6 +52,15 @@ test "a table is checked like any other layout" {
   expect Layout.parse("KeyA a\nKeyA b") fails :repeated_position("KeyA")
 }
 
+test "a refused table's message says what's wrong with it" {
+  expect Layout.parse("KeyA a\nKeyA b") fails error
+    and "{error}" == "the layout has two keys at KeyA"
+  expect Layout.parse("KeyZ ж Ж\nBackslash ж Ж") fails error
+    and "{error}" == "KeyZ and Backslash both show \"Ж\", so one needs a cap of its own"
+  expect Layout.parse("Enter\nKeyA a b c d e") fails error
+    and "{error}" == "line 2 of the layout: \"e\" is a fifth level"
+}
+
 test "any table is either read or refused" (text: Text) {
   _ = Layout.parse(text) catch _ { return }
 }

@@ -39,6 +39,12 @@ test "slips and sequences are refused as a step" {
   expect Step.parse("G I") fails :not_one_key("G I")
 }
 
+test "a refused shortcut's message says what's wrong with it" {
+  expect Shortcut.parse("Ctrl+") fails error
+    and "{error}" == "the shortcut \"Ctrl+\" doesn't end with a key"
+  expect Shortcut.parse("Crtl+S") fails error and "{error}" == "\"Crtl\" isn't a modifier"
+}
+
 test "an invisible character doesn't turn a key into a position" {
   expect Step.parse("Ctrl+\u{a0}S") fails error
     and "{error}" == "\"<U+00A0>S\" is neither one character nor a position"

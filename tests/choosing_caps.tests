@@ -3,7 +3,7 @@
 import unicode
 import ../platforms { mac }
 import ../shortcuts { CapInUse, Key, Layout, LayoutError, Shortcut, Step }
-import ./helpers { keyboard, label }
+import ./helpers { keyboard, label, styles, words }
 
 fn cap_of(plain: Char, shift: Char) -> Text {
   Key.new("KeyQ", :character(plain), :character(shift)).cap
@@ -11,6 +11,10 @@ fn cap_of(plain: Char, shift: Char) -> Text {
 
 test "a letter's key shows its capital" {
   expect cap_of('q', 'Q') == "Q" and cap_of('ö', 'Ö') == "Ö" and cap_of('й', 'Й') == "Й"
+}
+
+test "a letter's cap is small unless Shift types its capital" {
+  expect words("KeyE e none €", "Ctrl+E") == "Ctrl+e"
 }
 
 test "the two Turkish i keys are told apart" {
@@ -34,6 +38,10 @@ test "a dead key with a digit above it goes by the digit" {
 test "keypad keys, and keys that type nothing, go by their position" {
   expect Key.new("NumpadAdd", :character('+')).cap == "NumpadAdd"
   expect Key.new("Enter").cap == "Enter"
+}
+
+test "a key that the platform doesn't name is written as its cap" {
+  expect styles(label("Pause", "Pause")) == "Pause | Pause | Pause"
 }
 
 // These keys are as a system's table gives them, which says more than a person would write.
@@ -99,6 +107,10 @@ test "the two Greek sigmas have a cap each" {
 test "a final sigma is its key's cap whatever Shift types, unless the caller gives another" {
   expect label("KeyW ς {each("Σ", "2", "none", "dead:΅")}", "KeyW").words == "ς"
   expect label("KeyW ς Σ cap=Σ", "KeyW").words == "Σ"
+}
+
+test "a keypad key that types a final sigma still goes by its position" {
+  expect words("Numpad1 ς", "ς") == "Num 1"
 }
 
 test "two keys that look alike are refused until one has a cap of its own" {

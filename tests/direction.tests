@@ -1,9 +1,11 @@
 // Labels whose caps are from scripts that are written from right to left.
 
 import ../platforms { mac, windows }
-import ../shortcuts { Key, Keyboard, Label, Layout, NameError, Platform, Shortcut, Step, Style }
+import ../shortcuts {
+  Binding, Key, Keyboard, Label, Layout, NameError, Platform, Shortcut, Step, Style,
+}
 import ../src/characters { shows_nothing }
-import ./helpers { family, keyboard }
+import ./helpers { family, keyboard, label }
 import ./screen { drawn }
 
 // These are given by their codes, so that an editor can't reorder this file.
@@ -31,6 +33,22 @@ test "a menu shows Hebrew steps in the order that they're pressed" {
   expect menu(hebrew, ["Ctrl+KeyK KeyS"]) == "Ctrl+{lamed} {dalet}"
   expect menu(hebrew, ["Ctrl+KeyK 1", "Ctrl+KeyK 2", "Ctrl+KeyK 3"]) == "Ctrl+{lamed} 1–3"
   expect menu(hebrew, ["Primary+KeyK Primary+KeyS"], mac()) == "⌘{lamed} ⌘{dalet}"
+}
+
+// A Hebrew letter, an Arabic digit and a Persian digit.
+const three_scripts = "KeyX U+05E1 X\nDigit1 U+0661\nDigit2 U+06F2"
+
+test "a Hebrew letter or an Arabic digit has a mark on each side, and a Persian digit has none" {
+  style = each(Style.symbols, Style.words)
+  expect label(three_scripts, "Ctrl+KeyX").in_style(style) == "Ctrl+\u{200e}{samekh}\u{200e}"
+  expect label(three_scripts, "Digit1").in_style(style) == "\u{200e}\u{661}\u{200e}"
+  expect label(three_scripts, "Digit2").in_style(style) == "\u{6f2}"
+}
+
+test "a clash's label has its marks too" {
+  bindings = [Binding.parse("Mute", "Ctrl+KeyX"), Binding.parse("Cut", "Ctrl+X")]
+  expect keyboard(three_scripts).sheet(bindings).clashes.map(clash => clash.label.words)
+    == ["Ctrl+\u{200e}{samekh}\u{200e}"]
 }
 
 test "speech has no marks, and nor has a label whose letters fall back" {
@@ -104,7 +122,7 @@ test "a label is drawn as its keys are by themselves, in order, whatever the cap
   members = ["Digit1", "Digit2", "Digit3"]
     .map(digit => Shortcut { steps: [a, b, step_at(digit, false)] })
     .list()
-  label = sample.family_label(members + [Shortcut { steps: [c, d] }])
+  whole = sample.family_label(members + [Shortcut { steps: [c, d] }])
 
   for style in [Style.symbols, Style.words] {
     primary = platform.modifiers[if platform.primary == :meta { :meta } else { :control }]
@@ -120,7 +138,7 @@ test "a label is drawn as its keys are by themselves, in order, whatever the cap
     })
 
     then = platform.step_joiner.in_style(style)
-    expect drawn(label.in_style(style))
+    expect drawn(whole.in_style(style))
       == (steps[..2] + ["1–3"]).join(then)
         + platform.sequence_separator.in_style(style)
         + steps[2..].join(then)
@@ -135,11 +153,11 @@ test "a cap is shown whole, and gets marks only if it's from right to left" (
   // A lone character may be written by its name or its code, or with a dotted circle.
   if cap.char_count() == 1 { return }
 
-  label = keyboard("Extra cap={cap}").label(Shortcut.parse("Extra"))
+  name = label("Extra cap={cap}", "Extra")
   seen = cap.char_list().filter(character => not controls.char_list().has(character))
-  expect label.spoken == cap and label.words == label.symbols
-  expect label.words.char_list().filter(character => not shows_nothing(character)) == seen
+  expect name.spoken == cap and name.words == name.symbols
+  expect name.words.char_list().filter(character => not shows_nothing(character)) == seen
   if not seen.any(character => turning.char_list().has(character)) {
-    expect label.words.char_list().all(character => cap.char_list().has(character))
+    expect name.words.char_list().all(character => cap.char_list().has(character))
   }
 }

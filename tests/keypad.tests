@@ -18,6 +18,12 @@ test "a comma that's reached on the keypad is labeled as a comma" {
   expect styles(label("Slash . ,\nNumpadDecimal ,", "Ctrl+Shift+,")).starts_with("Ctrl+⇧+Num , |")
 }
 
+test "a keypad can have a comma key beside a decimal key that types a period" {
+  table = "NumpadComma ,\nNumpadDecimal ."
+  expect styles(label(table, ",")) == "Num , | Num Comma | keypad comma"
+  expect styles(label(table, "NumpadDecimal")) == "Num . | Num Decimal | keypad decimal"
+}
+
 test "NumpadComma goes by its position if both keys would have one name" {
   typed = each(".", ",")
   table = "NumpadDecimal {typed}\nNumpadComma {typed}"

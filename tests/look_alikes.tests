@@ -1,9 +1,9 @@
 // Cyrillic and Greek caps that look like the capital of a Latin letter that falls back.
 
 import unicode
-import ../platforms { windows }
+import ../platforms { mac, windows }
 import ../shortcuts { Binding, Key, Keyboard, Label, Layout, NameError, Shortcut }
-import ./helpers { keyboard, label }
+import ./helpers { family, keyboard, label }
 import ./person { glanced, look_alikes }
 
 // Some of a Russian layout's keys. Х and М look like letters that fall back to other keys, and С
@@ -33,6 +33,19 @@ test "a sheet's rows and clashes name the script too" {
   expect sheet.rows.map(row => row.label?.words) == ["Ctrl+Cyrillic М", "Ctrl+V"]
   expect sheet.clashes.map(clash => clash.label.words) == ["Ctrl+Cyrillic М"]
   expect sheet.clashes[0].bindings == bindings
+}
+
+test "a sequence or a family can have both a look-alike and its twin" {
+  // The letters in its cells are Cyrillic, as is U+0410.
+  table = "KeyA ф Ф\nKeyB и И\nKeyC с С\nKeyF а А"
+  expect label(table, "Primary+KeyF Primary+A", mac()) == Label {
+    symbols: "⌘Cyrillic \u{410} ⌘A",
+    words: "Command-Cyrillic \u{410} then Command-A",
+    spoken: "Command Cyrillic \u{410} then Command A",
+  }
+
+  expect family(table, ["Ctrl+A", "Ctrl+KeyF", "Ctrl+B", "Ctrl+C"]).words
+    == "Ctrl+A–C or Ctrl+Cyrillic \u{410}"
 }
 
 test "a cap stays bare unless a letter that looks like it falls back to another key" {
