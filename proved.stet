@@ -94,7 +94,7 @@ spec fn can_press(keyboard: Keyboard, members: [Keystrokes]) -> Bool {
   every member in members {
     every keystroke in member {
       has_key(keyboard.layout, keyboard.letters, keystroke)
-        and can_hold(keyboard.naming, keystroke.held)
+        and can_hold(keyboard.platform, keystroke.held)
     }
   }
 }
@@ -124,16 +124,15 @@ proof fn is_a_family_of_one(keyboard: Keyboard, label: Label, keystrokes: Keystr
   prove every style: Style {
     label.in_style(style) == parts_text(keyboard.naming, parts, style)
   } by {
-    platform = keyboard.naming
-    joiner = platform.step_joiner.in_style(style).bytes
-    texts = parts[0].earlier.map(keystroke => keystroke_text(platform, keystroke, style))
-    join_ends_each(texts, keystroke_text(platform, last, style), joiner)
+    naming = keyboard.naming
+    joiner = naming.step_joiner.in_style(style).bytes
+    texts = parts[0].earlier.map(keystroke => keystroke_text(naming, keystroke, style))
+    join_ends_each(texts, keystroke_text(naming, last, style), joiner)
     flat_map_same(
       texts,
       text => text + joiner,
       parts[0].earlier,
-      keystroke => keystroke_text(platform, keystroke, style)
-        + platform.step_joiner.in_style(style),
+      keystroke => keystroke_text(naming, keystroke, style) + naming.step_joiner.in_style(style),
     )
   }
 }

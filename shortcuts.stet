@@ -5,7 +5,9 @@ pub module
 
 must only panic explicitly
 
-import ./src/clashes { has_no_repeats, is_accounted_for, is_real_clash, reachable_among }
+import ./src/clashes {
+  has_its_label, has_no_repeats, is_accounted_for, is_real_clash, reachable_among,
+}
 import ./src/fallback
 import ./src/keystrokes
 import ./src/labels
@@ -57,9 +59,10 @@ pub type Clash = clashes.Clash
 // One layout on one platform.
 pub type Keyboard {
   pub readonly layout: Layout,
+  // The platform as it was given. Whatever is about pressing keys takes this one.
   pub readonly platform: Platform,
-  // The platform that labels go by. It's the same, but for the names that this layout calls for,
-  // such as "Cyrillic Х".
+  // The same, but with the names that this layout calls for, such as "Cyrillic Х". Whatever is
+  // about a label's text takes this one.
   pub readonly naming: Platform,
   // The Latin capitals that labels have besides the layout's own caps, for letters that fall back.
   pub readonly letters: List<Capital>,
@@ -106,8 +109,8 @@ pub fn Keyboard.keystrokes(self, shortcut: Shortcut) -> Keystrokes fails Unreach
       and is_blocked(@layout, @platform, error.shortcut, error.step, error.obstacle)
   }
 
-  keystrokes.keystrokes_for(@layout, @naming, @letters, shortcut)
-    else fail keystrokes.why_unreachable(@layout, @naming, shortcut)
+  keystrokes.keystrokes_for(@layout, @platform, @letters, shortcut)
+    else fail keystrokes.why_unreachable(@layout, @platform, shortcut)
 }
 
 pub fn Keyboard.label(self, shortcut: Shortcut) -> Label fails Unreachable {
@@ -142,7 +145,7 @@ pub fn Keyboard.family_label(self, members: [Shortcut]) -> Label fails Unreachab
 // Labels each command, and lists the bindings that are unreachable or that clash. Pass the bindings
 // that are active together, since any two of them can clash.
 pub fn Keyboard.sheet(self, bindings: [Binding]) -> Sheet {
-  spec reachable = reachable_among(@layout, @naming, bindings)
+  spec reachable = reachable_among(@layout, @platform, bindings)
 
   claim never panics
   claim terminates
@@ -155,34 +158,36 @@ pub fn Keyboard.sheet(self, bindings: [Binding]) -> Sheet {
   }
 
   claim result.unreachable.map(entry => entry.binding)
-    == bindings.filter(binding => not is_reachable(@layout, @naming, binding.shortcut.steps))
+    == bindings.filter(binding => not is_reachable(@layout, @platform, binding.shortcut.steps))
   claim every entry in result.unreachable {
-    is_blocked(@layout, @naming, entry.binding.shortcut, entry.step, entry.obstacle)
+    is_blocked(@layout, @platform, entry.binding.shortcut, entry.step, entry.obstacle)
   }
 
   // A row's label says just its keystrokes, and never gives keys that don't run its command.
   claim has_row_for_each_command(result.rows, bindings)
   claim every row in result.rows {
-    is_labeled(@naming, row) and runs_its_command(@layout, @naming, @letters, row, bindings)
+    is_labeled(@naming, row) and runs_its_command(@layout, @platform, @letters, row, bindings)
   }
 
   // Each clash is real, and its label says keys that some row gives or starts with.
   claim every clash in result.clashes {
-    is_real_clash(@layout, @naming, clash, reachable) and any row in result.rows {
-      any pressed in row.keystrokes { clash.keystrokes.is_prefix_of(pressed) }
-    }
+    is_real_clash(@layout, @platform, clash, reachable)
+      and has_its_label(@naming, clash)
+      and any row in result.rows {
+        any pressed in row.keystrokes { clash.keystrokes.is_prefix_of(pressed) }
+      }
   }
 
   // None is missed, or reported twice.
   claim every row in result.rows {
     every pressed in row.keystrokes {
       every count in 1..pressed.size + 1 {
-        is_accounted_for(@layout, @naming, pressed[..count], reachable, result.clashes)
+        is_accounted_for(@layout, @platform, pressed[..count], reachable, result.clashes)
       }
     }
   }
 
-  claim has_no_repeats(@naming, result.clashes)
+  claim has_no_repeats(@platform, result.clashes)
 
   // Nobody is given keys for one binding that are another's, or the start of another's, without a
   // clash that names both.
@@ -199,5 +204,5 @@ pub fn Keyboard.sheet(self, bindings: [Binding]) -> Sheet {
     }
   }
 
-  sheets.make_sheet(@layout, @naming, @letters, bindings)
+  sheets.make_sheet(@layout, @platform, @naming, @letters, bindings)
 }

@@ -21,6 +21,7 @@ pub data Clash { keystrokes: Keystrokes, label: Label, bindings: List<Binding> }
 pub fn find_clashes(
   layout: Layout,
   platform: Platform,
+  naming: Platform,
   letters: [Capital],
   bindings: [Binding],
 ) -> List<Clash> {
@@ -44,6 +45,7 @@ pub fn find_clashes(
   }
 
   claim has_no_repeats(platform, result)
+  claim every clash in result { has_its_label(naming, clash) }
 
   var reachable = List<read Binding>(), labeled = List<Keystrokes>()
   for at, binding in bindings {
@@ -64,7 +66,7 @@ pub fn find_clashes(
     reachable.push(binding)
   }
 
-  clashes_on(layout, platform, labeled, reachable)
+  clashes_on(layout, platform, naming, labeled, reachable)
 }
 
 // Each clash so far, by its presses as the system senses them.
@@ -74,6 +76,7 @@ type Found = Map<List<Keystroke>, Clash>
 fn clashes_on(
   layout: Layout,
   platform: Platform,
+  naming: Platform,
   labeled: [Keystrokes],
   bindings: [read Binding],
 ) -> List<Clash> {
@@ -88,15 +91,19 @@ fn clashes_on(
   }
 
   claim has_no_repeats(platform, result)
+  claim every clash in result { has_its_label(naming, clash) }
 
   var branches = Branches(layout, platform, bindings), found = Found()
   for at, keystrokes in labeled {
-    invariant every _, clash in found { starts_one(clash.keystrokes, labeled) }
+    invariant every _, clash in found {
+      starts_one(clash.keystrokes, labeled) and has_its_label(naming, clash)
+    }
+
     invariant every done in labeled[..at] {
       has_clashes_on(layout, platform, found, done, done.size, bindings)
     }
 
-    add_clashes(layout, platform, edit found, edit branches, keystrokes)
+    add_clashes(layout, platform, naming, edit found, edit branches, keystrokes)
   }
 
   prove every keystrokes in labeled {
@@ -123,6 +130,7 @@ fn into_clashes(take found: Found) -> List<Clash> {
 fn add_clashes(
   layout: Layout,
   platform: Platform,
+  naming: Platform,
   edit found: Found,
   edit branches: Branches,
   keystrokes: [Keystroke],
@@ -138,7 +146,8 @@ fn add_clashes(
   claim has_clashes_on(layout, platform, found, keystrokes, keystrokes.size, bindings)
   claim every presses, _ in old found { found.has(presses) }
   claim every presses, clash in found {
-    (old found).get(presses) == clash or clash.keystrokes.is_prefix_of(keystrokes)
+    (old found).get(presses) == clash
+      or (clash.keystrokes.is_prefix_of(keystrokes) and has_its_label(naming, clash))
   }
 
   var place: Size = 0
@@ -157,7 +166,8 @@ fn add_clashes(
     invariant has_clashes_on(layout, platform, found, keystrokes, at, bindings)
     invariant every presses, _ in old found { found.has(presses) }
     invariant every presses, clash in found {
-      (old found).get(presses) == clash or clash.keystrokes.is_prefix_of(keystrokes)
+      (old found).get(presses) == clash
+        or (clash.keystrokes.is_prefix_of(keystrokes) and has_its_label(naming, clash))
     }
 
     spec before = branches.all[place]
@@ -169,7 +179,7 @@ fn add_clashes(
 
     presses = as_sensed(platform, pressed)
     if not found.has(presses) {
-      label = shortcut_label(platform, pressed)
+      label = shortcut_label(naming, pressed)
       found[presses] = Clash {
         keystrokes: pressed,
         label,
@@ -217,7 +227,10 @@ pub spec fn is_real_clash(
 ) -> Bool {
   clash.bindings == set_off_by(layout, platform, clash.keystrokes, bindings)
     and is_clash(clash.keystrokes.size, clash.bindings)
-    and is_shortcut_label(platform, clash.label, clash.keystrokes)
+}
+
+pub spec fn has_its_label(naming: Platform, clash: Clash) -> Bool {
+  is_shortcut_label(naming, clash.label, clash.keystrokes)
 }
 
 // If the keystrokes clash, a clash on those presses names all that they complete or begin.

@@ -1,4 +1,4 @@
-// Writes keystrokes as text.
+// Writes keystrokes as text, with the names and joiners of a keyboard's `naming`.
 
 import unicode
 import ./characters { code_of }
@@ -12,33 +12,33 @@ import ./reading {
   modifier_name, modifiers_text,
 }
 
-pub fn shortcut_label(platform: Platform, keystrokes: [Keystroke]) -> Label {
-  claim is_shortcut_label(platform, result, keystrokes)
+pub fn shortcut_label(naming: Platform, keystrokes: [Keystroke]) -> Label {
+  claim is_shortcut_label(naming, result, keystrokes)
 
-  join(keystrokes.map(keystroke => keystroke_label(platform, keystroke)), platform.step_joiner)
+  join(keystrokes.map(keystroke => keystroke_label(naming, keystroke)), naming.step_joiner)
 }
 
-pub fn family_label(platform: Platform, members: [Keystrokes]) -> Label {
-  claim is_family_label(platform, result, members)
+pub fn family_label(naming: Platform, members: [Keystrokes]) -> Label {
+  claim is_family_label(naming, result, members)
 
   parts = condense(members)
   has_sequence = parts.any(part => not part.earlier.is_empty())
-  separator = if has_sequence { platform.sequence_separator } else { platform.separator }
-  join(parts.map(part => part_label(platform, part)), separator)
+  separator = if has_sequence { naming.sequence_separator } else { naming.separator }
+  join(parts.map(part => part_label(naming, part)), separator)
 }
 
-fn part_label(platform: Platform, part: Part) -> Label {
-  claim every style: Style { result.in_style(style) == part_text(platform, part, style) }
+fn part_label(naming: Platform, part: Part) -> Label {
+  claim every style: Style { result.in_style(style) == part_text(naming, part, style) }
 
-  earlier = part.earlier.map(keystroke => keystroke_label(platform, keystroke))
-  last = with_modifiers(platform, part.last.held, keys_label(platform, part.last.keys))
+  earlier = part.earlier.map(keystroke => keystroke_label(naming, keystroke))
+  last = with_modifiers(naming, part.last.held, keys_label(naming, part.last.keys))
   prove every style: Style {
     (earlier + [last])
         .map(step => step.in_style(style).bytes)
-        .join(platform.step_joiner.in_style(style))
-      == part_text(platform, part, style)
+        .join(naming.step_joiner.in_style(style))
+      == part_text(naming, part, style)
   } by {
-    spec joiner = platform.step_joiner.in_style(style).bytes
+    spec joiner = naming.step_joiner.in_style(style).bytes
     spec texts = earlier.map(step => step.in_style(style).bytes)
     prove (earlier + [last]).map(step => step.in_style(style).bytes)
       == texts + [last.in_style(style).bytes]
@@ -47,50 +47,49 @@ fn part_label(platform: Platform, part: Part) -> Label {
       texts,
       text => text + joiner,
       part.earlier,
-      keystroke => keystroke_text(platform, keystroke, style)
-        + platform.step_joiner.in_style(style),
+      keystroke => keystroke_text(naming, keystroke, style) + naming.step_joiner.in_style(style),
     )
   }
 
-  join(earlier + [last], platform.step_joiner)
+  join(earlier + [last], naming.step_joiner)
 }
 
-fn keystroke_label(platform: Platform, keystroke: Keystroke) -> Label {
+fn keystroke_label(naming: Platform, keystroke: Keystroke) -> Label {
   claim every style: Style {
-    result.in_style(style) == keystroke_text(platform, keystroke, style)
+    result.in_style(style) == keystroke_text(naming, keystroke, style)
   }
 
-  with_modifiers(platform, keystroke.held, cap_label(platform, keystroke.cap()))
+  with_modifiers(naming, keystroke.held, cap_label(naming, keystroke.cap()))
 }
 
-fn keys_label(platform: Platform, keys: Keys) -> Label {
-  claim every style: Style { result.in_style(style) == keys_text(platform, keys, style) }
+fn keys_label(naming: Platform, keys: Keys) -> Label {
+  claim every style: Style { result.in_style(style) == keys_text(naming, keys, style) }
 
   match keys {
-    :one(cap) => cap_label(platform, cap)
-    :arrows => platform.arrows
+    :one(cap) => cap_label(naming, cap)
+    :arrows => naming.arrows
     :range(range) => {
       caps = range.series.caps()
       ends: List<Label> = [
-        cap_label(platform, caps[range.first]),
-        cap_label(platform, caps[range.last]),
+        cap_label(naming, caps[range.first]),
+        cap_label(naming, caps[range.last]),
       ]
-      join(ends, platform.through)
+      join(ends, naming.through)
     }
   }
 }
 
-fn with_modifiers(platform: Platform, held: Modifiers, keys: Label) -> Label {
+fn with_modifiers(naming: Platform, held: Modifiers, keys: Label) -> Label {
   claim every style: Style {
-    result.in_style(style) == modifiers_text(platform, held, style) + keys.in_style(style)
+    result.in_style(style) == modifiers_text(naming, held, style) + keys.in_style(style)
   }
 
-  names = platform.in_order(held).map(modifier => platform.modifiers[modifier])
+  names = naming.in_order(held).map(modifier => naming.modifiers[modifier])
   prove every style: Style {
-    (names + [keys]).map(part => part.in_style(style).bytes).join(platform.joiner.in_style(style))
-      == modifiers_text(platform, held, style) + keys.in_style(style)
+    (names + [keys]).map(part => part.in_style(style).bytes).join(naming.joiner.in_style(style))
+      == modifiers_text(naming, held, style) + keys.in_style(style)
   } by {
-    spec joiner = platform.joiner.in_style(style).bytes
+    spec joiner = naming.joiner.in_style(style).bytes
     spec texts = names.map(name => name.in_style(style).bytes)
     prove (names + [keys]).map(part => part.in_style(style).bytes)
       == texts + [keys.in_style(style).bytes]
@@ -98,12 +97,12 @@ fn with_modifiers(platform: Platform, held: Modifiers, keys: Label) -> Label {
     flat_map_same(
       texts,
       text => text + joiner,
-      listed(platform, held),
-      modifier => modifier_name(platform, modifier, style) + platform.joiner.in_style(style),
+      listed(naming, held),
+      modifier => modifier_name(naming, modifier, style) + naming.joiner.in_style(style),
     )
   }
 
-  join(names + [keys], platform.joiner)
+  join(names + [keys], naming.joiner)
 }
 
 fn join(take parts: List<Label>, between: Label) -> Label {
@@ -122,13 +121,13 @@ fn join(take parts: List<Label>, between: Label) -> Label {
   }
 }
 
-pub fn cap_label(platform: Platform, cap: Str) -> Label {
+pub fn cap_label(naming: Platform, cap: Str) -> Label {
   claim never panics
   claim terminates
-  claim if platform.keys.get(cap) is some(name) { result == name }
+  claim if naming.keys.get(cap) is some(name) { result == name }
 
   // Any other key is called by its cap, or by its character's code. Speech has no direction marks.
-  claim if not platform.keys.has(cap) {
+  claim if not naming.keys.has(cap) {
     every style: Style {
       text = result.in_style(style)
       (if style == :spoken { text == cap } else { text == kept_in_order(cap) })
@@ -136,7 +135,7 @@ pub fn cap_label(platform: Platform, cap: Str) -> Label {
     }
   }
 
-  if platform.keys.get(cap) is some(label) { return label }
+  if naming.keys.get(cap) is some(label) { return label }
   [character] = cap.char_list() else {
     shown = kept_in_order(cap)
     return Label { symbols: shown, words: shown, spoken: cap }

@@ -37,111 +37,111 @@ NameError is Shown {
 // What may follow a key's name in a label.
 type Ending = separator | through | step_joiner | sequence_separator
 
-fn Ending.label(self, platform: Platform) -> read Label {
+fn Ending.label(self, naming: Platform) -> read Label {
   match self {
-    :separator => platform.separator
-    :through => platform.through
-    :step_joiner => platform.step_joiner
-    :sequence_separator => platform.sequence_separator
+    :separator => naming.separator
+    :through => naming.through
+    :step_joiner => naming.step_joiner
+    :sequence_separator => naming.sequence_separator
   }
 }
 
 // Checks the keyboard's own names, and returns the capitals that its labels can have as well, for
 // letters that fall back. One that would give a label a second reading is left out, so such a
 // letter never gets a keyboard refused.
-pub fn choose_letters(layout: Layout, platform: Platform) -> List<Capital> fails NameError {
+pub fn choose_letters(layout: Layout, naming: Platform) -> List<Capital> fails NameError {
   claim never panics
-  claim if succeeds { has_clear_labels(layout, platform, result) }
+  claim if succeeds { has_clear_labels(layout, naming, result) }
   claim if succeeds {
     every letter in result { layout.keys.all(key => key.cap != letter) }
   }
 
   wanted = fallback_capitals(layout).filter(letter => layout.keys.all(key => key.cap != letter))
-  if not wanted.is_empty() and can_add(layout, platform, wanted) { return wanted }
+  if not wanted.is_empty() and can_add(layout, naming, wanted) { return wanted }
 
   var letters = List<Capital>()
-  check_names(layout, platform, letters)
+  check_names(layout, naming, letters)
   for letter in wanted {
     letters.push(letter)
-    if not can_add(layout, platform, letters) { _ = letters.pop() }
+    if not can_add(layout, naming, letters) { _ = letters.pop() }
   }
 
   letters
 }
 
-fn can_add(layout: Layout, platform: Platform, letters: [Capital]) -> Bool {
-  claim if result { has_clear_labels(layout, platform, letters) }
+fn can_add(layout: Layout, naming: Platform, letters: [Capital]) -> Bool {
+  claim if result { has_clear_labels(layout, naming, letters) }
 
-  check_names(layout, platform, letters) catch _ { return false }
+  check_names(layout, naming, letters) catch _ { return false }
   true
 }
 
 // Fails unless each modifier, each of the layout's keys and the group of arrows has a name of its
 // own in every style, and no label that's made of those names and the letters' can be read in two
 // ways.
-fn check_names(layout: Layout, platform: Platform, letters: [Capital]) fails NameError {
+fn check_names(layout: Layout, naming: Platform, letters: [Capital]) fails NameError {
   claim never panics
-  claim if succeeds { has_clear_labels(layout, platform, letters) }
+  claim if succeeds { has_clear_labels(layout, naming, letters) }
 
-  key_labels = layout.keys.map(key => cap_label(platform, key.cap))
-  check_each_name(platform.modifiers.values() + key_labels + [platform.arrows])
+  key_labels = layout.keys.map(key => cap_label(naming, key.cap))
+  check_each_name(naming.modifiers.values() + key_labels + [naming.arrows])
 
   // A letter may sound like its own key, so comparing it with the keys is left to `check_labels`.
-  letter_labels = letters.map(letter => cap_label(platform, letter))
-  check_each_name(platform.modifiers.values() + letter_labels + [platform.arrows])
-  check_labels(layout, platform, letters, Ending.all) catch error {
+  letter_labels = letters.map(letter => cap_label(naming, letter))
+  check_each_name(naming.modifiers.values() + letter_labels + [naming.arrows])
+  check_labels(layout, naming, letters, Ending.all) catch error {
     // If there's a fault that takes no sequence, that's the plainer one to report.
-    check_labels(layout, platform, letters, [:separator, :through])
+    check_labels(layout, naming, letters, [:separator, :through])
     fail error
   }
 }
 
 // Looks at the labels that have only these endings in them.
-fn check_labels(layout: Layout, platform: Platform, letters: [Capital], endings: [Ending])
+fn check_labels(layout: Layout, naming: Platform, letters: [Capital], endings: [Ending])
     fails NameError {
-  proved require every style: Style { has_names(layout, platform, letters, style) }
+  proved require every style: Style { has_names(layout, naming, letters, style) }
   claim never panics
-  claim if succeeds and endings == Ending.all { has_clear_labels(layout, platform, letters) }
+  claim if succeeds and endings == Ending.all { has_clear_labels(layout, naming, letters) }
 
-  own_labels = layout.keys.map(key => cap_label(platform, key.cap))
-  key_labels = own_labels + letters.map(letter => cap_label(platform, letter))
+  own_labels = layout.keys.map(key => cap_label(naming, key.cap))
+  key_labels = own_labels + letters.map(letter => cap_label(naming, letter))
   var perceived_labels = own_labels.map(perceived_name)
   for at, style in Style.all {
     invariant if endings == Ending.all {
-      every done in Style.all[..at] { is_clear(layout, platform, letters, done) }
+      every done in Style.all[..at] { is_clear(layout, naming, letters, done) }
     }
 
     // A program may compare labels exactly, while a person goes by how they look or sound.
-    separator = platform.separator.in_style(style)
-    other = platform.sequence_separator.in_style(style)
+    separator = naming.separator.in_style(style)
+    other = naming.sequence_separator.in_style(style)
     exact_endings = distinct(endings, separator == other)
-    pieces = label_pieces(platform, key_labels, exact_endings, style)
+    pieces = label_pieces(naming, key_labels, exact_endings, style)
     check_pieces(pieces, separator)
 
     perceived_labels.truncate(own_labels.size)
-    perceived_labels += letters.filter_map(letter => second_name(layout, platform, letter, style))
+    perceived_labels += letters.filter_map(letter => second_name(layout, naming, letter, style))
     perceived_endings = distinct(endings, perceived(separator, style) == perceived(other, style))
     check_pieces(
-      label_pieces(platform, perceived_labels, perceived_endings, style)
+      label_pieces(naming, perceived_labels, perceived_endings, style)
         .map(piece => perceived(piece, style)),
       perceived(separator, style),
     )
 
-    prove if endings == Ending.all { is_clear(layout, platform, letters, style) } by {
-      pieces_are_terms(layout, platform, letters, key_labels, exact_endings, style)
-      labels_are_clear(layout, platform, letters, exact_endings, pieces, style)
+    prove if endings == Ending.all { is_clear(layout, naming, letters, style) } by {
+      pieces_are_terms(layout, naming, letters, key_labels, exact_endings, style)
+      labels_are_clear(layout, naming, letters, exact_endings, pieces, style)
     }
   }
 }
 
 // Returns the letter's name as it's perceived, unless that's its own key's name too. V and v sound
 // the same, but that's no second reading if both mean the key at KeyV.
-fn second_name(layout: Layout, platform: Platform, letter: Str, style: Style) -> Label? {
-  name = perceived_name(cap_label(platform, letter))
+fn second_name(layout: Layout, naming: Platform, letter: Str, style: Style) -> Label? {
+  name = perceived_name(cap_label(naming, letter))
   position = "Key{letter}"
   is_same = layout.keys.any(key => {
     key.position == position
-      and perceived_name(cap_label(platform, key.cap)).in_style(style) == name.in_style(style)
+      and perceived_name(cap_label(naming, key.cap)).in_style(style) == name.in_style(style)
   })
 
   if is_same { none } else { name }
@@ -194,21 +194,21 @@ fn check_pieces(pieces: [Text], separator: Str) fails NameError {
 // end. So are some texts that are never written, such as "9–1", "Shift+Ctrl+A" and "1–3 then X",
 // but a reader wouldn't take those for one key either.
 fn label_pieces(
-  platform: Platform,
+  naming: Platform,
   key_labels: [Label],
   endings: [Ending],
   style: Style,
 ) -> List<Text> {
-  claim result.map(text => text.bytes) == piece_texts(platform, key_labels, endings, style)
+  claim result.map(text => text.bytes) == piece_texts(naming, key_labels, endings, style)
 
-  var pieces = platform.modifiers.values().map(name => piece(name, platform.joiner, style))
+  var pieces = naming.modifiers.values().map(name => piece(name, naming.joiner, style))
   for at, ending in endings {
     invariant pieces.map(text => text.bytes)
-      == piece_texts(platform, key_labels, endings[..at], style)
+      == piece_texts(naming, key_labels, endings[..at], style)
 
-    pieces += key_labels.map(name => piece(name, ending.label(platform), style))
+    pieces += key_labels.map(name => piece(name, ending.label(naming), style))
     if ending != :through {
-      pieces.push(piece(platform.arrows, ending.label(platform), style))
+      pieces.push(piece(naming.arrows, ending.label(naming), style))
     }
   }
 
@@ -220,17 +220,17 @@ fn piece(name: Label, ending: Label, style: Style) -> Text {
 }
 
 // In no style do two different lists of this keyboard's parts have the same text.
-pub spec fn has_clear_labels(layout: Layout, platform: Platform, letters: [Capital]) -> Bool {
-  every style: Style { is_clear(layout, platform, letters, style) }
+pub spec fn has_clear_labels(layout: Layout, naming: Platform, letters: [Capital]) -> Bool {
+  every style: Style { is_clear(layout, naming, letters, style) }
 }
 
-spec fn is_clear(layout: Layout, platform: Platform, letters: [Capital], style: Style) -> Bool {
+spec fn is_clear(layout: Layout, naming: Platform, letters: [Capital], style: Style) -> Bool {
   opaque
   every a: List<Part> {
     every b: List<Part> {
-      if are_on(layout, platform, letters, a)
-          and are_on(layout, platform, letters, b)
-          and parts_text(platform, a, style) == parts_text(platform, b, style) {
+      if are_on(layout, naming, letters, a)
+          and are_on(layout, naming, letters, b)
+          and parts_text(naming, a, style) == parts_text(naming, b, style) {
         a == b
       }
     }
@@ -238,21 +238,20 @@ spec fn is_clear(layout: Layout, platform: Platform, letters: [Capital], style: 
 }
 
 // The keyboard has each modifier and each key that the parts name.
-pub spec fn are_on(layout: Layout, platform: Platform, letters: [Capital], parts: [Part]) -> Bool {
+pub spec fn are_on(layout: Layout, naming: Platform, letters: [Capital], parts: [Part]) -> Bool {
   every part in parts {
-    can_name(layout, platform, letters, part.earlier)
-      and is_on(layout, platform, letters, part.last)
+    can_name(layout, naming, letters, part.earlier) and is_on(layout, naming, letters, part.last)
   }
 }
 
 spec fn can_name(
   layout: Layout,
-  platform: Platform,
+  naming: Platform,
   letters: [Capital],
   keystrokes: [Keystroke],
 ) -> Bool {
   every keystroke in keystrokes {
-    has_modifiers(platform, keystroke.held) and has_key(layout, letters, keystroke)
+    has_modifiers(naming, keystroke.held) and has_key(layout, letters, keystroke)
   }
 }
 
@@ -266,8 +265,8 @@ pub spec fn has_key(layout: Layout, letters: [Capital], keystroke: Keystroke) ->
     }
 }
 
-spec fn is_on(layout: Layout, platform: Platform, letters: [Capital], span: Span) -> Bool {
-  has_modifiers(platform, span.held) and match span.keys {
+spec fn is_on(layout: Layout, naming: Platform, letters: [Capital], span: Span) -> Bool {
+  has_modifiers(naming, span.held) and match span.keys {
     :one(cap) => has_cap(layout, letters, cap)
     :range(range) => has_cap(layout, letters, range.series.caps()[range.first])
       and has_cap(layout, letters, range.series.caps()[range.last])
@@ -275,8 +274,8 @@ spec fn is_on(layout: Layout, platform: Platform, letters: [Capital], span: Span
   }
 }
 
-spec fn has_modifiers(platform: Platform, held: Modifiers) -> Bool {
-  Modifier.all.all(modifier => platform.modifiers.has(modifier) or not held.has(modifier))
+spec fn has_modifiers(naming: Platform, held: Modifiers) -> Bool {
+  Modifier.all.all(modifier => naming.modifiers.has(modifier) or not held.has(modifier))
 }
 
 spec fn has_cap(layout: Layout, letters: [Capital], cap: Text) -> Bool {

@@ -36,6 +36,7 @@ pub UnreachableBinding is Shown {
 pub fn make_sheet(
   layout: Layout,
   platform: Platform,
+  naming: Platform,
   letters: [Capital],
   bindings: [Binding],
 ) -> Sheet {
@@ -58,15 +59,16 @@ pub fn make_sheet(
   }
 
   Sheet {
-    rows: make_rows(layout, platform, letters, bindings),
+    rows: make_rows(layout, platform, naming, letters, bindings),
     unreachable: find_unreachable(layout, platform, bindings),
-    clashes: find_clashes(layout, platform, letters, bindings),
+    clashes: find_clashes(layout, platform, naming, letters, bindings),
   }
 }
 
 fn make_rows(
   layout: Layout,
   platform: Platform,
+  naming: Platform,
   letters: [Capital],
   bindings: [Binding],
 ) -> List<Row> {
@@ -85,22 +87,23 @@ fn make_rows(
     }
   }
 
-  claim every row in result { is_labeled(platform, row) }
+  claim every row in result { is_labeled(naming, row) }
   claim has_row_for_each_command(result, bindings)
 
   bindings
     .group_by(binding => binding.command)
-    .map((command, members) => make_row(layout, platform, letters, command, members))
+    .map((command, members) => make_row(layout, platform, naming, letters, command, members))
 }
 
 fn make_row(
   layout: Layout,
   platform: Platform,
+  naming: Platform,
   letters: [Capital],
   command: Text,
   members: [Binding],
 ) -> Row {
-  claim result.command == command and is_labeled(platform, result)
+  claim result.command == command and is_labeled(naming, result)
   claim every pressed in result.keystrokes {
     any member in members {
       keystrokes_for(layout, platform, letters, member.shortcut) == pressed
@@ -109,7 +112,7 @@ fn make_row(
 
   keystrokes =
     members.filter_map(member => keystrokes_for(layout, platform, letters, member.shortcut))
-  label: Label? = if keystrokes.is_empty() { none } else { family_label(platform, keystrokes) }
+  label: Label? = if keystrokes.is_empty() { none } else { family_label(naming, keystrokes) }
 
   Row { command, keystrokes, label }
 }
@@ -148,10 +151,9 @@ pub spec fn runs_its_command(
   }
 }
 
-pub spec fn is_labeled(platform: Platform, row: Row) -> Bool {
+pub spec fn is_labeled(naming: Platform, row: Row) -> Bool {
   match row.label {
-    some(label) =>
-      not row.keystrokes.is_empty() and is_family_label(platform, label, row.keystrokes)
+    some(label) => not row.keystrokes.is_empty() and is_family_label(naming, label, row.keystrokes)
     none => row.keystrokes.is_empty()
   }
 }
