@@ -4,7 +4,7 @@
 pub module
 
 import ./shortcuts { Label, Modifier, Platform }
-import ./src/key_names { arrows, common_keys, name, separator, through }
+import ./src/english { arrows, common_keys, name, separator, through }
 
 pub fn mac() -> Platform {
   var keys = common_keys()

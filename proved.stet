@@ -1,8 +1,8 @@
 // Rules that compare two labels. Nothing calls these, and `stet prove` proves them.
 
 import ./shortcuts { Key, Keyboard, Keystrokes, Label, Layout, Shortcut, Step, Style }
+import ./src/clarity { are_on, has_key }
 import ./src/families { Part, Span }
-import ./src/names { are_on, has_key }
 import ./src/pressing { can_hold, gives, is_fallback }
 import ./src/reading {
   covers_exactly, is_family_label, is_shortcut_label, join_ends_each, keystroke_text, part_text,

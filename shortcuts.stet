@@ -5,6 +5,7 @@ pub module
 
 must only panic explicitly
 
+import ./src/clarity { has_clear_labels }
 import ./src/clashes {
   has_its_label, has_no_repeats, is_accounted_for, is_real_clash, reachable_among,
 }
@@ -13,11 +14,11 @@ import ./src/keystrokes
 import ./src/labels
 import ./src/layout
 import ./src/modifiers
-import ./src/names { has_clear_labels }
 import ./src/naming { keeps_other_names, names_look_alikes, naming_for }
 import ./src/platform
 import ./src/pressing { are_lettered, are_simplest, gives, is_blocked, is_reachable }
 import ./src/reading { is_family_label, is_shortcut_label }
+import ./src/refusals
 import ./src/sheets { has_row_for_each_command, is_labeled, runs_its_command }
 import ./src/shortcut
 
@@ -41,7 +42,7 @@ pub type Primary = platform.Primary
 pub type AltGraph = platform.AltGraph
 pub type Label = platform.Label
 pub type Style = platform.Style
-pub type NameError = names.NameError
+pub type NameError = refusals.NameError
 pub type Modifier = modifiers.Modifier
 pub type Modifiers = modifiers.Modifiers
 
@@ -83,7 +84,7 @@ pub fn Keyboard.new(take layout: Layout, take platform: Platform) -> Keyboard fa
   }
 
   naming = naming_for(layout, platform)
-  letters = names.choose_letters(layout, naming)
+  letters = refusals.choose_letters(layout, naming)
   Keyboard { layout, platform, naming, letters }
 }
 

@@ -1,7 +1,7 @@
 // What a person can tell of a text by seeing or hearing it, which is less than its bytes say.
 
 import unicode
-import ./platform { Style }
+import ./platform { Label, Style }
 
 // A private-use character doesn't count, since a font may have a picture for it.
 pub fn shows_nothing(character: Char) -> Bool {
@@ -51,4 +51,12 @@ pub fn perceived(text: Str, style: Style) -> Text {
   // Folding the case would merge Greek ς and Σ, and lowering each character by itself would merge
   // Turkish İ and I. Each of those has a key of its own.
   unicode.nfc(if style == :spoken { unicode.lower(shown) } else { shown })
+}
+
+pub fn perceived_name(name: Label) -> Label {
+  Label {
+    symbols: perceived(name.symbols, :symbols).trim(),
+    words: perceived(name.words, :words).trim(),
+    spoken: perceived(name.spoken, :spoken).trim(),
+  }
 }

@@ -1,11 +1,11 @@
 // Gives some keys names that a platform can't, since they depend on the layout.
 
+import ./characters { perceived_name }
+import ./english { keypad_sign_name }
 import ./fallback { us_key }
-import ./key_names { keypad_sign_name }
 import ./labels { cap_label }
 import ./layout { Key, Layout }
 import ./look_alikes { look_alike }
-import ./names { perceived_name }
 import ./platform { Label, Platform, Style }
 import ./pressing { is_fallback }
 import ./shortcut { Step }

@@ -1,7 +1,9 @@
 // Why a keyboard's labels are clear if their pieces are unambiguous. A label's text gives its
 // pieces, its pieces give its terms, and its terms give its parts.
 
-part of names
+part of refusals
+
+import ../clarity
 
 // What one piece of a label stands for. A range is its first key, which ends in `through`, and then
 // its last.

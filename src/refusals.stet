@@ -1,12 +1,13 @@
 // Refuses a keyboard on which a label could mean more than one thing.
 
-part proofs/names
+part proofs/refusals
 
 import ./ambiguity { Run, find_ambiguous, is_made_of, is_unambiguous, spelled }
-import ./characters { perceived }
+import ./characters { perceived, perceived_name }
+import ./clarity { are_on, can_name, has_cap, has_clear_labels, has_modifiers, is_clear, is_on }
 import ./direction { unmarked }
-import ./families { Keys, Part, Range, Series, Span }
 import ./fallback { Capital, fallback_capitals }
+import ./families { Keys, Part, Range, Series, Span }
 import ./keystrokes { Keystroke }
 import ./labels { cap_label }
 import ./layout { Layout }
@@ -172,14 +173,6 @@ fn check_each_name(labels: [Label]) fails NameError {
   }
 }
 
-pub fn perceived_name(name: Label) -> Label {
-  Label {
-    symbols: perceived(name.symbols, :symbols).trim(),
-    words: perceived(name.words, :words).trim(),
-    spoken: perceived(name.spoken, :spoken).trim(),
-  }
-}
-
 fn check_pieces(pieces: [Text], separator: Str) fails NameError {
   text = find_ambiguous(pieces) else return
 
@@ -217,67 +210,4 @@ fn label_pieces(
 
 fn piece(name: Label, ending: Label, style: Style) -> Text {
   name.in_style(style) + ending.in_style(style)
-}
-
-// In no style do two different lists of this keyboard's parts have the same text.
-pub spec fn has_clear_labels(layout: Layout, naming: Platform, letters: [Capital]) -> Bool {
-  every style: Style { is_clear(layout, naming, letters, style) }
-}
-
-spec fn is_clear(layout: Layout, naming: Platform, letters: [Capital], style: Style) -> Bool {
-  opaque
-  every a: List<Part> {
-    every b: List<Part> {
-      if are_on(layout, naming, letters, a)
-          and are_on(layout, naming, letters, b)
-          and parts_text(naming, a, style) == parts_text(naming, b, style) {
-        a == b
-      }
-    }
-  }
-}
-
-// The keyboard has each modifier and each key that the parts name.
-pub spec fn are_on(layout: Layout, naming: Platform, letters: [Capital], parts: [Part]) -> Bool {
-  every part in parts {
-    can_name(layout, naming, letters, part.earlier) and is_on(layout, naming, letters, part.last)
-  }
-}
-
-spec fn can_name(
-  layout: Layout,
-  naming: Platform,
-  letters: [Capital],
-  keystrokes: [Keystroke],
-) -> Bool {
-  every keystroke in keystrokes {
-    has_modifiers(naming, keystroke.held) and has_key(layout, letters, keystroke)
-  }
-}
-
-// The layout has the key, and a letter that stands in for its cap is that key's alone.
-pub spec fn has_key(layout: Layout, letters: [Capital], keystroke: Keystroke) -> Bool {
-  layout.keys.has(keystroke.key)
-    and if keystroke.letter is some(letter) {
-      letters.has(letter)
-        and keystroke.key.position == "Key" + letter
-        and layout.keys.all(key => key.cap != letter)
-    }
-}
-
-spec fn is_on(layout: Layout, naming: Platform, letters: [Capital], span: Span) -> Bool {
-  has_modifiers(naming, span.held) and match span.keys {
-    :one(cap) => has_cap(layout, letters, cap)
-    :range(range) => has_cap(layout, letters, range.series.caps()[range.first])
-      and has_cap(layout, letters, range.series.caps()[range.last])
-    :arrows => true
-  }
-}
-
-spec fn has_modifiers(naming: Platform, held: Modifiers) -> Bool {
-  Modifier.all.all(modifier => naming.modifiers.has(modifier) or not held.has(modifier))
-}
-
-spec fn has_cap(layout: Layout, letters: [Capital], cap: Text) -> Bool {
-  layout.keys.any(key => key.cap == cap) or letters.any(letter => letter == cap)
 }
