@@ -13,6 +13,7 @@ import ./src/fallback
 import ./src/keystrokes
 import ./src/labels
 import ./src/layout
+import ./src/letters { letters_fit, letters_that_fit, wanted_letters }
 import ./src/modifiers
 import ./src/naming { keeps_other_names, names_look_alikes, naming_for }
 import ./src/platform
@@ -84,7 +85,16 @@ pub fn Keyboard.new(take layout: Layout, take platform: Platform) -> Keyboard fa
   }
 
   naming = naming_for(layout, platform)
-  letters = refusals.choose_letters(layout, naming)
+  wanted = wanted_letters(layout)
+
+  // Checking is slow, and if all of the capitals fit, the keyboard's own names are clear too.
+  if not wanted.is_empty() and letters_fit(layout, naming, wanted) {
+    return Keyboard { layout, platform, naming, letters: wanted }
+  }
+
+  // Only its own names can get a keyboard refused. A capital that doesn't fit is just left out.
+  refusals.check_names(layout, naming, letters: [])
+  letters = letters_that_fit(layout, naming, wanted)
   Keyboard { layout, platform, naming, letters }
 }
 

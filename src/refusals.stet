@@ -6,7 +6,7 @@ import ./ambiguity { Run, find_ambiguous, is_made_of, is_unambiguous, spelled }
 import ./characters { perceived, perceived_name }
 import ./clarity { are_on, can_name, has_cap, has_clear_labels, has_modifiers, is_clear, is_on }
 import ./direction { unmarked }
-import ./fallback { Capital, fallback_capitals }
+import ./fallback { Capital }
 import ./families { Keys, Part, Range, Series, Span }
 import ./keystrokes { Keystroke }
 import ./labels { cap_label }
@@ -47,40 +47,10 @@ fn Ending.label(self, naming: Platform) -> read Label {
   }
 }
 
-// Checks the keyboard's own names, and returns the capitals that its labels can have as well, for
-// letters that fall back. One that would give a label a second reading is left out, so such a
-// letter never gets a keyboard refused.
-pub fn choose_letters(layout: Layout, naming: Platform) -> List<Capital> fails NameError {
-  claim never panics
-  claim if succeeds { has_clear_labels(layout, naming, result) }
-  claim if succeeds {
-    every letter in result { layout.keys.all(key => key.cap != letter) }
-  }
-
-  wanted = fallback_capitals(layout).filter(letter => layout.keys.all(key => key.cap != letter))
-  if not wanted.is_empty() and can_add(layout, naming, wanted) { return wanted }
-
-  var letters = List<Capital>()
-  check_names(layout, naming, letters)
-  for letter in wanted {
-    letters.push(letter)
-    if not can_add(layout, naming, letters) { _ = letters.pop() }
-  }
-
-  letters
-}
-
-fn can_add(layout: Layout, naming: Platform, letters: [Capital]) -> Bool {
-  claim if result { has_clear_labels(layout, naming, letters) }
-
-  check_names(layout, naming, letters) catch _ { return false }
-  true
-}
-
 // Fails unless each modifier, each of the layout's keys and the group of arrows has a name of its
 // own in every style, and no label that's made of those names and the letters' can be read in two
 // ways.
-fn check_names(layout: Layout, naming: Platform, letters: [Capital]) fails NameError {
+pub fn check_names(layout: Layout, naming: Platform, letters: [Capital]) fails NameError {
   claim never panics
   claim if succeeds { has_clear_labels(layout, naming, letters) }
 
