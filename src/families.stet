@@ -3,6 +3,7 @@
 // It goes by the caps and the modifiers that are really pressed, and not by how the shortcuts were
 // defined, since a layout may put neighboring characters on different levels.
 
+import ./fallback { capitals }
 import ./keystrokes { Keystroke, Keystrokes }
 import ./modifiers { Modifiers }
 
@@ -13,7 +14,6 @@ const arrow_caps: List<Text> = ["ArrowUp", "ArrowDown", "ArrowLeft", "ArrowRight
 const digit_caps: List<Text> = numbered("", 0, 9)
 const keypad_caps: List<Text> = numbered("Numpad", 0, 9)
 const function_caps: List<Text> = numbered("F", 1, 24)
-const letter_caps: List<Text> = "ABCDEFGHIJKLMNOPQRSTUVWXYZ".char_list().map(letter => "{letter}")
 
 fn numbered(prefix: Str, first: u8, last: u8) -> List<Text> {
   var caps = List<Text>()
@@ -29,7 +29,7 @@ pub fn Series.caps(self) -> [Text] {
     :digits => digit_caps
     :keypad_digits => keypad_caps
     :function_keys => function_caps
-    :letters => letter_caps
+    :letters => capitals
   }
 }
 

@@ -5,8 +5,8 @@ import ./layout { Key, Layout, Level }
 import ./modifiers { Modifier, Modifiers }
 import ./platform { Platform }
 import ./pressing {
-  adds_up, are_lettered, are_simplest, can_hold, is_blocked, is_capital, is_fallback, is_reachable,
-  is_real, is_simplest, is_unreachable, produces,
+  adds_up, are_lettered, are_simplest, can_hold, is_blocked, is_lettered, is_reachable, is_real,
+  is_simplest, is_unreachable, produces,
 }
 import ./shortcut { Shortcut, Step }
 
@@ -58,8 +58,7 @@ pub Unreachable is Shown {
   }
 }
 
-// Returns each step's simplest keystroke, or none if any step has none. A letter that falls back
-// goes by its key's own cap unless it's one of `letters`.
+// Returns each step's simplest keystroke, or none if any step has none.
 pub fn keystrokes_for(
   layout: Layout,
   platform: Platform,
@@ -74,11 +73,7 @@ pub fn keystrokes_for(
 
   var found = List<Keystroke>()
   found.reserve_exact(shortcut.steps.size)
-  for step in shortcut.steps {
-    var keystroke = try simplest(layout, platform, step)
-    if keystroke.letter is some(letter) and not letters.has(letter) { keystroke.letter = none }
-    found.push(keystroke)
-  }
+  for step in shortcut.steps { found.push(try simplest(layout, platform, letters, step)) }
 
   found
 }
@@ -86,7 +81,12 @@ pub fn keystrokes_for(
 pub fn can_press(layout: Layout, platform: Platform, shortcut: Shortcut) -> Bool {
   claim result == is_reachable(layout, platform, shortcut.steps)
 
-  shortcut.steps.all(step => simplest(layout, platform, step) is not none)
+  shortcut.steps.all(step => can_press_step(layout, platform, step))
+}
+
+// The letters only say what a key is called, so they make no difference here.
+fn can_press_step(layout: Layout, platform: Platform, step: Step) -> Bool {
+  simplest(layout, platform, [], step) is not none
 }
 
 pub fn why_unreachable(layout: Layout, platform: Platform, shortcut: Shortcut) -> Unreachable {
@@ -95,26 +95,22 @@ pub fn why_unreachable(layout: Layout, platform: Platform, shortcut: Shortcut) -
   claim result.shortcut == shortcut
   claim is_blocked(layout, platform, shortcut, result.step, result.obstacle)
 
-  at = shortcut.steps.find_where(step => simplest(layout, platform, step) is none)
+  at = shortcut.steps.find_where(step => not can_press_step(layout, platform, step))
     else panic("every step can be pressed")
 
   Unreachable { shortcut, step: at + 1, obstacle: obstacle(layout, platform, shortcut.steps[at]) }
 }
 
 // Returns the keystroke with the fewest modifiers. The keypad is a last resort, since many
-// keyboards have none. In a tie, Shift beats AltGr, and then the layout's earlier key wins.
-pub fn simplest(layout: Layout, platform: Platform, step: Step) -> Keystroke? {
+// keyboards have none. In a tie, Shift beats AltGr, and then the layout's earlier key wins. A
+// letter that falls back goes by its key's own cap unless its capital is one of `letters`.
+pub fn simplest(layout: Layout, platform: Platform, letters: [Capital], step: Step) -> Keystroke? {
   claim match result {
     some(found) => is_simplest(layout, platform, found, step)
     none => is_unreachable(layout, platform, step)
   }
 
-  claim if result is some(found) {
-    match found.letter {
-      some(letter) => is_fallback(layout, found.key, step) and is_capital(letter, step)
-      none => not is_fallback(layout, found.key, step)
-    }
-  }
+  claim if result is some(found) { is_lettered(layout, letters, found, step) }
 
   for on_keypad in [false, true] {
     for level in Level.all {
@@ -129,7 +125,8 @@ pub fn simplest(layout: Layout, platform: Platform, step: Step) -> Keystroke? {
 
   Fallback { key, capital } = try fall_back(layout, step)
   if obstacle_at(platform, step, :plain) is not none { return none }
-  Keystroke { held: step_keys(platform, step), key, letter: capital }
+  letter: Capital? = if letters.has(capital) { capital } else { none }
+  Keystroke { held: step_keys(platform, step), key, letter }
 }
 
 // Says why a step has no keystroke. If the layout has its character more than once, that's

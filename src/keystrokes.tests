@@ -5,7 +5,7 @@ import ../platforms { linux, mac, windows }
 fn keys(table: Str, platform: Platform, definition: Str) -> Text {
   layout = Layout.parse(table)
   step = Step.parse(definition)
-  found = simplest(layout, platform, step) else return "{obstacle(layout, platform, step)}"
+  found = simplest(layout, platform, [], step) else return "{obstacle(layout, platform, step)}"
   held = Modifier.all.filter(modifier => found.held.has(modifier))
   (held.map(modifier => "{modifier.name}") + [found.key.position]).join(" ")
 }

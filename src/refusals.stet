@@ -6,7 +6,7 @@ import ./ambiguity { Run, find_ambiguous, is_made_of, is_unambiguous, spelled }
 import ./characters { perceived, perceived_name }
 import ./clarity { are_on, can_name, has_cap, has_clear_labels, has_modifiers, is_clear, is_on }
 import ./direction { unmarked }
-import ./fallback { Capital }
+import ./fallback { Capital, is_at_us_position }
 import ./families { Keys, Part, Range, Series, Span }
 import ./keystrokes { Keystroke }
 import ./labels { cap_label }
@@ -107,11 +107,10 @@ fn check_labels(layout: Layout, naming: Platform, letters: [Capital], endings: [
 
 // Returns the letter's name as it's perceived, unless that's its own key's name too. V and v sound
 // the same, but that's no second reading if both mean the key at KeyV.
-fn second_name(layout: Layout, naming: Platform, letter: Str, style: Style) -> Label? {
+fn second_name(layout: Layout, naming: Platform, letter: Capital, style: Style) -> Label? {
   name = perceived_name(cap_label(naming, letter))
-  position = "Key{letter}"
   is_same = layout.keys.any(key => {
-    key.position == position
+    is_at_us_position(key, letter)
       and perceived_name(cap_label(naming, key.cap)).in_style(style) == name.in_style(style)
   })
 
