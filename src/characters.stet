@@ -53,10 +53,7 @@ pub fn perceived(text: Str, style: Style) -> Text {
   unicode.nfc(if style == :spoken { unicode.lower(shown) } else { shown })
 }
 
-pub fn perceived_name(name: Label) -> Label {
-  Label {
-    symbols: perceived(name.symbols, :symbols).trim(),
-    words: perceived(name.words, :words).trim(),
-    spoken: perceived(name.spoken, :spoken).trim(),
-  }
+// The same for a name, at whose ends nobody sees a space.
+pub fn perceived_name(name: Label, style: Style) -> Text {
+  perceived(name.in_style(style), style).trim()
 }

@@ -70,7 +70,7 @@ fn key_at(layout: Layout, position: Str) -> read Key? {
 }
 
 fn share_a_name(a: Label, b: Label) -> Bool {
-  Style.all.any(style => perceived_name(a).in_style(style) == perceived_name(b).in_style(style))
+  Style.all.any(style => perceived_name(a, style) == perceived_name(b, style))
 }
 
 // Each cap that would be taken for another key's letter has its script, unless the platform names

@@ -47,6 +47,12 @@ fn Ending.label(self, naming: Platform) -> read Label {
   }
 }
 
+// What a keyboard's keys are called, in the layout's order, and what its letters are.
+data Names { keys: List<Label>, letters: List<LetterName> }
+
+// The index is that of the key which the letter falls back to.
+data LetterName { label: Label, key_index: Size? }
+
 // Fails unless each modifier, each of the layout's keys and the group of arrows has a name of its
 // own in every style, and no label that's made of those names and the letters' can be read in two
 // ways.
@@ -55,128 +61,149 @@ pub fn check_names(layout: Layout, naming: Platform, letters: [Capital]) fails N
   claim if succeeds { has_clear_labels(layout, naming, letters) }
 
   key_labels = layout.keys.map(key => cap_label(naming, key.cap))
-  check_each_name(naming.modifiers.values() + key_labels + [naming.arrows])
+  check_each_name(naming, key_labels)
 
-  // A letter may sound like its own key, so comparing it with the keys is left to `check_labels`.
-  letter_labels = letters.map(letter => cap_label(naming, letter))
-  check_each_name(naming.modifiers.values() + letter_labels + [naming.arrows])
-  check_labels(layout, naming, letters, Ending.all) catch error {
-    // If there's a fault that takes no sequence, that's the plainer one to report.
-    check_labels(layout, naming, letters, [:separator, :through])
-    fail error
-  }
-}
-
-// Looks at the labels that have only these endings in them.
-fn check_labels(layout: Layout, naming: Platform, letters: [Capital], endings: [Ending])
-    fails NameError {
-  proved require every style: Style { has_names(layout, naming, letters, style) }
-  claim never panics
-  claim if succeeds and endings == Ending.all { has_clear_labels(layout, naming, letters) }
-
-  own_labels = layout.keys.map(key => cap_label(naming, key.cap))
-  key_labels = own_labels + letters.map(letter => cap_label(naming, letter))
-  var perceived_labels = own_labels.map(perceived_name)
-  for at, style in Style.all {
-    invariant if endings == Ending.all {
-      every done in Style.all[..at] { is_clear(layout, naming, letters, done) }
-    }
-
-    // A program may compare labels exactly, while a person goes by how they look or sound.
-    separator = naming.separator.in_style(style)
-    other = naming.sequence_separator.in_style(style)
-    exact_endings = distinct(endings, separator == other)
-    pieces = label_pieces(naming, key_labels, exact_endings, style)
-    check_pieces(pieces, separator)
-
-    perceived_labels.truncate(own_labels.size)
-    perceived_labels += letters.filter_map(letter => second_name(layout, naming, letter, style))
-    perceived_endings = distinct(endings, perceived(separator, style) == perceived(other, style))
-    check_pieces(
-      label_pieces(naming, perceived_labels, perceived_endings, style)
-        .map(piece => perceived(piece, style)),
-      perceived(separator, style),
-    )
-
-    prove if endings == Ending.all { is_clear(layout, naming, letters, style) } by {
-      pieces_are_terms(layout, naming, letters, key_labels, exact_endings, style)
-      labels_are_clear(layout, naming, letters, exact_endings, pieces, style)
-    }
-  }
-}
-
-// Returns the letter's name as it's perceived, unless that's its own key's name too. V and v sound
-// the same, but that's no second reading if both mean the key at KeyV.
-fn second_name(layout: Layout, naming: Platform, letter: Capital, style: Style) -> Label? {
-  name = perceived_name(cap_label(naming, letter))
-  is_same = layout.keys.any(key => {
-    is_at_us_position(key, letter)
-      and perceived_name(cap_label(naming, key.cap)).in_style(style) == name.in_style(style)
+  // A letter may sound like its own key, so comparing it with the keys is left to `second_reading`.
+  letter_names = letters.map(letter => LetterName {
+    label: cap_label(naming, letter),
+    key_index: layout.keys.find_where(key => is_at_us_position(key, letter)),
   })
 
-  if is_same { none } else { name }
+  check_each_name(naming, letter_names.map(letter => letter.label))
+
+  names = Names { keys: key_labels, letters: letter_names }
+  if second_reading(naming, names, Ending.all) is some(text) {
+    // If there's a fault that takes no sequence, that's the plainer one to report.
+    fail :ambiguous_label(second_reading(naming, names, [:separator, :through]) else text)
+  }
+
+  prove every style: Style { is_clear(layout, naming, letters, style) } by {
+    one_reading_is_clear(layout, naming, letters, names, style)
+  }
 }
 
-// The two separators mean the same, so it's no second reading if they're written the same.
-fn distinct(endings: [Ending], separators_agree: Bool) -> List<Ending> {
+// Fails if a modifier, one of these keys or the group of arrows has a blank name, or another's.
+fn check_each_name(naming: Platform, key_labels: [Label]) fails NameError {
+  claim if succeeds {
+    (every _, label in naming.modifiers { is_filled_in(label) })
+      and (every label in key_labels { is_filled_in(label) })
+      and is_filled_in(naming.arrows)
+  }
+
+  var taken = TakenNames {}
+  for _, label in naming.modifiers { taken.add(label) }
+  for label in key_labels { taken.add(label) }
+  taken.add(naming.arrows)
+}
+
+// The names so far, as they're perceived.
+data TakenNames { symbols: Set<Text> = Set(), words: Set<Text> = Set(), spoken: Set<Text> = Set() }
+
+fn TakenNames.add(edit self, label: Label) fails NameError {
+  claim if succeeds { is_filled_in(label) }
+
+  symbols = perceived_name(label, :symbols)
+  words = perceived_name(label, :words)
+  spoken = perceived_name(label, :spoken)
+  if symbols.is_empty() or words.is_empty() or spoken.is_empty() { fail :blank_name(label) }
+  if not @symbols.add(symbols) { fail :repeated_name(unmarked(label.symbols)) }
+  if not @words.add(words) { fail :repeated_name(unmarked(label.words)) }
+  if not @spoken.add(spoken) { fail :repeated_name(label.spoken) }
+}
+
+// Returns a text that has two readings, among the labels that have only these endings in them.
+fn second_reading(naming: Platform, names: Names, endings: [Ending]) -> Text? {
+  claim if result is none {
+    every style: Style { has_one_reading(naming, names, endings, style) }
+  }
+
+  for at, style in Style.all {
+    invariant every done in Style.all[..at] { has_one_reading(naming, names, endings, done) }
+
+    if exact_second_reading(naming, names, endings, style) is some(text) { return text }
+    if perceived_second_reading(naming, names, endings, style) is some(text) { return text }
+  }
+
+  none
+}
+
+// A program may compare labels byte for byte.
+fn exact_second_reading(naming: Platform, names: Names, endings: [Ending], style: Style) -> Text? {
+  claim if result is none { has_one_reading(naming, names, endings, style) }
+
+  key_names = names.keys.map(label => label.in_style(style))
+    + names.letters.map(letter => letter.label.in_style(style))
+  separator = naming.separator.in_style(style)
+  separators_agree = separator == naming.sequence_separator.in_style(style)
+  pieces = label_pieces(naming, key_names, merge_separators(endings, separators_agree), style)
+  as_label(try find_ambiguous(pieces), pieces, separator)
+}
+
+// A person goes by how labels look or sound.
+fn perceived_second_reading(
+  naming: Platform,
+  names: Names,
+  endings: [Ending],
+  style: Style,
+) -> Text? {
+  key_names = perceived_key_names(names, style)
+  separator = perceived(naming.separator.in_style(style), style)
+  separators_agree = separator == perceived(naming.sequence_separator.in_style(style), style)
+  written = label_pieces(
+    naming,
+    key_names.map(name => name[..]),
+    merge_separators(endings, separators_agree),
+    style,
+  )
+
+  pieces = written.map(piece => perceived(piece, style))
+  as_label(try find_ambiguous(pieces), pieces, separator)
+}
+
+// A letter is left out if it's perceived just as its own key is. V and v sound the same, but that's
+// no second reading if both mean the key at KeyV.
+fn perceived_key_names(names: Names, style: Style) -> List<Text> {
+  of_keys = names.keys.map(label => perceived_name(label, style))
+  of_letters = names.letters.filter_map(letter => {
+    name = perceived_name(letter.label, style)
+    if letter.key_index is some(i) and of_keys.get(i) == name { none } else { name }
+  })
+
+  of_keys + of_letters
+}
+
+// The two separators mean the same, so if they're written the same, they count as one ending.
+fn merge_separators(endings: [Ending], separators_agree: Bool) -> List<Ending> {
   endings.filter(ending => ending != :sequence_separator or not separators_agree)
 }
 
-fn check_each_name(labels: [Label]) fails NameError {
-  claim if succeeds {
-    every label in labels {
-      every style: Style { label.in_style(style).size > 0 }
-    }
-  }
-
-  var symbols = Set<Text>(), words = Set<Text>(), spoken = Set<Text>()
-  for label in labels {
-    name = perceived_name(label)
-    if name.symbols.is_empty() or name.words.is_empty() or name.spoken.is_empty() {
-      fail :blank_name(label)
-    }
-
-    if not symbols.add(name.symbols) { fail :repeated_name(unmarked(label.symbols)) }
-    if not words.add(name.words) { fail :repeated_name(unmarked(label.words)) }
-    if not spoken.add(name.spoken) { fail :repeated_name(label.spoken) }
-  }
-}
-
-fn check_pieces(pieces: [Text], separator: Str) fails NameError {
-  text = find_ambiguous(pieces) else return
-
-  // A separator at the end is left off, unless it may be the fault, as it is if a key is called
-  // "or".
+// Leaves off a separator at the end of a run of pieces, unless it may be the fault, as it is if a
+// key is called "or".
+fn as_label(run: Str, pieces: [Text], separator: Str) -> Text {
   ends_in_a_name =
     pieces.any(piece => 0 < piece.size < separator.size and separator.ends_with(piece))
-  fail :ambiguous_label(if ends_in_a_name { text.trim_end() } else { text.trim_suffix(separator) })
+  if ends_in_a_name { run.trim_end() } else { run.trim_suffix(separator) }
 }
 
 // Each name, with what may follow it. Any label is a run of these, once a separator is put at its
 // end. So are some texts that are never written, such as "9–1", "Shift+Ctrl+A" and "1–3 then X",
 // but a reader wouldn't take those for one key either.
-fn label_pieces(
-  naming: Platform,
-  key_labels: [Label],
-  endings: [Ending],
-  style: Style,
-) -> List<Text> {
-  claim result.map(text => text.bytes) == piece_texts(naming, key_labels, endings, style)
+fn label_pieces(naming: Platform, key_names: [Str], endings: [Ending], style: Style) -> List<Text> {
+  spec texts = key_names.map(name => name.bytes)
 
-  var pieces = naming.modifiers.values().map(name => piece(name, naming.joiner, style))
+  claim result.map(text => text.bytes) == piece_texts(naming, texts, endings, style)
+
+  joiner = naming.joiner.in_style(style)
+  var pieces = naming.modifiers.values().map(name => piece(name.in_style(style), joiner))
   for at, ending in endings {
-    invariant pieces.map(text => text.bytes)
-      == piece_texts(naming, key_labels, endings[..at], style)
+    invariant pieces.map(text => text.bytes) == piece_texts(naming, texts, endings[..at], style)
 
-    pieces += key_labels.map(name => piece(name, ending.label(naming), style))
-    if ending != :through {
-      pieces.push(piece(naming.arrows, ending.label(naming), style))
-    }
+    after = ending.label(naming).in_style(style)
+    pieces += key_names.map(name => piece(name, after))
+    if ending != :through { pieces.push(piece(naming.arrows.in_style(style), after)) }
   }
 
   pieces
 }
 
-fn piece(name: Label, ending: Label, style: Style) -> Text {
-  name.in_style(style) + ending.in_style(style)
-}
+fn piece(name: Str, ending: Str) -> Text { name + ending }

@@ -12,16 +12,36 @@ type Term = modifier(Modifier) | key(Text, Ending) | arrows(Ending)
 // What `label_pieces` returns.
 spec fn piece_texts(
   naming: Platform,
-  key_labels: [Label],
+  key_names: [[u8]],
   endings: [Ending],
   style: Style,
 ) -> [[u8]] {
   ending = endings.last() else return naming.modifiers.values()
     .map(name => { name.in_style(style).bytes + naming.joiner.in_style(style) })
 
-  names = if ending == :through { key_labels } else { key_labels + [naming.arrows] }
-  piece_texts(naming, key_labels, endings[..endings.size - 1], style)
-    + names.map(name => name.in_style(style).bytes + ending_text(naming, ending, style))
+  arrows = naming.arrows.in_style(style).bytes
+  names = if ending == :through { key_names } else { key_names + [arrows] }
+  piece_texts(naming, key_names, endings[..endings.size - 1], style)
+    + names.map(name => name + ending_text(naming, ending, style))
+}
+
+spec fn name_texts(names: Names, style: Style) -> [[u8]] {
+  names.keys.map(label => label.in_style(style).bytes)
+    + names.letters.map(letter => letter.label.in_style(style).bytes)
+}
+
+spec fn exact_endings(naming: Platform, endings: [Ending], style: Style) -> [Ending] {
+  agree = naming.separator.in_style(style) == naming.sequence_separator.in_style(style)
+  endings.filter(ending => ending != :sequence_separator or not agree)
+}
+
+// No two runs of these names and endings have the same bytes.
+spec fn has_one_reading(naming: Platform, names: Names, endings: [Ending], style: Style) -> Bool {
+  texts =
+    piece_texts(naming, name_texts(names, style), exact_endings(naming, endings, style), style)
+  any pieces: List<Text> {
+    pieces.map(piece => piece.bytes) == texts and is_unambiguous(pieces)
+  }
 }
 
 // In the order of `label_pieces`.
@@ -91,6 +111,10 @@ spec fn are_pieces(
       or naming.sequence_separator.in_style(style) == naming.separator.in_style(style))
 }
 
+spec fn is_filled_in(label: Label) -> Bool {
+  every style: Style { label.in_style(style).size > 0 }
+}
+
 // Otherwise a label could be as blank as that of an empty family.
 spec fn has_names(layout: Layout, naming: Platform, letters: [Capital], style: Style) -> Bool {
   naming.arrows.in_style(style).size > 0
@@ -147,26 +171,51 @@ spec fn separator_of(naming: Platform, parts: [Part], style: Style) -> Ending {
   }
 }
 
+spec fn are_named(layout: Layout, naming: Platform, letters: [Capital], names: Names) -> Bool {
+  names.keys.size == layout.keys.size
+    and names.letters.size == letters.size
+    and (every i, key in layout.keys { names.keys[i] == cap_label(naming, key.cap) })
+    and every i, letter in letters { names.letters[i].label == cap_label(naming, letter) }
+}
+
+proof fn one_reading_is_clear(
+  layout: Layout,
+  naming: Platform,
+  letters: [Capital],
+  names: Names,
+  style: Style,
+) {
+  require are_named(layout, naming, letters, names), has_names(layout, naming, letters, style)
+  require has_one_reading(naming, names, Ending.all, style)
+  claim is_clear(layout, naming, letters, style)
+
+  endings = exact_endings(naming, Ending.all, style)
+  texts = piece_texts(naming, name_texts(names, style), endings, style)
+  pieces_are_terms(layout, naming, letters, names, endings, style)
+  prove every pieces: List<Text> {
+    if pieces.map(piece => piece.bytes) == texts and is_unambiguous(pieces) {
+      is_clear(layout, naming, letters, style)
+    }
+  } by {
+    labels_are_clear(layout, naming, letters, endings, pieces, style)
+  }
+}
+
 proof fn pieces_are_terms(
   layout: Layout,
   naming: Platform,
   letters: [Capital],
-  key_labels: [Label],
+  names: Names,
   endings: [Ending],
   style: Style,
 ) {
-  require key_labels.size == layout.keys.size + letters.size
-  require every i, key in layout.keys { key_labels[i] == cap_label(naming, key.cap) }
-  require every i, letter in letters {
-    key_labels[layout.keys.size + i] == cap_label(naming, letter)
-  }
-
-  claim piece_texts(naming, key_labels, endings, style)
+  require are_named(layout, naming, letters, names)
+  claim piece_texts(naming, name_texts(names, style), endings, style)
     == texts_of(naming, all_terms(layout, naming, letters, endings), style)
   decreases endings.size
 
   if endings.size > 0 {
-    pieces_are_terms(layout, naming, letters, key_labels, endings[..endings.size - 1], style)
+    pieces_are_terms(layout, naming, letters, names, endings[..endings.size - 1], style)
   }
 }
 
