@@ -1,4 +1,4 @@
-// English names for keys, which the ready-made platforms share.
+// English names and joiners, which the ready-made platforms share.
 
 import ./platform { Label }
 
@@ -45,14 +45,6 @@ pub fn common_keys() -> Map<Text, Label> {
 
   for (cap, spoken) in spoken_punctuation { keys[cap] = name(cap, cap, spoken) }
   keys
-}
-
-// The keypad's keys whose caps say which sign they type. Any platform gets these names, unless it
-// has its own for those caps.
-pub table keypad_sign_name(cap: Str) -> Label? {
-  "NumpadDecimal ," or "NumpadComma ," => name("Num ,", "Num Comma", "keypad comma")
-  "NumpadComma ."                      => name("Num .", "Num Period", "keypad period")
-  else                                 => none
 }
 
 // Screen readers skip most punctuation, so it's spelled out for them.

@@ -4,6 +4,7 @@ part layout_table
 
 import unicode
 import ./characters { only_character, revealed, shows_every_character }
+import ./keypad_signs { KeypadSign }
 
 // What a key gives at one level. A dead key types nothing until the next key is pressed.
 pub type Output = nothing | character(Char) | dead(Char)
@@ -38,22 +39,14 @@ pub fn Key.new(
   var key = Key { position, cap: position, plain, shift, alt_graph, shift_alt_graph }
 
   // A keypad key keeps its position's name, or it would be taken for its twin in the main block.
+  // Its comma and period have caps of their own.
   if key.is_on_keypad() {
-    if keypad_sign(position, plain) is some(sign) { key.cap = "{position} {sign}" }
+    if KeypadSign.typed_by(key) is some(sign) { key.cap = sign.cap }
   } else if printed_character(plain, shift) is some(character) {
     key.cap = "{character}"
   }
 
   key
-}
-
-// Keypads differ in which of these keys types which sign, so the position alone would mislead.
-fn keypad_sign(position: Str, plain: Output) -> Char? {
-  match (position, plain) {
-    ("NumpadDecimal" | "NumpadComma", :character(',')) => ','
-    ("NumpadComma", :character('.')) => '.'
-    else => none
-  }
 }
 
 fn printed_character(plain: Output, shift: Output) -> Char? {

@@ -1,8 +1,7 @@
 // Gives some keys names that a platform can't, since they depend on the layout.
 
-import ./characters { perceived_name }
-import ./english { keypad_sign_name }
 import ./fallback { us_key }
+import ./keypad_signs { KeypadSign, with_keypad_signs }
 import ./labels { cap_label }
 import ./layout { Key, Layout }
 import ./look_alikes { look_alike }
@@ -26,28 +25,6 @@ pub fn naming_for(layout: Layout, platform: Platform) -> Platform {
   naming
 }
 
-fn with_keypad_signs(layout: Layout, platform: Platform) -> Platform {
-  claim identical(result, Platform { ..platform, keys: result.keys })
-  claim every cap: Text {
-    result.keys.get(cap) == platform.keys.get(cap) or keypad_sign_name(cap) is not none
-  }
-
-  var naming = platform
-  for key in layout.keys {
-    if keypad_sign_name(key.cap) is some(name) { _ = naming.keys.get_or_insert(key.cap, name) }
-  }
-
-  // Both of the keypad's keys may type the same sign, and a name has to mean just one.
-  if key_at(layout, "NumpadComma") is some(comma)
-      and keypad_sign_name(comma.cap) is not none
-      and key_at(layout, "NumpadDecimal") is some(decimal)
-      and share_a_name(cap_label(naming, comma.cap), cap_label(naming, decimal.cap)) {
-    naming.keys[comma.cap] = cap_label(platform, comma.position)
-  }
-
-  naming
-}
-
 // A bare Cyrillic Х would be taken for the Latin X, if that falls back to another key.
 fn name_with_script(layout: Layout, platform: Platform, key: Key) -> Label? {
   claim (result is not none) == passes_for_another(layout, key)
@@ -65,14 +42,6 @@ fn name_with_script(layout: Layout, platform: Platform, key: Key) -> Label? {
   }
 }
 
-fn key_at(layout: Layout, position: Str) -> read Key? {
-  layout.keys.first_where(key => key.position == position)
-}
-
-fn share_a_name(a: Label, b: Label) -> Bool {
-  Style.all.any(style => perceived_name(a, style) == perceived_name(b, style))
-}
-
 // Each cap that would be taken for another key's letter has its script, unless the platform names
 // it.
 pub spec fn names_look_alikes(layout: Layout, platform: Platform, naming: Platform) -> Bool {
@@ -83,7 +52,7 @@ pub spec fn names_look_alikes(layout: Layout, platform: Platform, naming: Platfo
 pub spec fn keeps_other_names(layout: Layout, platform: Platform, naming: Platform) -> Bool {
   every cap: Text {
     naming.keys.get(cap) == platform.keys.get(cap)
-      or keypad_sign_name(cap) is not none
+      or KeypadSign.with_cap(cap) is not none
       or any key in layout.keys { key.cap == cap and needs_script(layout, platform, key) }
   }
 }

@@ -32,7 +32,10 @@ pub data Platform {
   // Whether a Shift that's held to type a character also counts toward the shortcut, as in a
   // browser. If so, Ctrl+Shift+? can be pressed on a US keyboard, with the same keys as Ctrl+?.
   shift_counts_twice: Bool = false,
-  // Names for keys, by their caps, such as "Enter" or "/". Any other key is written as its cap.
+  // Names for keys, by their caps, such as "Enter" or "/". A key that has none here is mostly
+  // written as its cap. But a keyboard adds names for look-alikes and for the keypad's comma and
+  // period, and a cap may get direction marks or a dotted circle, or be given by its character's
+  // code.
   keys: Map<Text, Label>,
   // What comes after each modifier, such as the plus in Ctrl+S.
   joiner: Label,
