@@ -3,11 +3,17 @@
 import unicode
 import ./platform { Label, Style }
 
-// A private-use character doesn't count, since a font may have a picture for it.
+// It's blank in any font, so it can't tell one name from another.
 pub fn shows_nothing(character: Char) -> Bool {
   character.is_space()
     or unicode.is_default_ignorable(character)
     or unicode.category(character) == :control
+}
+
+// This also takes in what only some fonts have a picture for, such as a private-use or unassigned
+// character. Such a one can tell two names apart, but can't be trusted to be a key's whole name.
+pub fn may_show_nothing(character: Char) -> Bool {
+  shows_nothing(character) or not unicode.is_printable(character)
 }
 
 pub fn shows_every_character(text: Str) -> Bool { not text.char_list().any(shows_nothing) }

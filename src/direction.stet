@@ -32,16 +32,40 @@ pub fn kept_in_order(cap: Str) -> Text {
 // Gives a name without the marks around it, for an error that isn't about a label.
 pub fn unmarked(name: Str) -> Str { name.strip_prefix(mark)?.strip_suffix(mark) else name }
 
-// Whether its bidirectional class is R, AL or AN, as for a Hebrew letter or an Arabic digit, and it
-// isn't just a mark of direction. Unicode keeps these blocks for right-to-left scripts.
+// Whether its bidirectional class is R, AL or AN, as for a Hebrew letter or an Arabic digit. This
+// agrees with DerivedBidiClass.txt in Unicode 15.0, except that the marks of direction U+061C and
+// U+200F don't count. A character that's newer goes by its block, unless it's an accent.
 fn is_right_to_left(character: Char) -> Bool {
+  is_in_right_to_left_block(character)
+    and not goes_another_way(character)
+    and unicode.category(character) != :nonspacing_mark
+}
+
+// Unicode keeps these blocks for right-to-left scripts.
+fn is_in_right_to_left_block(character: Char) -> Bool {
   match Int(character) {
-    // The blocks also have Persian digits, and some signs that go the way of their neighbors.
-    0x606 | 0x607 | 0x609 | 0x60a | 0x60c | 0x60e | 0x60f | 0x61c | 0x66a | 0x6de | 0x6e9 => false
-    0x6f0..=0x6f9 | 0x7f6..=0x7f9 | 0xfb29 | 0xfd3e..=0xfd4f | 0xfdcf..=0xfdef => false
-    0xfdfd..=0xfdff | 0x1091f | 0x10b39..=0x10b3f | 0x1eef0 | 0x1eef1 => false
-    0x590..=0x8ff | 0xfb1d..=0xfdff | 0xfe70..=0xfefe | 0x10800..=0x10fff | 0x1e800..=0x1efff =>
-      unicode.category(character) != :nonspacing_mark
+    0x590..=0x8ff => true  // Hebrew, Arabic, Syriac, Thaana, NKo, Samaritan and Mandaic
+    0xfb1d..=0xfdff | 0xfe70..=0xfefe => true  // Hebrew and Arabic presentation forms
+    0x10800..=0x10fff => true  // Phoenician, Avestan and other scripts, mostly ancient
+    0x1e800..=0x1efff => true  // Mende Kikakui, Adlam, Siyaq numbers and Arabic mathematics
+    else => false
+  }
+}
+
+// What those blocks have that isn't right-to-left, besides accents. Each row gives its class.
+fn goes_another_way(character: Char) -> Bool {
+  match Int(character) {
+    0x61c => true  // AL, but it's only a mark of direction
+    0x6f0..=0x6f9 => true  // EN: Persian digits
+    0x60c => true  // CS: the Arabic comma
+    0xfb29 => true  // ES: the Hebrew plus sign
+    0x609 | 0x60a | 0x66a => true  // ET: Arabic signs for per mille, per ten thousand and percent
+    0x606 | 0x607 | 0x1eef0 | 0x1eef1 => true  // ON: Arabic roots and mathematical operators
+    0x60e | 0x60f | 0x6de | 0x6e9 => true  // ON: Arabic signs for poetry and the Koran
+    0x7f6..=0x7f9 => true  // ON: NKo symbols and punctuation
+    0xfd3e..=0xfd4f | 0xfdcf | 0xfdfd..=0xfdff => true  // ON: Arabic brackets and word ligatures
+    0x1091f | 0x10b39..=0x10b3f => true  // ON: Phoenician and Avestan punctuation
+    0xfdd0..=0xfdef => true  // BN: noncharacters
     else => false
   }
 }

@@ -1,8 +1,8 @@
 // The keypad's comma and period. Keypads differ in which key types which, so a position alone would
 // mislead. Such a key gets a cap that says its sign, and every platform gets a name for that cap.
 
+import ./cap_labels { cap_label }
 import ./characters { perceived_name }
-import ./labels { cap_label }
 import ./layout { Key, Layout }
 import ./platform { Label, Platform, Style }
 

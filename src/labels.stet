@@ -1,8 +1,6 @@
 // Writes keystrokes as text, with the names and joiners of a keyboard's `naming`.
 
-import unicode
-import ./characters { code_of }
-import ./direction { kept_in_order }
+import ./cap_labels { cap_label }
 import ./families { Keys, Part, condense }
 import ./keystrokes { Keystroke, Keystrokes }
 import ./modifiers { Modifiers }
@@ -119,43 +117,4 @@ fn join(take parts: List<Label>, between: Label) -> Label {
     words: parts.map(part => part.words[..]).join(between.words),
     spoken: parts.map(part => part.spoken[..]).join(between.spoken),
   }
-}
-
-pub fn cap_label(naming: Platform, cap: Str) -> Label {
-  claim never panics
-  claim terminates
-  claim if naming.keys.get(cap) is some(name) { result == name }
-
-  // Any other key is called by its cap, or by its character's code. Speech has no direction marks.
-  claim if not naming.keys.has(cap) {
-    every style: Style {
-      text = result.in_style(style)
-      (if style == :spoken { text == cap } else { text == kept_in_order(cap) })
-        or (cap.char_list() is [only] and (text == "◌{only}" or text == code_of(only)))
-    }
-  }
-
-  if naming.keys.get(cap) is some(label) { return label }
-  [character] = cap.char_list() else {
-    shown = kept_in_order(cap)
-    return Label { symbols: shown, words: shown, spoken: cap }
-  }
-
-  // The platform has no name for this character. Its code stands in wherever the character itself
-  // wouldn't be seen or heard, which would leave a label with no key.
-  code = code_of(character)
-  if is_invisible(character) { return Label { symbols: code, words: code, spoken: code } }
-
-  written = if is_combining(character) { "◌{character}" } else { kept_in_order(cap) }
-  is_read_aloud = unicode.is_letter(character) or unicode.is_digit(character)
-  Label { symbols: written, words: written, spoken: if is_read_aloud { cap } else { code } }
-}
-
-fn is_invisible(character: Char) -> Bool {
-  character == ' ' or not unicode.is_printable(character) or unicode.is_default_ignorable(character)
-}
-
-// Such a character would attach itself to the joiner before it.
-fn is_combining(character: Char) -> Bool {
-  unicode.category(character) is :nonspacing_mark | :spacing_mark | :enclosing_mark
 }

@@ -1,8 +1,8 @@
 // Gives some keys names that a platform can't, since they depend on the layout.
 
+import ./cap_labels { cap_label }
 import ./fallback { us_key }
 import ./keypad_signs { KeypadSign, with_keypad_signs }
-import ./labels { cap_label }
 import ./layout { Key, Layout }
 import ./look_alikes { look_alike }
 import ./platform { Label, Platform, Style }

@@ -1,9 +1,9 @@
 // What a label says. The claims about labels rest on these definitions, so they're written apart
 // from the code that puts labels together. All that they take from it is each key's own name.
 
+import ./cap_labels { cap_label }
 import ./families { Keys, Part, Span, covers_only }
 import ./keystrokes { Keystroke, Keystrokes }
-import ./labels { cap_label }
 import ./modifiers { Modifier, Modifiers }
 import ./platform { Label, Platform, Style }
 

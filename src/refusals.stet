@@ -3,13 +3,13 @@
 part proofs/refusals
 
 import ./ambiguity { Run, find_ambiguous, is_made_of, is_unambiguous, spelled }
+import ./cap_labels { cap_label }
 import ./characters { perceived, perceived_name }
 import ./clarity { are_on, can_name, has_cap, has_clear_labels, has_modifiers, is_clear, is_on }
 import ./direction { unmarked }
 import ./fallback { Capital, is_at_us_position }
 import ./families { Keys, Part, Range, Series, Span }
 import ./keystrokes { Keystroke }
-import ./labels { cap_label }
 import ./layout { Layout }
 import ./modifiers { Modifier, Modifiers }
 import ./platform { Label, Platform, Style }
