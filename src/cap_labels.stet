@@ -2,7 +2,7 @@
 
 import unicode
 import ./characters { code_of, may_show_nothing }
-import ./direction { kept_in_order }
+import ./direction { has_no_direction, kept_in_order }
 import ./platform { Label, Platform, Style }
 
 pub fn cap_label(naming: Platform, cap: Str) -> Label {
@@ -10,12 +10,19 @@ pub fn cap_label(naming: Platform, cap: Str) -> Label {
   claim terminates
   claim if naming.keys.get(cap) is some(name) { result == name }
 
-  // Any other key is called by its cap, or by its character's code. Speech has no direction marks.
+  // Any other key is written as its cap, if that has nothing in it that bears on direction.
+  claim if not naming.keys.has(cap) and has_no_direction(cap) {
+    every style: Style {
+      result.in_style(style) == cap or stands_in(result.in_style(style), cap)
+    }
+  }
+
+  // Whatever is in it, the cap only changes to keep the line in order, and never in speech.
   claim if not naming.keys.has(cap) {
     every style: Style {
       text = result.in_style(style)
       (if style == :spoken { text == cap } else { text == kept_in_order(cap) })
-        or (cap.char_list() is [only] and (text == "◌{only}" or text == code_of(only)))
+        or stands_in(text, cap)
     }
   }
 
@@ -46,4 +53,9 @@ fn is_combining(character: Char) -> Bool {
 // A screen reader may skip anything else.
 fn is_read_aloud(character: Char) -> Bool {
   (unicode.is_letter(character) or unicode.is_digit(character)) and not may_show_nothing(character)
+}
+
+// The cap is one character, and the text is its code, or is that character on a dotted circle.
+spec fn stands_in(text: Str, cap: Str) -> Bool {
+  cap.char_list() is [only] and (text == "◌{only}" or text == code_of(only))
 }

@@ -9,12 +9,18 @@ const mark = "\u{200e}"
 // Writes a cap so that what's around it in a left-to-right line is drawn in the order of its text.
 // Marks are used because more programs can draw them than can draw isolates.
 pub fn kept_in_order(cap: Str) -> Text {
+  claim if has_no_direction(cap) { result == cap }
+
   if cap.is_ascii() { return cap }
 
   // The cap's own controls are left out where they could reach past its end.
   is_marked = cap.char_list().any(is_right_to_left)
   var shown = ""
   for character in cap.chars {
+    invariant if has_no_direction(cap) {
+      shown.bytes + _rest.bytes == cap.bytes and has_no_direction(_rest)
+    }
+
     reaches_past = match character {
       '\u{202b}' | '\u{202e}' | '\u{2067}' => true  // These open a right-to-left stretch.
       // Any other stretch would be turned round together with a right-to-left letter beside it.
@@ -29,6 +35,18 @@ pub fn kept_in_order(cap: Str) -> Text {
   if is_marked { "{mark}{shown}{mark}" } else { shown }
 }
 
+// The cap has no right-to-left character and no direction control.
+pub spec fn has_no_direction(cap: Str) -> Bool {
+  every character in cap.char_list() {
+    not is_right_to_left(character) and not is_direction_control(character)
+  }
+}
+
+// Unicode's Bidi_Control characters, apart from the left-to-right mark, which a cap always keeps.
+spec fn is_direction_control(character: Char) -> Bool {
+  character is '\u{61c}' | '\u{200f}' | '\u{202a}'..='\u{202e}' | '\u{2066}'..='\u{2069}'
+}
+
 // Gives a name without the marks around it, for an error that isn't about a label.
 pub fn unmarked(name: Str) -> Str { name.strip_prefix(mark)?.strip_suffix(mark) else name }
 
@@ -36,6 +54,16 @@ pub fn unmarked(name: Str) -> Str { name.strip_prefix(mark)?.strip_suffix(mark) 
 // agrees with DerivedBidiClass.txt in Unicode 15.0, except that the marks of direction U+061C and
 // U+200F don't count. A character that's newer goes by its block, unless it's an accent.
 fn is_right_to_left(character: Char) -> Bool {
+  // `has_no_direction` relies on this function, so a slip here mustn't let other scripts off.
+  claim if result {
+    code = Int(character)
+    0x590 <= code <= 0x8ff
+      or 0xfb1d <= code <= 0xfdff
+      or 0xfe70 <= code <= 0xfefe
+      or 0x10800 <= code <= 0x10fff
+      or 0x1e800 <= code <= 0x1efff
+  }
+
   is_in_right_to_left_block(character)
     and not goes_another_way(character)
     and unicode.category(character) != :nonspacing_mark
