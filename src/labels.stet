@@ -6,8 +6,8 @@ import ./keystrokes { Keystroke, Keystrokes }
 import ./modifiers { Modifiers }
 import ./platform { Label, Platform, Style }
 import ./reading {
-  is_family_label, is_shortcut_label, join_ends_each, keys_text, keystroke_text, part_text, listed,
-  modifier_name, modifiers_text,
+  is_family_label, is_shortcut_label, join_ends_each, keys_text, keystroke_text, part_text,
+  modifiers_text,
 }
 
 pub fn shortcut_label(naming: Platform, keystrokes: [Keystroke]) -> Label {
@@ -28,28 +28,13 @@ pub fn family_label(naming: Platform, members: [Keystrokes]) -> Label {
 fn part_label(naming: Platform, part: Part) -> Label {
   claim every style: Style { result.in_style(style) == part_text(naming, part, style) }
 
-  earlier = part.earlier.map(keystroke => keystroke_label(naming, keystroke))
   last = with_modifiers(naming, part.last.held, keys_label(naming, part.last.keys))
-  prove every style: Style {
-    (earlier + [last])
-        .map(step => step.in_style(style).bytes)
-        .join(naming.step_joiner.in_style(style))
-      == part_text(naming, part, style)
-  } by {
-    spec joiner = naming.step_joiner.in_style(style).bytes
-    spec texts = earlier.map(step => step.in_style(style).bytes)
-    prove (earlier + [last]).map(step => step.in_style(style).bytes)
-      == texts + [last.in_style(style).bytes]
-    join_ends_each(texts, last.in_style(style), joiner)
-    flat_map_same(
-      texts,
-      text => text + joiner,
-      part.earlier,
-      keystroke => keystroke_text(naming, keystroke, style) + naming.step_joiner.in_style(style),
-    )
-  }
-
-  join(earlier + [last], naming.step_joiner)
+  join_before(
+    part.earlier,
+    keystroke => keystroke_label(naming, keystroke),
+    naming.step_joiner,
+    last,
+  )
 }
 
 fn keystroke_label(naming: Platform, keystroke: Keystroke) -> Label {
@@ -82,25 +67,37 @@ fn with_modifiers(naming: Platform, held: Modifiers, keys: Label) -> Label {
     result.in_style(style) == modifiers_text(naming, held, style) + keys.in_style(style)
   }
 
-  names = naming.in_order(held).map(modifier => naming.modifiers[modifier])
+  join_before(naming.in_order(held), modifier => naming.modifiers[modifier], naming.joiner, keys)
+}
+
+// Gives each item's label with the joiner after it, and then the last label.
+fn join_before<T>(items: [T], label_of: pure fn(T) -> Label, joiner: Label, last: Label) -> Label {
+  claim every style: Style {
+    result.in_style(style)
+      == items.flat_map(item => label_of(item).in_style(style).bytes + joiner.in_style(style))
+        + last.in_style(style)
+  }
+
+  labels = items.map(item => label_of(item))
   prove every style: Style {
-    (names + [keys]).map(part => part.in_style(style).bytes).join(naming.joiner.in_style(style))
-      == modifiers_text(naming, held, style) + keys.in_style(style)
+    (labels + [last]).map(label => label.in_style(style).bytes).join(joiner.in_style(style))
+      == items.flat_map(item => label_of(item).in_style(style).bytes + joiner.in_style(style))
+        + last.in_style(style)
   } by {
-    spec joiner = naming.joiner.in_style(style).bytes
-    spec texts = names.map(name => name.in_style(style).bytes)
-    prove (names + [keys]).map(part => part.in_style(style).bytes)
-      == texts + [keys.in_style(style).bytes]
-    join_ends_each(texts, keys.in_style(style), joiner)
+    spec between = joiner.in_style(style).bytes
+    spec texts = labels.map(label => label.in_style(style).bytes)
+    prove (labels + [last]).map(label => label.in_style(style).bytes)
+      == texts + [last.in_style(style).bytes]
+    join_ends_each(texts, last.in_style(style), between)
     flat_map_same(
       texts,
-      text => text + joiner,
-      listed(naming, held),
-      modifier => modifier_name(naming, modifier, style) + naming.joiner.in_style(style),
+      text => text + between,
+      items,
+      item => label_of(item).in_style(style).bytes + joiner.in_style(style),
     )
   }
 
-  join(names + [keys], naming.joiner)
+  join(labels + [last], joiner)
 }
 
 fn join(take parts: List<Label>, between: Label) -> Label {
