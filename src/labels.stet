@@ -86,8 +86,6 @@ fn join_before<T>(items: [T], label_of: pure fn(T) -> Label, joiner: Label, last
   } by {
     spec between = joiner.in_style(style).bytes
     spec texts = labels.map(label => label.in_style(style).bytes)
-    prove (labels + [last]).map(label => label.in_style(style).bytes)
-      == texts + [last.in_style(style).bytes]
     join_ends_each(texts, last.in_style(style), between)
     flat_map_same(
       texts,
